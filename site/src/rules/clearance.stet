@@ -1,0 +1,113 @@
+// Decides whether a moving limb stays clear of a fixed one, all the way through a step.
+//
+// It looks for a straight wall with the fixed limb on one side, and the moving limb on the other
+// both before and after the step. Everything in between is then on that side too. Floats suggest
+// which way the wall should face, and whole numbers decide, so rounding can't let a limb through.
+import ./limb { Disc, Limb, Thickness }
+import ./vector { Vector }
+
+part proofs/clearance
+
+// A disc whose numbers have been multiplied up, so that it can lie between whole positions.
+pub spec data FineDisc { x: Int, y: Int, radius: Int }
+
+spec fn fine(disc: Disc) -> FineDisc { FineDisc { x: disc.x, y: disc.y, radius: disc.radius } }
+
+// The disc that's `share / parts` of the way from one to another, multiplied by `parts`.
+spec fn between(from: FineDisc, to: FineDisc, share: Int, parts: Int) -> FineDisc {
+  FineDisc {
+    x: from.x * (parts - share) + to.x * share,
+    y: from.y * (parts - share) + to.y * share,
+    radius: from.radius * (parts - share) + to.radius * share,
+  }
+}
+
+// The disc that's `along / parts` of the way up a limb, when `time / parts` of its step has passed.
+// It's multiplied by `parts` twice.
+spec fn disc_in_step(from: Limb, to: Limb, along: Int, time: Int, parts: Int) -> FineDisc {
+  before = between(fine(from.base), fine(from.tip), along, parts)
+  after = between(fine(to.base), fine(to.tip), along, parts)
+  between(before, after, time, parts)
+}
+
+spec fn are_apart(one: FineDisc, other: FineDisc, gap: Int) -> Bool {
+  (across, down, reach) = (other.x - one.x, other.y - one.y, one.radius + other.radius + gap)
+  across * across + down * down >= reach * reach
+}
+
+// However finely the limbs and the step are divided, every disc of the moving limb is at least
+// `gap` from every disc of the fixed one at every moment.
+pub spec fn never_closer(fixed: Limb, from: Limb, to: Limb, gap: Thickness) -> Bool {
+  opaque
+
+  every parts: Int {
+    every time in 0..=parts {
+      every here in 0..=parts {
+        every there in 0..=parts {
+          are_apart(
+            disc_in_step(fixed, fixed, here, time, parts),
+            disc_in_step(from, to, there, time, parts),
+            gap * parts * parts,
+          )
+        }
+      }
+    }
+  }
+}
+
+// The length that stands for one in a Direction.
+const unit = 65_536
+
+type Component = Int where -unit <= it <= unit
+
+pub type Direction { x: Component, y: Component }
+  claim @x * @x + @y * @y <= unit * unit
+
+// The direction of a vector of length one. It's made a little short, to leave room for rounding.
+pub fn Direction.along(vector: Vector) -> Direction {
+  x: Component = (vector.x * F64(unit - 1)).to_int_clamped(-unit, unit)
+  y: Component = (vector.y * F64(unit - 1)).to_int_clamped(-unit, unit)
+  if x * x + y * y <= unit * unit { Direction { x, y } } else { Direction { x: 0, y: 0 } }
+}
+
+// How far a disc's front and back are in this direction.
+fn Direction.front(self, disc: Disc) -> Int { @x * disc.x + @y * disc.y + disc.radius * unit }
+fn Direction.back(self, disc: Disc) -> Int { @x * disc.x + @y * disc.y - disc.radius * unit }
+
+// Whether all of `ahead` is at least `gap` further in this direction than all of `behind`.
+pub fn Direction.divides(self, behind: Limb, ahead: Limb, gap: Thickness) -> Bool {
+  wall = max(@front(behind.base), @front(behind.tip)) + gap * unit
+  @back(ahead.base) >= wall and @back(ahead.tip) >= wall
+}
+
+fn Direction.shields(self, fixed: Limb, from: Limb, to: Limb, gap: Thickness) -> Bool {
+  claim if result { never_closer(fixed, from, to, gap) }
+
+  if not (@divides(fixed, from, gap) and @divides(fixed, to, gap)) { return false }
+  proof wall_keeps_apart(self, fixed, from, to, gap)
+  true
+}
+
+// It may refuse a step that would have been clear, if the step is long and goes round a corner.
+pub fn stays_clear(fixed: Limb, from: Limb, to: Limb, gap: Thickness) -> Bool {
+  claim if result { never_closer(fixed, from, to, gap) }
+
+  // Nearly every pair is far apart, and this settles those cheaply.
+  if rough_direction(fixed, from).shields(fixed, from, to, gap) { return true }
+
+  before = fixed.approach(from).direction
+  after = fixed.approach(to).direction
+  Direction.along(before).shields(fixed, from, to, gap)
+    or Direction.along(after).shields(fixed, from, to, gap)
+    or Direction.along((before + after).unit()).shields(fixed, from, to, gap)
+}
+
+// Whichever of up, down, left and right leads most nearly from one limb to the other.
+fn rough_direction(from: Limb, to: Limb) -> Direction {
+  (across, down) = (to.base.x - from.base.x, to.base.y - from.base.y)
+  if across.abs() >= down.abs() {
+    Direction { x: if across >= 0 { unit } else { -unit }, y: 0 }
+  } else {
+    Direction { x: 0, y: if down >= 0 { unit } else { -unit } }
+  }
+}

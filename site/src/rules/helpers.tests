@@ -1,0 +1,40 @@
+import ./limb { Disc, Length, Limb, Thickness }
+
+// A limb of even thickness.
+pub fn rod(from: (Length, Length), to: (Length, Length), radius: Thickness = 30) -> Limb {
+  Limb { base: Disc { x: from.0, y: from.1, radius }, tip: Disc { x: to.0, y: to.1, radius } }
+}
+
+// A limb that's made from generated numbers, near enough to others to meet them.
+pub data SmallLimb { base: (i8, i8), tip: (i8, i8), radii: (u8, u8) }
+
+pub fn SmallLimb.limb(self) -> Limb {
+  Limb {
+    base: Disc { x: Int(@base.0) * 4, y: Int(@base.1) * 4, radius: @radii.0 / 4 },
+    tip: Disc { x: Int(@tip.0) * 4, y: Int(@tip.1) * 4, radius: @radii.1 / 4 },
+  }
+}
+
+// The gap between two limbs, found the slow way, by comparing discs all along both. It's negative
+// if they overlap.
+pub fn measured_gap(one: Limb, other: Limb, samples: Int = 100) -> F64 {
+  var least = F64.infinity()
+  for i in 0..=samples {
+    (x, y, radius) = sample(one, F64(i) / F64(samples))
+    for j in 0..=samples {
+      (other_x, other_y, other_radius) = sample(other, F64(j) / F64(samples))
+      (across, down) = (other_x - x, other_y - y)
+      least = min(least, (across * across + down * down).sqrt() - radius - other_radius)
+    }
+  }
+
+  least
+}
+
+fn sample(limb: Limb, share: F64) -> (F64, F64, F64) {
+  (
+    F64(limb.base.x) * (1.0 - share) + F64(limb.tip.x) * share,
+    F64(limb.base.y) * (1.0 - share) + F64(limb.tip.y) * share,
+    F64(limb.base.radius) * (1.0 - share) + F64(limb.tip.radius) * share,
+  )
+}

@@ -1,0 +1,121 @@
+// Why a wall between two limbs keeps them apart.
+part of clearance
+
+spec fn fine_front(direction: Direction, disc: FineDisc) -> Int {
+  direction.x * disc.x + direction.y * disc.y + disc.radius * unit
+}
+
+spec fn fine_back(direction: Direction, disc: FineDisc) -> Int {
+  direction.x * disc.x + direction.y * disc.y - disc.radius * unit
+}
+
+// If two discs are behind a wall, so is every disc between them.
+proof fn stays_behind(
+  direction: Direction,
+  from: FineDisc,
+  to: FineDisc,
+  wall: Int,
+  share: Int,
+  parts: Int,
+) {
+  require 0 <= share <= parts
+  require fine_front(direction, from) <= wall, fine_front(direction, to) <= wall
+  claim fine_front(direction, between(from, to, share, parts)) <= wall * parts
+
+  mul_monotonic(fine_front(direction, from), wall, parts - share)
+  mul_monotonic(fine_front(direction, to), wall, share)
+}
+
+// The same is true ahead of it.
+proof fn stays_ahead(
+  direction: Direction,
+  from: FineDisc,
+  to: FineDisc,
+  wall: Int,
+  share: Int,
+  parts: Int,
+) {
+  require 0 <= share <= parts
+  require fine_back(direction, from) >= wall, fine_back(direction, to) >= wall
+  claim fine_back(direction, between(from, to, share, parts)) >= wall * parts
+
+  mul_monotonic(wall, fine_back(direction, from), parts - share)
+  mul_monotonic(wall, fine_back(direction, to), share)
+}
+
+// A vector is at least as long as its shadow in any direction. This is Cauchy's inequality.
+proof fn outreaches_shadow(x: Int, y: Int, across: Int, down: Int, reach: Int) {
+  require x * x + y * y <= unit * unit
+  require 0 <= reach * unit <= x * across + y * down
+  claim across * across + down * down >= reach * reach
+
+  shadow = x * across + y * down
+  sideways = x * down - y * across
+  length_squared = across * across + down * down
+  prove shadow * shadow + sideways * sideways == (x * x + y * y) * length_squared
+  prove sideways * sideways >= 0
+  prove length_squared >= 0
+  mul_monotonic(x * x + y * y, unit * unit, length_squared)
+  mul_monotonic(reach * unit, shadow, shadow)
+  mul_monotonic(reach * unit, shadow, reach * unit)
+}
+
+proof fn discs_keep_apart(
+  direction: Direction,
+  fixed: Limb,
+  from: Limb,
+  to: Limb,
+  gap: Thickness,
+  here: Int,
+  there: Int,
+  time: Int,
+  parts: Int,
+) {
+  require direction.divides(fixed, from, gap), direction.divides(fixed, to, gap)
+  require 0 <= here <= parts, 0 <= there <= parts, 0 <= time <= parts
+  claim are_apart(
+    disc_in_step(fixed, fixed, here, time, parts),
+    disc_in_step(from, to, there, time, parts),
+    gap * parts * parts,
+  )
+
+  near_wall = max(direction.front(fixed.base), direction.front(fixed.tip))
+  stays_behind(direction, fine(fixed.base), fine(fixed.tip), near_wall, here, parts)
+  still = between(fine(fixed.base), fine(fixed.tip), here, parts)
+  stays_behind(direction, still, still, near_wall * parts, time, parts)
+
+  far_wall = near_wall + gap * unit
+  stays_ahead(direction, fine(from.base), fine(from.tip), far_wall, there, parts)
+  stays_ahead(direction, fine(to.base), fine(to.tip), far_wall, there, parts)
+  before = between(fine(from.base), fine(from.tip), there, parts)
+  after = between(fine(to.base), fine(to.tip), there, parts)
+  stays_ahead(direction, before, after, far_wall * parts, time, parts)
+
+  one = disc_in_step(fixed, fixed, here, time, parts)
+  other = disc_in_step(from, to, there, time, parts)
+  prove still.radius >= 0 and before.radius >= 0 and after.radius >= 0
+  prove one.radius >= 0 and other.radius >= 0 and gap * parts * parts >= 0
+  reach = one.radius + other.radius + gap * parts * parts
+  outreaches_shadow(direction.x, direction.y, other.x - one.x, other.y - one.y, reach)
+}
+
+proof fn wall_keeps_apart(direction: Direction, fixed: Limb, from: Limb, to: Limb, gap: Thickness) {
+  require direction.divides(fixed, from, gap), direction.divides(fixed, to, gap)
+  claim never_closer(fixed, from, to, gap)
+
+  prove every parts: Int {
+    every time in 0..=parts {
+      every here in 0..=parts {
+        every there in 0..=parts {
+          are_apart(
+            disc_in_step(fixed, fixed, here, time, parts),
+            disc_in_step(from, to, there, time, parts),
+            gap * parts * parts,
+          )
+        }
+      }
+    }
+  } by {
+    discs_keep_apart(direction, fixed, from, to, gap, here, there, time, parts)
+  }
+}
