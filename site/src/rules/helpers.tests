@@ -1,4 +1,6 @@
 import ./limb { Disc, Length, Limb, Thickness }
+import ./pair { Pair }
+import ./pose { Pose }
 
 // A limb of even thickness.
 pub fn rod(from: (Length, Length), to: (Length, Length), radius: Thickness = 30) -> Limb {
@@ -37,4 +39,39 @@ fn sample(limb: Limb, share: F64) -> (F64, F64, F64) {
     F64(limb.base.y) * (1.0 - share) + F64(limb.tip.y) * share,
     F64(limb.base.radius) * (1.0 - share) + F64(limb.tip.radius) * share,
   )
+}
+
+// The least gap between the antlers at a pose, found the slow way.
+pub fn measured_room(pair: Pair, pose: Pose, samples: Int = 24) -> F64 {
+  var least = F64.infinity()
+  for limb in pair.loose {
+    placed = pose.place(limb)
+    for fixed in pair.fixed {
+      reach = fixed.axis().length() + placed.axis().length() + 400.0
+      if (fixed.base.center() - placed.base.center()).length() > reach { continue }
+      least = min(least, measured_gap(fixed, placed, samples))
+    }
+  }
+
+  least
+}
+
+// A box with a slot in its top, and a bar that's too long to go through that sideways. From
+// `in_the_box`, the bar has to be stood on end and then lifted out.
+pub const bar_and_box = Pair {
+  fixed: [
+    rod((-300, -1000), (-1000, -1000)),
+    rod((-1000, -1000), (-1000, 1000)),
+    rod((-1000, 1000), (1000, 1000)),
+    rod((1000, 1000), (1000, -1000)),
+    rod((1000, -1000), (300, -1000)),
+  ],
+  loose: [rod((-700, 0), (700, 0))],
+}
+
+pub const in_the_box = Pose { x: 0, y: 0, turn: 0 }
+
+pub fn way_out_of_the_box() -> List<Pose> {
+  List.filled_by(46, i => Pose { x: 0, y: 0, turn: i * 200 })
+    + List.filled_by(20, i => Pose { x: 0, y: (i + 1) * -100, turn: 9000 })
 }

@@ -1,0 +1,78 @@
+// The two antlers as solid shapes: which steps the loose one may take, and when it's free.
+import math { tau }
+import ./clearance { Direction, never_closer, stays_clear }
+import ./limb { Limb, Thickness }
+import ./pose { Pose, degree }
+import ./vector { Vector }
+
+// A step is checked as if each point went in a straight line, though a turn takes it round an arc.
+// In a turn this small, the two are less than `skin` apart.
+pub const most_step_turn = 2 * degree
+
+// The antlers always keep this far apart, which is too little to see.
+pub const skin = 4
+
+pub data Pair { fixed: List<Limb>, loose: List<Limb> }
+
+pub spec fn is_clear_step(pair: Pair, from: Pose, to: Pose, gap: Thickness) -> Bool {
+  (to.turn - from.turn).abs() <= most_step_turn and every loose in pair.loose {
+    every fixed in pair.fixed { never_closer(fixed, from.place(loose), to.place(loose), gap) }
+  }
+}
+
+pub fn Pair.allows(self, from: Pose, to: Pose, gap: Thickness) -> Bool {
+  claim if result { is_clear_step(self, from, to, gap) }
+
+  if (to.turn - from.turn).abs() > most_step_turn { return false }
+  for loose in @loose {
+    (before, after) = (from.place(loose), to.place(loose))
+    if not @fixed.all(fixed => stays_clear(fixed, before, after, gap)) { return false }
+  }
+
+  true
+}
+
+// The antlers are free once a straight line can be drawn between them.
+pub fn Pair.is_free(self, pose: Pose) -> Bool {
+  claim if result {
+    any direction: Direction {
+      every loose in @loose {
+        every fixed in @fixed { direction.divides(fixed, pose.place(loose), skin) }
+      }
+    }
+  }
+
+  direction = Direction.along(@widest_parting(pose))
+  for loose in @loose {
+    placed = pose.place(loose)
+    if not @fixed.all(fixed => direction.divides(fixed, placed, skin)) { return false }
+  }
+
+  true
+}
+
+const partings_tried = 72
+
+// The direction in which the loose antler is furthest ahead of the fixed one.
+pub fn Pair.widest_parting(self, pose: Pose) -> Vector {
+  placed = @loose.map(limb => pose.place(limb))
+  var widest = Vector {}, most_room = -F64.infinity()
+  for i in 0..partings_tried {
+    direction = Vector.toward(tau * F64(i) / F64(partings_tried))
+    room = -extent(placed, -direction) - extent(@fixed, direction)
+    if room > most_room { (widest, most_room) = (direction, room) }
+  }
+
+  widest
+}
+
+// How far some limbs reach from the origin in a direction.
+pub fn extent(limbs: [Limb], direction: Vector) -> F64 {
+  var furthest = -F64.infinity()
+  for limb in limbs {
+    furthest = max(furthest, limb.base.center().dot(direction) + F64(limb.base.radius))
+    furthest = max(furthest, limb.tip.center().dot(direction) + F64(limb.tip.radius))
+  }
+
+  furthest
+}

@@ -1,0 +1,56 @@
+import ./limb { Disc, Length, Limb, nearest_length }
+import ./vector { Vector }
+
+// Turns are in hundredths of a degree, clockwise. They go on counting past a full circle, so the
+// difference between two of them says which way the antler went.
+pub const degree = 100
+
+const most_turn = 1_000_000_000
+
+pub type Turn = Int where -most_turn <= it <= most_turn
+
+// Where the loose antler's center is, and how far the antler is turned about that.
+pub data Pose { x: Length, y: Length, turn: Turn }
+
+pub fn Pose.at(center: Vector, radians: F64) -> Pose {
+  turn = (radians.to_degrees() * F64(degree)).round().to_int_clamped(-most_turn, most_turn)
+  Pose { x: nearest_length(center.x), y: nearest_length(center.y), turn }
+}
+
+pub fn Pose.center(self) -> Vector { Vector { x: F64(@x), y: F64(@y) } }
+pub fn Pose.degrees(self) -> F64 { F64(@turn) / F64(degree) }
+pub fn Pose.radians(self) -> F64 { @degrees().to_radians() }
+
+// Where a point of the loose antler is on the field.
+pub fn Pose.locate(self, point: Vector) -> Vector {
+  @center() + point.turned(Vector.toward(@radians()))
+}
+
+// Which point of the loose antler is at a place on the field.
+pub fn Pose.point_at(self, place: Vector) -> Vector {
+  (place - @center()).turned(Vector.toward(-@radians()))
+}
+
+pub fn Pose.place(self, limb: Limb) -> Limb {
+  Limb {
+    base: Disc.at(@locate(limb.base.center()), limb.base.radius),
+    tip: Disc.at(@locate(limb.tip.center()), limb.tip.radius),
+  }
+}
+
+pub fn Pose.toward(self, other: Pose, share: F64) -> Pose {
+  Pose.at(
+    @center() + (other.center() - @center()) * share,
+    @radians() + (other.radians() - @radians()) * share,
+  )
+}
+
+// About how far a typical tine is from the antler's center.
+pub const lever = 1500.0
+
+// How far a typical tine travels from one pose to another, by sliding and turning together.
+pub fn Pose.distance_to(self, other: Pose) -> F64 {
+  slide = other.center() - @center()
+  swing = (other.radians() - @radians()) * lever
+  (slide.dot(slide) + swing * swing).sqrt()
+}

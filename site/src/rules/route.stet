@@ -1,0 +1,61 @@
+// A movement of the loose antler. The player's own trail, the escape that the page finds and the
+// replay are all Routes, so none of them can take one antler through the other.
+import ./limb { Thickness }
+import ./pair { Pair, is_clear_step, skin }
+import ./pose { Pose }
+
+pub type Route {
+  pub readonly pair: Pair,
+  pub readonly gap: Thickness,
+  pub readonly poses: List<Pose>,
+}
+  claim @gap >= skin and @poses.size > 0
+  // The antlers are at least `gap` apart at the start, and all the way through every step.
+  claim is_clear_step(@pair, @poses[0], @poses[0], @gap)
+  claim every i in 1..@poses.size { is_clear_step(@pair, @poses[i - 1], @poses[i], @gap) }
+
+// It's none if the antlers are too close at the start.
+pub fn Route.starting_at(pair: Pair, start: Pose, gap: Thickness) -> Route? {
+  claim if result is some(route) {
+    route.pair == pair and route.gap == gap and route.poses == [start]
+  }
+
+  if gap < skin or not pair.allows(start, start, gap) { return none }
+  Route { pair, gap, poses: [start] }
+}
+
+// It's none unless every step is clear.
+pub fn Route.through(pair: Pair, poses: [Pose], gap: Thickness) -> Route? {
+  claim if result is some(route) {
+    route.pair == pair and route.gap == gap and route.poses == poses
+  }
+
+  var route = try Route.starting_at(pair, try poses.first(), gap)
+  for i in 1..poses.size {
+    invariant route.pair == pair and route.gap == gap and route.poses == poses[..i]
+
+    if not route.step_to(poses[i]) { return none }
+  }
+
+  route
+}
+
+pub fn Route.start(self) -> Pose { @poses[0] }
+pub fn Route.end(self) -> Pose { @poses[@poses.size - 1] }
+
+// Returns false, and stays where it is, if the way isn't clear.
+pub fn Route.step_to(edit self, pose: Pose) -> Bool {
+  claim @pair == old @pair and @gap == old @gap
+  claim @poses == if result { old @poses + [pose] } else { old @poses }
+
+  if not @pair.allows(@end(), pose, @gap) { return false }
+  @poses.push(pose)
+  true
+}
+
+// How much twisting there is along the route, in both directions together.
+pub fn Route.degrees_twisted(self) -> Int {
+  var total = 0
+  for i in 1..@poses.size { total += (@poses[i].turn - @poses[i - 1].turn).abs() }
+  (total + pose.degree / 2) / pose.degree
+}
