@@ -1,110 +1,166 @@
-// Makes up beams and tines that look like an antler's. It knows nothing about puzzles.
+// Makes up the parts of an antler at random. Whether they make a good puzzle is decided elsewhere.
+//
+// Both antlers are laid out as they are when locked. Their beams lean apart, and long prongs reach
+// across from each in turn, in lanes that curve round the hinge. Short barbs on the prongs catch on
+// one another, and crown tines spread outward.
+import math { pi, tau }
 import random { Rng }
+import ./shoot { Shoot }
 import ../rules/antler { Antler, Tine }
 import ../rules/limb { Disc, Limb }
+import ../rules/pose { Pose }
 import ../rules/vector { Vector }
 
-const point_radius = 20.0
-const limb_length = 260.0
+pub const hinge = Vector { x: 0.0, y: 2300.0 }
 
-// A new tine keeps this far from the rest of its antler, once it has left its root.
-pub const breathing_room = 170.0
-
-// A curve that tapers to a point. It turns by `bend` in all, and `hook` moves that toward the
-// point.
-data Shoot { root: Vector, heading: F64, length: F64, radius: F64, bend: F64, hook: F64 }
-
-fn Shoot.limbs(self) -> List<Limb> {
-  count = (@length / limb_length).to_int_clamped(4, 18)
-  var limbs = List<Limb>(), place = @root
-  for i in 0..count {
-    (from, to) = (F64(i) / F64(count), F64(i + 1) / F64(count))
-    heading = @heading + @bend * ((from + to) / 2.0).pow(@hook)
-    next = place + Vector.toward(heading) * (@length / F64(count))
-    limbs.push(Limb { base: @disc(place, from), tip: @disc(next, to) })
-    place = next
-  }
-
-  limbs
-}
-
-fn Shoot.disc(self, place: Vector, share: F64) -> Disc {
-  radius = point_radius + (@radius - point_radius) * (1.0 - share.pow(1.7))
-  Disc.at(place, radius.round().to_int_clamped(0, 1000))
+// The loose antler is on the left, and so faces right.
+pub table Side | facing: F64 {
+  left         | 1.0
+  right        | -1.0
 }
 
 fn between(edit rng: Rng, low: F64, high: F64) -> F64 { low + (high - low) * rng.float() }
+
+fn angle_between(edit rng: Rng, low: F64, high: F64) -> F64 {
+  between(edit rng, low, high).to_radians()
+}
 
 fn either_way(edit rng: Rng) -> F64 {
   if rng.chance(0.5) { 1.0 } else { -1.0 }
 }
 
-// A yearling's antler, which is a bare beam. It curls clockwise if `curl` is 1, and the other way
-// if it's -1.
-pub fn beam(edit rng: Rng, curl: F64) -> Antler {
-  bend = between(edit rng, 115.0, 150.0).to_radians() * curl
+pub fn beam(edit rng: Rng, side: Side) -> Antler {
   shoot = Shoot {
-    root: Vector {},
-    heading: F64(-90).to_radians() - bend / 2.0,
-    length: between(edit rng, 4400.0, 4900.0),
-    radius: 115.0,
-    bend,
-    hook: between(edit rng, 1.0, 1.4),
+    root: Vector { x: -1150.0 * side.facing, y: 2350.0 },
+    heading: -pi / 2.0 - side.facing * angle_between(edit rng, 46.0, 54.0),
+    length: between(edit rng, 6000.0, 6500.0),
+    radius: 150.0,
+    bend: side.facing * angle_between(edit rng, 72.0, 92.0),
+    hook: side.facing * angle_between(edit rng, 0.0, 35.0),
+    wave: 0.09,
+    phase: between(edit rng, 0.0, tau),
   }
 
-  centered = Shoot { ..shoot, root: -middle(shoot.limbs()) }
-  Antler { tines: [Tine { season: 1, limbs: centered.limbs() }] }
+  Antler { tines: [Tine { season: 1, limbs: shoot.limbs() }] }
 }
 
-fn middle(limbs: [Limb]) -> Vector {
-  var total = Vector {}
-  for limb in limbs { total += limb.center_at(0.5) }
-  total / F64(limbs.size)
-}
+// Lane 0 is nearest to the hinge.
+pub fn prong(edit rng: Rng, antler: Antler, side: Side, lane: Int, season: Int) -> Tine {
+  radius = 1450.0 + 860.0 * F64(lane) + between(edit rng, -70.0, 70.0)
+  root = beam_at(antler, radius - 200.0)
+  outward = root - hinge
 
-// A tine that could grow on this antler without going beyond `reach`. It's none if there's no room.
-pub fn sprout(edit rng: Rng, antler: Antler, season: Int, reach: F64) -> Tine? {
-  limbs = antler.limbs()
-  for _ in 0..200 {
-    // Nothing grows from the first limb, which has the coronet.
-    parent = limbs[rng.between(1, limbs.size - 1)]
-    shoot = shoot_from(edit rng, parent) else continue
-    tine = Tine { season, limbs: shoot.limbs() }
-    if has_room(antler, tine) and Antler { tines: [tine] }.reach() <= reach { return tine }
+  // It stops short of the other beam, which leans about as far the other way.
+  lean = outward.unit().x.abs().asin()
+  span = lean + min(0.65, lean - 600.0 / radius) * between(edit rng, 0.75, 1.0)
+  shoot = Shoot {
+    root,
+    heading: outward.angle() + side.facing * pi / 2.0,
+    length: span * radius + 150.0,
+    radius: 98.0 - 4.0 * F64(lane),
+    bend: side.facing * span,
+    flare: -side.facing * 0.5,
+    hook: -side.facing * angle_between(edit rng, 10.0, 65.0),
+    wave: 0.1,
+    phase: between(edit rng, 0.0, tau),
   }
 
-  none
+  Tine { season, limbs: shoot.limbs() }
 }
 
-fn shoot_from(edit rng: Rng, parent: Limb) -> Shoot? {
+// The first point of the beam that's this far from the hinge, or else its tip.
+fn beam_at(antler: Antler, distance: F64) -> Vector {
+  var point = Vector {}
+  for limb in antler.tines[0].limbs[1..] {
+    for share in [0.25, 0.5, 0.75, 1.0] {
+      point = limb.center_at(share)
+      if (point - hinge).length() >= distance { return point }
+    }
+  }
+
+  point
+}
+
+// A tine that points away from the tangle. It's none if there's no room where it tried.
+pub fn crown_tine(edit rng: Rng, antler: Antler, season: Int) -> Tine? {
+  away = either_way(edit rng)
+  var shoot = try branch(edit rng, antler, away * angle_between(edit rng, 42.0, 68.0))
+  shoot.length = between(edit rng, 500.0, 500.0 + 11.0 * shoot.radius)
+  shoot.bend = -away * angle_between(edit rng, 20.0, 55.0)
+
+  tine = try tine_with_room(antler, shoot, season)
+  point = tine.point().center()
+  is_outward = point.y < -2500.0 or (point.x.abs() > 2700.0 and point.x * shoot.root.x > 0.0)
+  if is_outward and point.x.abs() < 3900.0 and -4100.0 < point.y < 900.0 { tine } else { none }
+}
+
+// A barb for each antler, which would catch on each other if the loose one were at this pose.
+pub fn barbs(
+  edit rng: Rng,
+  loose: Antler,
+  fixed: Antler,
+  pose: Pose,
+  season: Int,
+) -> (Tine, Tine)? {
+  away = either_way(edit rng)
+  var shoot = try branch(edit rng, loose, away * angle_between(edit rng, 60.0, 105.0))
+  shoot.length = between(edit rng, 280.0, 640.0)
+  shoot.radius = min(shoot.radius, 62.0)
+  shoot.bend = -away * angle_between(edit rng, -20.0, 55.0)
+
+  barb = try tine_with_room(loose, shoot, season)
+  (barb, try barb_toward(edit rng, fixed, pose.locate(barb.point().center()), season))
+}
+
+fn barb_toward(edit rng: Rng, antler: Antler, target: Vector, season: Int) -> Tine? {
+  parent =
+    try antler.limbs().min_by(limb => limb.approach_disc(Disc.at(target, 0)).gap.to_int_clamped())
   share = rng.float()
-  thickness = parent.radius_at(share)
-  if thickness < 42.0 { return none }
+  reach = target - parent.center_at(share)
+  if parent.radius_at(share) < thinnest_parent or reach.length() > 600.0 { return none }
 
-  side = either_way(edit rng)
+  bend = angle_between(edit rng, -45.0, 45.0)
+  shoot = Shoot {
+    root: parent.center_at(share),
+    heading: reach.angle() - bend / 2.0,
+    length: max(reach.length() + between(edit rng, 20.0, 280.0), 280.0),
+    radius: min(parent.radius_at(share), 62.0),
+    bend,
+  }
 
-  // Most tines sweep back toward the way that their parent is growing.
-  sweep = if rng.chance(0.75) { -side } else { side }
+  tine_with_room(antler, shoot, season)
+}
+
+const thinnest_parent = 32.0
+
+// The start of a shoot from anywhere on the antler, at this angle to its parent.
+fn branch(edit rng: Rng, antler: Antler, angle: F64) -> Shoot? {
+  parent = try rng.choice(antler.limbs())
+  share = rng.float()
+  if parent.radius_at(share) < thinnest_parent { return none }
+
   Shoot {
     root: parent.center_at(share),
-    heading: parent.axis().angle() + side * between(edit rng, 45.0, 95.0).to_radians(),
-    length: between(edit rng, 700.0, 1000.0 + 12.0 * thickness),
-    radius: min(thickness * 0.95, 80.0),
-    bend: sweep * between(edit rng, 20.0, 85.0).to_radians(),
-    hook: between(edit rng, 1.0, 1.8),
+    heading: parent.axis().angle() + angle,
+    length: 0.0,
+    radius: min(parent.radius_at(share) * 0.95, 90.0),
+    bend: 0.0,
   }
 }
 
-fn has_room(antler: Antler, tine: Tine) -> Bool {
-  root = tine.limbs[0].base.center()
-  if antler.tines.any(other => (other.limbs[0].base.center() - root).length() < 380.0) {
-    return false
-  }
+fn tine_with_room(antler: Antler, shoot: Shoot, season: Int) -> Tine? {
+  tine = Tine { season, limbs: shoot.limbs() }
+  if has_room(antler, tine) { tine } else { none }
+}
+
+// Whether a tine has a root of its own, and draws away from the rest of its antler as it grows.
+pub fn has_room(antler: Antler, tine: Tine) -> Bool {
+  root = tine.root().center()
+  if antler.tines.any(other => (other.root().center() - root).length() < 260.0) { return false }
 
   others = antler.limbs()
-  tine.limbs.all(limb => [0.5, 1.0].all(share => {
-    disc = Disc.at(limb.center_at(share), limb.tip.radius)
-    room = min(breathing_room, (disc.center() - root).length() * 0.55 - 210.0)
-    others.all(other => other.approach_disc(disc).gap >= room)
-  }))
+  tine.limbs.all(limb => {
+    room = min(150.0, (limb.tip.center() - root).length() * 0.5 - 230.0)
+    others.all(other => other.approach_disc(limb.tip).gap >= room)
+  }) and others.all(other => other.approach_disc(tine.point()).gap >= 120.0)
 }

@@ -1,25 +1,34 @@
 import ../rules/helpers { measured_gap }
 
-test "a new tine is rooted in its antler, and touches it nowhere else" (seed: u16) {
-  var rng = random.new(seed)
-  var antler = beam(edit rng, 1.0)
-  for season in 1..=5 {
-    tine = sprout(edit rng, antler, season, 2800.0) else panic("a young antler has room")
-    root = Limb { base: tine.limbs[0].base, tip: tine.limbs[0].base }
-    expect antler.limbs().any(limb => measured_gap(limb, root, 10) < -F64(root.base.radius))
-    for limb in tine.limbs[2..] {
-      expect antler.limbs().all(other => measured_gap(other, limb, 6) > 0.0)
-    }
-
-    for i in 1..tine.limbs.size { expect tine.limbs[i].base == tine.limbs[i - 1].tip }
-    antler = antler.with_tine(tine)
-  }
-
-  expect antler.reach() <= 2800.0
+fn expect_well_formed(antler: Antler, tine: Tine) {
+  root = Limb { base: tine.root(), tip: tine.root() }
+  expect antler.limbs().any(limb => measured_gap(limb, root, 20) < -F64(root.base.radius))
+  point = Limb { base: tine.point(), tip: tine.point() }
+  expect antler.limbs().all(limb => measured_gap(limb, point, 6) > 100.0)
+  for i in 1..tine.limbs.size { expect tine.limbs[i].base == tine.limbs[i - 1].tip }
 }
 
-test "there's no tine where there's no room" {
-  var rng = random.new(1)
-  antler = beam(edit rng, -1.0)
-  expect sprout(edit rng, antler, 1, 100.0) is none
+test "a new tine is rooted in its antler, and its point stands clear of it" (seed: u16) {
+  var rng = random.new(seed)
+  var loose = beam(edit rng, :left), fixed = beam(edit rng, :right)
+  long_tine = prong(edit rng, loose, :left, 1, 1)
+  expect_well_formed(loose, long_tine)
+  loose = loose.with_tine(long_tine)
+  fixed = fixed.with_tine(prong(edit rng, fixed, :right, 2, 1))
+
+  var grown = 0
+  for _ in 0..40 {
+    if crown_tine(edit rng, loose, 2) is some(tine) {
+      expect_well_formed(loose, tine)
+      grown += 1
+    }
+
+    if barbs(edit rng, loose, fixed, Pose { x: 0, y: 0, turn: 0 }, 2) is some((one, other)) {
+      expect_well_formed(loose, one)
+      expect_well_formed(fixed, other)
+      grown += 1
+    }
+  }
+
+  expect grown > 0
 }
