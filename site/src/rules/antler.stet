@@ -9,7 +9,14 @@ pub fn Tine.point(self) -> Disc { @limbs[@limbs.size - 1].tip }
 // The first tine is the main beam, from which the others branch.
 pub data Antler { tines: List<Tine> } where tines.size > 0
 
-pub fn Antler.limbs(self) -> List<Limb> { @tines.flat_map(tine => tine.limbs) }
+pub fn Antler.limbs(self) -> List<Limb> {
+  // No tine is left out, so every one of them is solid.
+  claim every tine in @tines {
+    every limb in tine.limbs { result.has(limb) }
+  }
+
+  @tines.flat_map(tine => tine.limbs)
+}
 
 pub fn Antler.with_tine(take self, tine: Tine) -> Antler { Antler { tines: @tines + [tine] } }
 

@@ -1,3 +1,5 @@
+import ./antler { Antler, Tine }
+import ./tangle { Draft }
 import ./limb { Disc, Length, Limb, Thickness }
 import ./pair { Pair }
 import ./pose { Pose }
@@ -74,4 +76,15 @@ pub const in_the_box = Pose { x: 0, y: 0, turn: 0 }
 pub fn way_out_of_the_box() -> List<Pose> {
   List.filled_by(46, i => Pose { x: 0, y: 0, turn: i * 200 })
     + List.filled_by(20, i => Pose { x: 0, y: (i + 1) * -100, turn: 9000 })
+}
+
+// The bar in the box, as a first season.
+pub fn box_draft() -> Draft {
+  Draft {
+    season: 1,
+    loose: Antler { tines: [Tine { season: 1, limbs: bar_and_box.loose }] },
+    fixed: Antler { tines: [Tine { season: 1, limbs: bar_and_box.fixed }] },
+    easing: 10,
+    escape: way_out_of_the_box(),
+  }
 }

@@ -1,0 +1,53 @@
+// A puzzle that's fit to offer. The page only plays Tangles, and these are the only ways to make
+// one.
+import ./antler { Antler }
+import ./limb { millimeter }
+import ./pair { Pair }
+import ./pose { Pose }
+import ./route { Route }
+
+// An escape keeps the antlers this far apart, all the way.
+pub const comfortable_gap = 4 * millimeter
+
+// What a search proposes, or what was saved. Nothing in it has been checked. `easing` measures how
+// hard it is, in millimeters.
+pub data Draft { season: Int, loose: Antler, fixed: Antler, easing: Int, escape: List<Pose> }
+
+pub fn Draft.pair(self) -> Pair { Pair { fixed: @fixed.limbs(), loose: @loose.limbs() } }
+
+pub type Tangle { pub readonly draft: Draft, pub readonly escape: Route }
+  // The escape is for these very antlers, is comfortable, and takes them from locked to free.
+  claim @escape.pair == @draft.pair() and @escape.poses == @draft.escape
+  claim @escape.gap >= 40
+  claim not @escape.pair.is_free(@escape.start()) and @escape.pair.is_free(@escape.end())
+
+// It's none unless the draft's escape holds up.
+pub fn Tangle.of(draft: Draft) -> Tangle? {
+  claim if result is some(tangle) { tangle.draft == draft }
+
+  escape = try Route.through(draft.pair(), draft.escape, comfortable_gap)
+  if escape.pair.is_free(escape.start()) or not escape.pair.is_free(escape.end()) { return none }
+  Tangle { draft, escape }
+}
+
+// It's none unless the draft is also these same antlers a season on, and is harder.
+pub fn Tangle.followed_by(self, draft: Draft) -> Tangle? {
+  claim if result is some(next) {
+    next.draft.season == @draft.season + 1
+      and next.draft.easing > @draft.easing
+      and keeps_and_adds(@draft.loose, next.draft.loose)
+      and keeps_and_adds(@draft.fixed, next.draft.fixed)
+  }
+
+  if draft.season <= @draft.season or draft.season - 1 != @draft.season { return none }
+  if draft.easing <= @draft.easing { return none }
+  if not draft.loose.has_grown_from(@draft.loose) or not draft.fixed.has_grown_from(@draft.fixed) {
+    return none
+  }
+
+  Tangle.of(draft)
+}
+
+spec fn keeps_and_adds(before: Antler, after: Antler) -> Bool {
+  after.tines.size > before.tines.size and every i, tine in before.tines { after.tines[i] == tine }
+}
