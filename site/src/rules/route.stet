@@ -1,7 +1,7 @@
 // A movement of the loose antler. The player's own trail, the escape that the page finds and the
 // replay are all Routes, so none of them can take one antler through the other.
 import ./limb { Thickness }
-import ./pair { Pair, is_clear_step, skin }
+import ./pair { Pair, is_clear_step, most_step_turn, skin }
 import ./pose { Pose }
 
 pub type Route {
@@ -50,6 +50,25 @@ pub fn Route.step_to(edit self, pose: Pose) -> Bool {
 
   if not @pair.allows(@end(), pose, @gap) { return false }
   @poses.push(pose)
+  true
+}
+
+// Goes straight to a pose, in steps of about this length. If any is blocked, it takes none of them.
+pub fn Route.glide_to(edit self, pose: Pose, stride: F64 = 80.0) -> Bool {
+  claim @pair == old @pair and @gap == old @gap
+
+  (from, size) = (@end(), @poses.size)
+  by_turn = (pose.turn - from.turn).abs().ceil_div(most_step_turn - 1)
+  steps = max((from.distance_to(pose) / stride).ceil().to_int_clamped(1, 100_000), by_turn)
+  for step in 1..=steps {
+    invariant @poses.size >= size
+
+    if not @step_to(from.toward(pose, F64(step) / F64(steps))) {
+      @poses.truncate(size)
+      return false
+    }
+  }
+
   true
 }
 
