@@ -13,7 +13,7 @@ pub const side = 64
 pub const cell = 30
 
 pub const slices = 128
-const degrees_per_slice = -0.6
+const degrees_per_slice = -0.75
 
 pub data Spot { slice: Int, row: Int, column: Int }
 

@@ -80,16 +80,23 @@ fn swing_between(from: Spot, slice: Int) -> List<Spot> {
   })
 }
 
-// Whether sliding, with no twist, leaves the antler short of the chart's edge.
-pub fn needs_twisting(open: Spots) -> Bool {
+// About how wide the reachable part of the chart is, added up over the slices.
+pub fn room(open: Spots) -> F64 {
+  var total = 0.0
+  for slice in reachable(open).rows[..slices / 2 * side].chunks(side) {
+    total += F64(slice.sum(row => row.count_ones())).sqrt()
+  }
+
+  total
+}
+
+fn reachable(open: Spots) -> Spots {
   var reached = Spots.none()
   reached.rows[locked.slice * side + locked.row] = u64(1) <<% locked.column
   loop {
-    further = eased(reached, open)
-    if further == reached or not further.has(locked) { break }
+    var further = eased(reached, open)
+    swing(edit further, open)
+    if further == reached { return reached }
     reached = further
   }
-
-  rows = reached.rows[locked.slice * side..(locked.slice + 1) * side]
-  rows[0] == 0 and rows[side - 1] == 0 and rows.all(row => row & 1 == 0 and row >> (side - 1) == 0)
 }

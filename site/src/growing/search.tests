@@ -44,12 +44,11 @@ test "the way goes through open spots, one at a time" (doors: List<u8>) {
   expect eased_cells == search.easing()
 }
 
-test "twisting is needed only if the antler is walled in on every side" {
-  var open = Spots.none()
-  for row in 20..40 { open.rows[locked.slice * side + row] = 0x00ff_ffff_ffff_ff00 }
-  expect needs_twisting(open)
-  open.rows[locked.slice * side + 25] |= 0xff
-  expect not needs_twisting(open)
+test "only what can be reached counts as room" {
+  var open = all_open()
+  expect room(open) == 64.0 * 64.0
+  add_wall(edit open, 10, -1)
+  expect room(open) == 64.0 * 10.0
 }
 
 test "the chart agrees with measuring" {

@@ -32,10 +32,10 @@ fn either_way(edit rng: Rng) -> F64 {
 pub fn beam(edit rng: Rng, side: Side) -> Antler {
   shoot = Shoot {
     root: Vector { x: -1150.0 * side.facing, y: 2350.0 },
-    heading: -pi / 2.0 - side.facing * angle_between(edit rng, 46.0, 54.0),
-    length: between(edit rng, 6000.0, 6500.0),
+    heading: -pi / 2.0 - side.facing * angle_between(edit rng, 54.0, 62.0),
+    length: between(edit rng, 6300.0, 6800.0),
     radius: 150.0,
-    bend: side.facing * angle_between(edit rng, 72.0, 92.0),
+    bend: side.facing * angle_between(edit rng, 82.0, 100.0),
     hook: side.facing * angle_between(edit rng, 0.0, 35.0),
     wave: 0.09,
     phase: between(edit rng, 0.0, tau),
@@ -52,7 +52,7 @@ pub fn prong(edit rng: Rng, antler: Antler, side: Side, lane: Int, season: Int) 
 
   // It stops short of the other beam, which leans about as far the other way.
   lean = outward.unit().x.abs().asin()
-  span = lean + min(0.65, lean - 600.0 / radius) * between(edit rng, 0.75, 1.0)
+  span = lean + min(0.9, lean - 600.0 / radius) * between(edit rng, 0.85, 1.0)
   shoot = Shoot {
     root,
     heading: outward.angle() + side.facing * pi / 2.0,
@@ -60,7 +60,7 @@ pub fn prong(edit rng: Rng, antler: Antler, side: Side, lane: Int, season: Int) 
     radius: 98.0 - 4.0 * F64(lane),
     bend: side.facing * span,
     flare: -side.facing * 0.5,
-    hook: -side.facing * angle_between(edit rng, 10.0, 65.0),
+    hook: side.facing * angle_between(edit rng, 0.0, 45.0),
     wave: 0.1,
     phase: between(edit rng, 0.0, tau),
   }
@@ -90,8 +90,8 @@ pub fn crown_tine(edit rng: Rng, antler: Antler, season: Int) -> Tine? {
 
   tine = try tine_with_room(antler, shoot, season)
   point = tine.point().center()
-  is_outward = point.y < -2500.0 or (point.x.abs() > 2700.0 and point.x * shoot.root.x > 0.0)
-  if is_outward and point.x.abs() < 3900.0 and -4100.0 < point.y < 900.0 { tine } else { none }
+  is_outward = point.y < -2900.0 or (point.x.abs() > 3100.0 and point.x * shoot.root.x > 0.0)
+  if is_outward and point.x.abs() < 4300.0 and -4100.0 < point.y < 900.0 { tine } else { none }
 }
 
 // A barb for each antler, which would catch on each other if the loose one were at this pose.
@@ -104,7 +104,7 @@ pub fn barbs(
 ) -> (Tine, Tine)? {
   away = either_way(edit rng)
   var shoot = try branch(edit rng, loose, away * angle_between(edit rng, 60.0, 105.0))
-  shoot.length = between(edit rng, 280.0, 640.0)
+  shoot.length = between(edit rng, 260.0, 580.0)
   shoot.radius = min(shoot.radius, 62.0)
   shoot.bend = -away * angle_between(edit rng, -20.0, 55.0)
 
@@ -123,7 +123,7 @@ fn barb_toward(edit rng: Rng, antler: Antler, target: Vector, season: Int) -> Ti
   shoot = Shoot {
     root: parent.center_at(share),
     heading: reach.angle() - bend / 2.0,
-    length: max(reach.length() + between(edit rng, 20.0, 280.0), 280.0),
+    length: max(reach.length() + between(edit rng, 0.0, 230.0), 280.0),
     radius: min(parent.radius_at(share), 62.0),
     bend,
   }

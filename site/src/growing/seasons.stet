@@ -1,0 +1,143 @@
+// Grows a pair of antlers a season at a time. This runs as Wasm, in a worker.
+import random { Rng }
+import ./sliding
+import ./sprouts { Side }
+import ./thicket { Growth, Thicket }
+import ../rules/antler { Antler, Tine }
+import ../rules/pose { Pose }
+import ../rules/tangle { Draft }
+
+// Prongs fill the lanes below this one in the first season. It gets its own a little later.
+const top_lane = 4
+
+// How much more easing each season aims to need, and the least that will do, in millimeters.
+const aimed_rise = 21
+const least_rise = 3
+
+// How many pairs of barbs are charted before the best so far is taken, and before giving up.
+const usual_tries = 90
+const most_tries = 1350
+
+export fn first_season(seed: Int) -> Draft {
+  var rng = random.new(seed)
+  loop {
+    draft = try_first_season(edit rng) else continue
+    if not sliding.can_slide_free(draft.pair(), draft.escape[0]) { return draft }
+  }
+}
+
+fn try_first_season(edit rng: Rng) -> Draft? {
+  var thicket = Thicket.of(sprouts.beam(edit rng, :left), sprouts.beam(edit rng, :right))
+  for lane in 0..top_lane { thicket = try with_prong(edit rng, thicket, lane, 1) }
+  thicket = with_crown(edit rng, with_crown(edit rng, thicket, 1), 1)
+  with_barbs(edit rng, thicket, 1, 0, usual_tries)
+}
+
+// It's none if no way was found to make the tangle harder, so that the antlers are full grown.
+export fn next_season(last: Draft, seed: Int) -> Draft? {
+  var rng = random.new(seed)
+  season = last.season + 1
+  var thicket = Thicket.of(last.loose, last.fixed)
+  if season <= 3 {
+    thicket = with_prong(edit rng, thicket, top_lane, season) else thicket
+  }
+
+  with_barbs(edit rng, with_crown(edit rng, thicket, season), season, last.easing, most_tries)
+}
+
+fn with_prong(edit rng: Rng, thicket: Thicket, lane: Int, season: Int) -> Thicket? {
+  side = if lane % 2 == 0 { Side.left } else { Side.right }
+  antler = thicket.antler(side)
+  for _ in 0..12 {
+    prong = sprouts.prong(edit rng, antler, side, lane, season)
+    if not sprouts.has_room(antler, prong) { continue }
+    growth = if side == :left { Growth { loose: [prong] } } else { Growth { fixed: [prong] } }
+    if thicket.with_growth(growth) is some(grown) { return grown }
+  }
+
+  none
+}
+
+// Adds a crown tine to each antler, if there's room. These are for looks.
+fn with_crown(edit rng: Rng, thicket: Thicket, season: Int) -> Thicket {
+  growth = Growth {
+    loose: crown_tines(edit rng, thicket.loose, season),
+    fixed: crown_tines(edit rng, thicket.fixed, season),
+  }
+
+  thicket.with_growth(growth) else thicket
+}
+
+fn crown_tines(edit rng: Rng, antler: Antler, season: Int) -> List<Tine> {
+  for _ in 0..200 {
+    if sprouts.crown_tine(edit rng, antler, season) is some(tine) { return [tine] }
+  }
+
+  []
+}
+
+data Candidate { thicket: Thicket, merit: F64 }
+
+// Tries pairs of barbs that get in the way of the easiest escape, and keeps the best.
+fn with_barbs(
+  edit rng: Rng,
+  thicket: Thicket,
+  season: Int,
+  last_easing: Int,
+  tries: Int,
+) -> Draft? {
+  way = try thicket.easiest_way()
+  room_before = thicket.room()
+  var candidates = List<Candidate>()
+  for tried in 1..=tries {
+    if thicket.with_growth(try barbs_across(edit rng, thicket, way, season)) is some(grown) {
+      rise = (try grown.easing()) - last_easing
+      if rise >= least_rise and both_grew(grown, season) {
+        candidates.push(Candidate {
+          thicket: grown,
+          merit: merit(rise, grown.room() / room_before),
+        })
+      }
+    }
+
+    if tried % usual_tries == 0 and best_draft(edit candidates, season) is some(draft) {
+      return draft
+    }
+  }
+
+  none
+}
+
+fn both_grew(thicket: Thicket, season: Int) -> Bool {
+  Side.all.all(side => thicket.antler(side).tines.any(tine => tine.season == season))
+}
+
+fn merit(rise: Int, share_of_room_left: F64) -> F64 {
+  share_of_room_left - 0.3 * F64((rise - aimed_rise).abs()) / F64(aimed_rise)
+}
+
+fn barbs_across(edit rng: Rng, thicket: Thicket, way: [Pose], season: Int) -> Growth? {
+  for _ in 0..5000 {
+    pose = try rng.choice(way)
+    if sprouts.barbs(edit rng, thicket.loose, thicket.fixed, pose, season) is some((loose, fixed)) {
+      // A single barb can catch on older ones, and uses up less room than a pair.
+      return match if season == 1 { 0 } else { rng.below(6) } {
+        1 => Growth { loose: [loose] }
+        2 => Growth { fixed: [fixed] }
+        else => Growth { loose: [loose], fixed: [fixed] }
+      }
+    }
+  }
+
+  none
+}
+
+// Uses up candidates, from the best down, until one has an escape that holds.
+fn best_draft(edit candidates: List<Candidate>, season: Int) -> Draft? {
+  candidates.sort_with((one, other) => one.merit < other.merit)
+  while candidates.pop() is some(candidate) {
+    if candidate.thicket.draft(season) is some(draft) { return draft }
+  }
+
+  none
+}
