@@ -13,6 +13,9 @@ import ../rules/vector { Vector }
 
 pub const hinge = Vector { x: 0.0, y: 2300.0 }
 
+// Where the left antler joins its stag's head.
+pub const burr = Vector { x: -1150.0, y: 2350.0 }
+
 // The loose antler is on the left, and so faces right.
 pub table Side | facing: F64 {
   left         | 1.0
@@ -31,7 +34,7 @@ fn either_way(edit rng: Rng) -> F64 {
 
 pub fn beam(edit rng: Rng, side: Side) -> Antler {
   shoot = Shoot {
-    root: Vector { x: -1150.0 * side.facing, y: 2350.0 },
+    root: Vector { x: burr.x * side.facing, y: burr.y },
     heading: -pi / 2.0 - side.facing * angle_between(edit rng, 54.0, 62.0),
     length: between(edit rng, 6300.0, 6800.0),
     radius: 150.0,

@@ -5,7 +5,7 @@ import ./sprouts { Side, hinge }
 import ../rules/antler { Antler, Tine }
 import ../rules/limb { millimeter }
 import ../rules/pair { Pair }
-import ../rules/pose { Pose }
+import ../rules/pose { Pose, at_rest }
 import ../rules/route { Route }
 import ../rules/smoothing { smoothed }
 import ../rules/tangle { Draft, comfortable_gap }
@@ -15,8 +15,6 @@ import ../rules/tangle { Draft, comfortable_gap }
 // coarseness.
 const tight_margin = -5.0
 const roomy_margin = F64(comfortable_gap) + 14.0
-
-const at_rest = Pose { x: 0, y: 0, turn: 0 }
 
 // New tines for each antler.
 pub data Growth { loose: List<Tine> = [], fixed: List<Tine> = [] }

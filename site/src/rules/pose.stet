@@ -12,6 +12,9 @@ pub type Turn = Int where -most_turn <= it <= most_turn
 // Where the loose antler's center is, and how far the antler is turned about that.
 pub data Pose { x: Length, y: Length, turn: Turn }
 
+// Antlers are grown as they are when locked, so that this is where a tangle starts.
+pub const at_rest = Pose { x: 0, y: 0, turn: 0 }
+
 pub fn Pose.at(center: Vector, radians: F64) -> Pose {
   turn = (radians.to_degrees() * F64(degree)).round().to_int_clamped(-most_turn, most_turn)
   Pose { x: nearest_length(center.x), y: nearest_length(center.y), turn }
