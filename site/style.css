@@ -33,6 +33,10 @@ body { margin: 0 }
 
 .stage { display: block; width: 100%; height: 100%; max-width: none }
 
+.stage { user-select: none; -webkit-user-select: none }
+.stage.playing { cursor: grab; touch-action: none }
+.stage.held { cursor: grabbing }
+
 .zenith { stop-color: var(--zenith) }
 .dusk { stop-color: var(--dusk) }
 .horizon { stop-color: var(--horizon) }
@@ -56,3 +60,12 @@ body { margin: 0 }
 .stag .nose { fill: #211519 }
 .stag .white { fill: #f6efe2 }
 .stag .line { fill: none; stroke: #211519; stroke-width: 3.5; stroke-linecap: round }
+
+.contact { fill: #ff5d3a; fill-opacity: 0.35; stroke: #ffb08f; stroke-width: 16 }
+
+.knob { cursor: ew-resize; fill: none; stroke: var(--gold); stroke-linecap: round; stroke-linejoin: round }
+.knob .track { stroke-width: 30; stroke-dasharray: 0 80 }
+.knob .arrow { stroke-width: 34 }
+.knob circle { fill: var(--gold); stroke-width: 220; stroke-opacity: 0.14 }
+.knob:hover circle { stroke-opacity: 0.3 }
+.knob text { fill: #2a1c08; stroke: none; font-size: 190px; font-weight: 700; text-anchor: middle }

@@ -1,24 +1,69 @@
-// Which tangle is being played.
+// Which tangle is being played, and how far the player has got with it.
+import json { Json }
+import storage
 import worker
 import ./growing/seasons
-import ./rules/tangle { Tangle }
+import ./play/push { Push }
+import ./rules/pair { skin }
+import ./rules/pose { at_rest }
+import ./rules/route { Route }
+import ./rules/tangle { Draft, Tangle }
 
+pub type Phase = growing | locked | free
+
+pub var phase = Phase.growing
 pub var tangle: Tangle? = none
+
+// Every pose that the loose antler has had in this try. It's only ever moved by adding to this.
+pub var trail: Route? = none
 
 // True if the search couldn't be started, as when its script didn't load.
 pub var has_failed = false
+
+pub live pose = @trail?.end() else at_rest
+
+data Saved { draft: Draft? = none }
+Saved is Json
+
+live saved = storage.slot("antlers", Saved {})
+
+// What was saved is checked like any other draft, since anything may have written it.
+task resume {
+  if @saved.value.draft is some(draft) and Tangle.of(draft) is some(checked) {
+    offer(checked)
+  } else {
+    start_new_pair()
+  }
+}
 
 pub action start_new_pair() {
   restart if running
 
   @has_failed = false
+  @phase = :growing
   seed = Random.below(1_000_000_000)
   draft = await worker.run(() => seasons.first_season(seed)) else {
     @has_failed = true
     return
   }
 
-  @tangle = Tangle.of(draft) else panic("the search only proposes escapes that it has checked")
+  offer(Tangle.of(draft) else panic("the search only proposes escapes that it has checked"))
 }
 
-task begin { start_new_pair() }
+fn offer(next: Tangle) {
+  @saved.set(Saved { draft: next.draft })
+  @tangle = next
+  @trail = Route.starting_at(next.escape.pair, next.escape.start(), skin)
+  @phase = :locked
+}
+
+// Takes one short step. Returns false if the antler didn't move.
+pub fn step(wanted: Push) -> Bool {
+  if @phase != :locked { return false }
+  if edit @trail is some(trail) and push.step(edit trail, wanted) {
+    if trail.pair.is_free(trail.end()) { @phase = :free }
+    return true
+  }
+
+  false
+}

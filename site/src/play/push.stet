@@ -19,17 +19,25 @@ const most_give = 55.0
 // A slide, and a twist in radians about a place on the field.
 pub data Push { slide: Vector = Vector {}, twist: F64 = 0.0, pivot: Vector = Vector {} }
 
+// As much of the push as one step can take.
+pub fn Push.first_step(self) -> Push {
+  Push {
+    ..self,
+    slide: @slide.limited_to(longest_slide),
+    twist: @twist.clamp(-widest_twist, widest_twist),
+  }
+}
+
 // Takes one short step toward where a push leads. Returns false if the antler is there, or is
 // stuck.
 pub fn step(edit trail: Route, push: Push) -> Bool {
   from = trail.end()
   walls = walls_near(trail.pair, from)
-  slide = push.slide.unit() * min(push.slide.length(), longest_slide)
-  twist = push.twist.clamp(-widest_twist, widest_twist)
+  Push { slide, twist, pivot } = push.first_step()
 
   // A twist that's jammed mustn't stop a slide, so the last tries leave it out.
   for (slide_share, twist_share) in [(1.0, 1.0), (0.5, 0.3), (1.0, 0.0), (0.3, 0.0)] {
-    attempt = Push { slide: slide * slide_share, twist: twist * twist_share, pivot: push.pivot }
+    attempt = Push { slide: slide * slide_share, twist: twist * twist_share, pivot }
     to = pushed(from, try_slipping(attempt, walls) else continue)
     if from.distance_to(to) >= 2.0 and trail.step_to(to) { return true }
   }

@@ -1,13 +1,16 @@
+import json { Json }
 import ./limb { Disc, Limb }
 
 // A chain of limbs from a root to a point, and the season in which it grew.
 pub data Tine { season: Int, limbs: List<Limb> } where limbs.size > 0
+pub Tine is Json
 
 pub fn Tine.root(self) -> Disc { @limbs[0].base }
 pub fn Tine.point(self) -> Disc { @limbs[@limbs.size - 1].tip }
 
 // The first tine is the main beam, from which the others branch.
 pub data Antler { tines: List<Tine> } where tines.size > 0
+pub Antler is Json
 
 pub fn Antler.limbs(self) -> List<Limb> {
   // No tine is left out, so every one of them is solid.

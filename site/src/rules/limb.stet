@@ -1,5 +1,6 @@
 // The pieces that antlers are made of. Lengths are whole tenths of a millimeter, so that the rules
 // about them can be exact.
+import json { Json }
 import ./vector { Vector }
 
 pub const millimeter = 10
@@ -13,6 +14,7 @@ pub type Thickness = Int where 0 <= it <= 1000
 pub fn nearest_length(exact: F64) -> Length { exact.round().to_int_clamped(-longest, longest) }
 
 pub data Disc { x: Length, y: Length, radius: Thickness }
+pub Disc is Json
 
 pub fn Disc.at(center: Vector, radius: Thickness) -> Disc {
   Disc { x: nearest_length(center.x), y: nearest_length(center.y), radius }
@@ -23,6 +25,7 @@ pub fn Disc.center(self) -> Vector { Vector { x: F64(@x), y: F64(@y) } }
 // A straight, tapering piece of antler. It's all that a disc covers as it slides from the base to
 // the tip, changing its radius evenly on the way.
 pub data Limb { base: Disc, tip: Disc }
+pub Limb is Json
 
 // Where two limbs come closest. `direction` has length one, and points from the first to the
 // second.

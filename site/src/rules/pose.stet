@@ -1,3 +1,4 @@
+import json { Json }
 import ./limb { Disc, Length, Limb, nearest_length }
 import ./vector { Vector }
 
@@ -11,6 +12,7 @@ pub type Turn = Int where -most_turn <= it <= most_turn
 
 // Where the loose antler's center is, and how far the antler is turned about that.
 pub data Pose { x: Length, y: Length, turn: Turn }
+pub Pose is Json
 
 // Antlers are grown as they are when locked, so that this is where a tangle starts.
 pub const at_rest = Pose { x: 0, y: 0, turn: 0 }

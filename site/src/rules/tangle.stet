@@ -1,5 +1,6 @@
 // A puzzle that's fit to offer. The page only plays Tangles, and these are the only ways to make
 // one.
+import json { Json }
 import ./antler { Antler }
 import ./limb { millimeter }
 import ./pair { Pair }
@@ -12,6 +13,7 @@ pub const comfortable_gap = 4 * millimeter
 // What a search proposes, or what was saved. Nothing in it has been checked. `easing` measures how
 // hard it is, in millimeters.
 pub data Draft { season: Int, loose: Antler, fixed: Antler, easing: Int, escape: List<Pose> }
+pub Draft is Json
 
 pub fn Draft.pair(self) -> Pair { Pair { fixed: @fixed.limbs(), loose: @loose.limbs() } }
 

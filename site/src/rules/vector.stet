@@ -20,3 +20,7 @@ pub fn Vector.unit(self) -> Vector {
   length = @length()
   if length == 0.0 { self } else { self / length }
 }
+
+pub fn Vector.limited_to(self, length: F64) -> Vector {
+  if @length() <= length { self } else { @unit() * length }
+}

@@ -3,7 +3,8 @@ import ../rules/antler { Antler }
 
 // The tines that grew in `season` are picked out, unless that's the first.
 pub view AntlerShape(antler: Antler, season: Int) {
-  live older = antler.tines.filter(tine => season == 1 or tine.season < season).flat_map(tine => tine.limbs)
+  live older =
+    antler.tines.filter(tine => season == 1 or tine.season < season).flat_map(tine => tine.limbs)
   live newest = antler.tines.filter(tine => season > 1 and tine.season == season)
 
   for i, tine in @newest key i {

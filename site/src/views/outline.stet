@@ -22,7 +22,9 @@ fn limb_outline(limb: Limb) -> Text {
     + " L {edge(base, right)} {arc(base, -forward)} {arc(base, left)} Z"
 }
 
-fn edge(disc: Disc, direction: Vector) -> Text { coordinates(disc.center() + direction * F64(disc.radius)) }
+fn edge(disc: Disc, direction: Vector) -> Text {
+  coordinates(disc.center() + direction * F64(disc.radius))
+}
 
 fn arc(disc: Disc, direction: Vector) -> Text {
   "A {disc.radius} {disc.radius} 0 0 1 {edge(disc, direction)}"

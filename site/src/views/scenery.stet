@@ -10,7 +10,9 @@ fn treeline(seed: Int, ground: Int, height: Int) -> Text {
     // The trees are lower in the middle, to leave the sky clear behind the antlers.
     tall = height * rng.between(60, 100) / 100 * (3000 + min(x.abs(), 7000)) / 10_000
     wide = 150 + tall / 6
-    for (across, up) in [(0, 0), (5, 3), (3, 3), (8, 6), (6, 6), (10, 10), (14, 6), (12, 6), (17, 3), (15, 3), (20, 0)] {
+    for (across, up) in [
+      (0, 0), (5, 3), (3, 3), (8, 6), (6, 6), (10, 10), (14, 6), (12, 6), (17, 3), (15, 3), (20, 0),
+    ] {
       path.add(" L {x + wide * across / 10} {ground - tall * up / 10}")
     }
 

@@ -1,19 +1,80 @@
 import ./antlers { AntlerShape }
-import ./outline { placement }
+import ./outline { coordinates, placement }
 import ./scenery { Mist, Scenery }
 import ./stags { Stag }
+import ../camera { knob }
 import ../game
+import ../play/push { contacts }
 import ../rules/pose { at_rest }
+import ../rules/vector { Vector }
+import ../steering
+
+const knob_reach = 560.0
+
+fn place_of(event: PointerEvent) -> Vector {
+  camera.frame.place_under(
+    Vector { x: event.x, y: event.y },
+    Vector { x: event.width, y: event.height },
+  )
+}
+
+fn press(event: PointerEvent) {
+  if event.button != 0 { return }
+  place = place_of(event)
+  steering.press(event.id, place, (place - game.pose.locate(knob)).length() < knob_reach)
+}
+
+fn turn_wheel(event: PointerEvent) {
+  // With Ctrl, it's the browser's zoom.
+  if game.phase != :locked or event.ctrl { return }
+  event.prevent_default()
+  steering.twist_by(event.dy * -0.0005)
+}
 
 pub view Stage() {
-  <svg class="stage" viewBox="-4600 -4400 9200 8800" role="img" aria-label="Two stags with locked antlers">
+  live is_free = game.phase == :free
+
+  <svg
+    class="stage"
+    class.playing={game.phase == :locked}
+    class.held={steering.hand.is_holding()}
+    viewBox={camera.frame.view_box()}
+    role="img"
+    aria-label={
+      if @is_free { "Two stags whose antlers are free" } else { "Two stags with locked antlers" }
+    }
+    on.pointerdown={press(event)}
+    on.pointermove={steering.move(event.id, place_of(event))}
+    on.pointerup={steering.lift(event.id)}
+    on.pointercancel={steering.lift(event.id)}
+    on.wheel={turn_wheel(event)}
+  >
     <Scenery/>
-    <g class="fixed stag" transform="scale(-1 1)"><Stag pose={at_rest} is_happy={false}/></g>
-    <g class="loose stag"><Stag pose={at_rest} is_happy={false}/></g>
+    <g class="fixed stag" transform="scale(-1 1)"><Stag pose={at_rest} is_happy={@is_free}/></g>
+    <g class="loose stag"><Stag pose={game.pose} is_happy={@is_free}/></g>
     <Mist/>
     if game.tangle is some(tangle) {
-      <g class="fixed antler"><AntlerShape antler={tangle.draft.fixed} season={tangle.draft.season}/></g>
-      <g class="loose antler" transform={placement(at_rest)}><AntlerShape antler={tangle.draft.loose} season={tangle.draft.season}/></g>
+      <g class="fixed antler">
+        <AntlerShape antler={tangle.draft.fixed} season={tangle.draft.season}/>
+      </g>
+      <g class="loose antler" transform={placement(game.pose)}>
+        <AntlerShape antler={tangle.draft.loose} season={tangle.draft.season}/>
+        if game.phase == :locked { <Knob/> }
+      </g>
+      if game.phase == :locked {
+        for i, place in contacts(tangle.escape.pair, game.pose) key i {
+          <circle class="contact" cx={place.x.round()} cy={place.y.round()} r="85"/>
+        }
+      }
     }
   </svg>
+}
+
+view Knob() {
+  <g class="knob" transform="translate({coordinates(knob)}) rotate(-6)">
+    <path class="track" d="M -1000 86 A 5900 5900 0 0 1 1000 86"/>
+    <path class="arrow" d="M -880 -70 L -1040 92 L -830 200 M 880 -70 L 1040 92 L 830 200"/>
+    <circle r="330"/>
+    <text y="62">"twist"</text>
+  </g>
 }

@@ -21,14 +21,17 @@ pub view Stag(pose: Pose, is_happy: Bool) {
       <path class="pale" d="M -42 32 C -60 26 -84 34 -98 50 C -76 55 -54 50 -42 40 Z"/>
     </g>
     <path class="coat" d={skull}/>
-    <path class="pale" d="M 133 77 C 129 87 118 90 106 88 C 82 86 60 92 36 96 C 60 80 96 66 112 56 C 116 68 122 75 133 77 Z"/>
+    <path
+      class="pale"
+      d="M 133 77 C 129 87 118 90 106 88 C 82 86 60 92 36 96 C 60 80 96 66 112 56 C 116 68 122 75 133 77 Z"
+    />
     <path class="nose" d="M 122 48 C 140 52 145 68 134 77 C 124 74 116 62 122 48 Z"/>
     if is_happy {
       <path class="line" d="M 28 38 Q 42 26 54 42 M 128 81 Q 106 84 94 72"/>
     } else {
       <ellipse class="white" cx="41" cy="37" rx="12.5" ry="10"/>
       <circle class="nose" cx="42" cy="33" r="6.5"/>
-      <path class="line" d="M 25 24 Q 38 22 48 16 M 128 81 Q 112 77 100 81"/>
+      <path class="line" d="M 20 31 Q 32 25 37 12 M 128 81 Q 112 77 100 81"/>
     }
   </g>
 }

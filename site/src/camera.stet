@@ -1,0 +1,35 @@
+// What part of the field the stage shows.
+import ./animation { next_frame }
+import ./game
+import ./play/frame { Frame }
+import ./rules/pose { Pose }
+import ./rules/tangle { Tangle }
+import ./rules/vector { Vector }
+import ./steering
+
+// The point of the loose antler's plane at which the knob for twisting it is drawn.
+pub const knob = Vector { x: -650.0, y: -3550.0 }
+
+// This holds the stags' heads and a young pair of antlers.
+const home = Frame { from: Vector { x: -3700.0, y: -4100.0 }, to: Vector { x: 3700.0, y: 4100.0 } }
+
+pub var frame = home
+
+live wanted = if game.tangle is some(tangle) { frame_for(tangle, game.pose) } else { home }
+
+fn frame_for(tangle: Tangle, pose: Pose) -> Frame {
+  pair = tangle.escape.pair
+  antlers = Frame.around_limbs(pair.fixed + pair.loose + pair.loose.map(limb => pose.place(limb)))
+  home.joined(antlers.padded(200.0)).joined(Frame.around([pose.locate(knob)]).padded(500.0))
+}
+
+// It holds still during a drag, so that the field doesn't slip from under the pointer.
+task follow {
+  run while not steering.hand.is_holding() and not @frame.is_near(@wanted)
+
+  var last_frame: F64? = none
+  loop {
+    seconds = await next_frame(edit last_frame)
+    @frame = @frame.toward(@wanted, 1.0 - (-5.0 * seconds).exp())
+  }
+}

@@ -1,0 +1,50 @@
+import json
+import test_tabs { BrowserTab, css, open_blank_tab, wait }
+import ./rules/helpers { box_draft }
+import ./rules/pose { Pose }
+import ./rules/tangle { Draft }
+
+// Opens the page with this tangle saved in it.
+pub fn open_with(draft: Draft) -> BrowserTab {
+  tab = open_blank_tab()
+  tab.store(:local, "antlers", `{"draft":` + json.encode(draft) + "}")
+  tab.visit("/")
+  wait(1s)
+  tab
+}
+
+// The bar in its box is small enough to work out by hand.
+pub fn open_box() -> BrowserTab { open_with(box_draft()) }
+
+pub fn numbers_in(text: Str) -> List<F64> {
+  text.replace("(", " ").replace(")", " ").words().list().filter_map(word => word.to_float())
+}
+
+// The pose at which a group is drawn.
+pub fn pose_of(tab: BrowserTab, selector: Str = ".loose.antler") -> Pose {
+  transform = tab.attribute(css(selector), "transform") else panic("it has no transform")
+  [x, y, degrees] = numbers_in(transform)[..] else panic("the transform has another form")
+  Pose {
+    x: x.to_int_clamped(),
+    y: y.to_int_clamped(),
+    turn: (degrees * 100.0).round().to_int_clamped(),
+  }
+}
+
+pub fn point_at(tab: BrowserTab, x: F64, y: F64) { tab.point_at(css(".stage"), x, y) }
+
+// Drags the antler by this much, in one move of the pointer.
+pub fn drag_by(tab: BrowserTab, x: F64, y: F64) {
+  point_at(tab, 0.0, 1500.0)
+  tab.pointer_down()
+  point_at(tab, x, 1500.0 + y)
+  wait(600ms)
+  tab.pointer_up()
+}
+
+pub fn hold_key(tab: BrowserTab, key: Str, time: Duration) {
+  tab.key_down(key)
+  wait(time)
+  tab.key_up(key)
+  wait(200ms)
+}

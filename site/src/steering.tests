@@ -1,0 +1,85 @@
+import test_tabs { css, wait }
+import ./helpers { drag_by, hold_key, open_box, point_at, pose_of }
+import ./rules/pose { at_rest }
+
+with test_tabs
+
+test "a drag slides the antler by as much as the pointer moves" {
+  tab = open_box()
+  drag_by(tab, 150.0, -400.0)
+  expect pose_of(tab).x is 135..=165 and pose_of(tab).y is -415..=-385 and pose_of(tab).turn == 0
+  expect tab.count(css(".contact")) == 0
+}
+
+test "a flick right across the stage stops at the wall, and shows where it's touching" {
+  tab = open_box()
+  drag_by(tab, 3500.0, 0.0)
+  expect pose_of(tab).x is 229..=236
+  expect tab.count(css(".contact")) == 1
+  expect tab.attribute(css(".contact"), "cx") is some(x)
+    and (x.to_float() else 0.0).is_near(965.0, 10.0)
+}
+
+test "the antler stays put once it's let go" {
+  tab = open_box()
+  drag_by(tab, 0.0, 300.0)
+  resting = pose_of(tab)
+  point_at(tab, -2000.0, -2000.0)
+  wait(1s)
+  expect pose_of(tab) == resting
+}
+
+// The knob is at (-650, -3550) and the hinge at (0, 2300), so it starts 6.3 degrees left of
+// upright.
+test "dragging the knob twists the antler" {
+  tab = open_box()
+  point_at(tab, -650.0, -3550.0)
+  tab.pointer_down()
+  point_at(tab, -1100.0, -3550.0)
+  wait(500ms)
+  tab.pointer_up()
+  expect pose_of(tab).turn is -460..=-400
+}
+
+test "the wheel twists the antler, each way" {
+  tab = open_box()
+  tab.scroll_by(css(".stage"), 0.0, 100.0)
+  wait(500ms)
+  expect pose_of(tab).turn is -295..=-275
+  tab.scroll_by(css(".stage"), 0.0, -200.0)
+  wait(500ms)
+  expect pose_of(tab).turn is 275..=295
+}
+
+test "two fingers twist it, and a touch that's interrupted lets go" {
+  tab = open_box()
+  tab.finger_down(css(".stage"), -1000.0, 0.0, finger: 1)
+  tab.finger_down(css(".stage"), 1000.0, 0.0, finger: 2)
+  tab.finger_move(css(".stage"), -1000.0, -364.0, finger: 1)
+  tab.finger_move(css(".stage"), 1000.0, 364.0, finger: 2)
+  wait(500ms)
+  expect pose_of(tab).turn is 1900..=2100 and tab.count(css(".stage.held")) == 1
+  tab.cancel_touch()
+  expect tab.count(css(".stage.held")) == 0
+}
+
+test "each key moves the antler its own way, for as long as it's held" {
+  (key, across, down) = each(("left", -1, 0), ("d", 1, 0), ("w", 0, -1), ("down", 0, 1))
+  tab = open_box()
+  hold_key(tab, key, 200ms)
+  moved = pose_of(tab)
+  expect (moved.x - across * 190).abs() < 25 and (moved.y - down * 190).abs() < 25
+  wait(1s)
+  expect pose_of(tab) == moved
+}
+
+test "Q and E twist it, and the browser's shortcuts don't" {
+  tab = open_box()
+  tab.press("ctrl+e")
+  wait(200ms)
+  expect pose_of(tab) == at_rest
+  hold_key(tab, "q", 100ms)
+  expect pose_of(tab).turn < -200
+  hold_key(tab, "e", 300ms)
+  expect pose_of(tab).turn > 200
+}
