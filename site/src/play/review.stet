@@ -1,0 +1,113 @@
+// Looks back over a solved tangle, to tell the way out from the dead ends.
+import ../rules/pose { Pose }
+import ../rules/route { Route }
+import ../rules/smoothing { smoothed }
+
+// A trail that comes back this near to an earlier pose has gone round in a loop, if nothing is in
+// between.
+const loop_distance = 450.0
+
+// A trail has left the way out once it's this far from it, and found a dead end if it gets this
+// far.
+const astray = 110.0
+const dead_end_distance = 260.0
+
+// `furthest` is the pose on the path that's furthest from the way out.
+pub data DeadEnd { path: List<Pose>, furthest: Pose }
+
+// `visited` has the poses of each try, of which the last is the one that got free.
+pub data Review { visited: List<List<Pose>>, escape: Route, dead_ends: List<DeadEnd> }
+
+pub fn Review.of(trail: Route, abandoned: [List<Pose>]) -> Review {
+  claim result.escape.pair == trail.pair
+  claim result.escape.start() == trail.start() and result.escape.end() == trail.end()
+
+  direct = without_loops(trail)
+  visited = abandoned.map(spaced_out) + [spaced_out(trail.poses)]
+  dead_ends = visited.flat_map(poses => dead_ends_in(poses, direct.poses))
+  Review { visited, escape: smoothed(direct), dead_ends: distinct(dead_ends) }
+}
+
+fn without_loops(trail: Route) -> Route {
+  claim result.pair == trail.pair
+    and result.start() == trail.start()
+    and result.end() == trail.end()
+
+  var direct = Route.starting_at(trail.pair, trail.start(), trail.gap) else return trail
+  var at = 0
+  while at < trail.poses.size - 1 {
+    invariant direct.pair == trail.pair
+
+    at = skip_ahead(edit direct, trail.poses, at) else return trail
+  }
+
+  if direct.start() == trail.start() and direct.end() == trail.end() { direct } else { trail }
+}
+
+// Takes the route from the pose at `at` to the latest one that's near by and in plain reach, and
+// returns which that was.
+fn skip_ahead(edit direct: Route, poses: [Pose], at: Int) -> Int? {
+  claim direct.pair == old direct.pair
+
+  var last_blocked: Pose? = none
+  for later in reverse at + 2..poses.size {
+    if poses[at].distance_to(poses[later]) > loop_distance { continue }
+
+    // A pose that's right beside one that was out of reach isn't worth trying.
+    if last_blocked is some(blocked) and blocked.distance_to(poses[later]) < astray { continue }
+    if direct.glide_to(poses[later]) { return later }
+    last_blocked = poses[later]
+  }
+
+  if direct.step_to(poses[at + 1]) { at + 1 } else { none }
+}
+
+// Leaves out poses that are too close together to tell apart on a map.
+fn spaced_out(poses: List<Pose>) -> List<Pose> {
+  var kept = List<Pose>()
+  for i, pose in poses {
+    is_close = kept.last() is some(last) and last.distance_to(pose) < 15.0
+    if not is_close or i == poses.size - 1 { kept.push(pose) }
+  }
+
+  kept
+}
+
+fn dead_ends_in(poses: [Pose], way_out: [Pose]) -> List<DeadEnd> {
+  distances = poses.map(pose => distance_from(way_out, pose))
+  var found = List<DeadEnd>(), from = 0
+  while from < poses.size {
+    var to = from, furthest = from
+    while to < poses.size and distances[to] > astray {
+      if distances[to] > distances[furthest] { furthest = to }
+      to += 1
+    }
+
+    if distances[furthest] > dead_end_distance {
+      path = poses[max(from - 1, 0)..min(to + 1, poses.size)]
+      found.push(DeadEnd { path, furthest: poses[furthest] })
+    }
+
+    from = to + 1
+  }
+
+  found
+}
+
+fn distance_from(way: [Pose], pose: Pose) -> F64 {
+  var least = F64.infinity()
+  for other in way { least = min(least, other.distance_to(pose)) }
+  least
+}
+
+// Going down the same dead end twice doesn't make two of them.
+fn distinct(dead_ends: [DeadEnd]) -> List<DeadEnd> {
+  var kept = List<DeadEnd>()
+  for dead_end in dead_ends {
+    if kept.all(other => other.furthest.distance_to(dead_end.furthest) > astray) {
+      kept.push(dead_end)
+    }
+  }
+
+  kept
+}
