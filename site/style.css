@@ -69,3 +69,73 @@ body { margin: 0 }
 .knob circle { fill: var(--gold); stroke-width: 220; stroke-opacity: 0.14 }
 .knob:hover circle { stroke-opacity: 0.3 }
 .knob text { fill: #2a1c08; stroke: none; font-size: 190px; font-weight: 700; text-anchor: middle }
+
+.trace { fill: none; stroke: var(--gold); stroke-width: 26; stroke-linecap: round; stroke-dasharray: 0 70 }
+.here { fill: #fff; stroke: var(--gold); stroke-width: 3px; vector-effect: non-scaling-stroke; pointer-events: none }
+
+/* The panel */
+
+aside {
+  display: flex;
+  flex-direction: column;
+  gap: 1.1rem;
+  padding: 1.6rem 1.5rem 1.2rem;
+  overflow-y: auto;
+  outline: none;
+}
+
+aside :is(h1, p, dl, dd, figure) { margin: 0 }
+h1 { font-size: 2.1rem; font-weight: 600; line-height: 1.1 }
+aside .season { margin-top: 0.3rem; color: var(--gold); font: italic 1.15rem var(--font-heading) }
+[role=status] { font-size: 1rem; line-height: 1.5 }
+.faint, figcaption, aside dt { color: var(--faint) }
+
+.controls { display: grid; grid-template-columns: 1fr 1fr; gap: 0.5rem }
+.controls button { min-height: 2.75rem; touch-action: manipulation }
+
+.how { display: grid; grid-template-columns: auto 1fr; gap: 0.6rem 1rem; line-height: 1.5 }
+.how dt { color: var(--gold); font-weight: 600 }
+.how dd { color: var(--faint) }
+.fingers { display: none }
+
+.figures { display: grid; grid-template-columns: repeat(3, auto); justify-content: space-between; gap: 0.5rem }
+.figures dt { font-size: 0.8rem }
+.figures dd { font: 1.6rem var(--font-heading) }
+
+.replay, .dead-ends { display: flex; align-items: center; gap: 0.75rem }
+.replay input { flex: 1; min-width: 0 }
+.dead-ends { flex-wrap: wrap; gap: 0.35rem }
+.dead-ends span { margin-right: 0.3rem }
+.dead-ends [aria-pressed=true] { background: var(--rust); color: #2a0f08 }
+
+/* The map */
+
+.map { display: block; width: 100%; aspect-ratio: 3 / 2; border-radius: 0.6rem; background: #171c36 }
+.map polyline { fill: none; stroke-linecap: round; stroke-linejoin: round; vector-effect: non-scaling-stroke }
+.map .land { fill: #2c3052 }
+.map .visited { stroke: #8e92b8; stroke-width: 1px }
+.map .dead-end { stroke: var(--rust); stroke-width: 1.8px }
+.map .escape { stroke: var(--gold); stroke-width: 2.6px }
+.map text { font-size: 10px; font-weight: 700; text-anchor: middle }
+.landmark { fill: var(--gold) }
+.landmark text { fill: var(--ink); stroke: #171c36; stroke-width: 3; paint-order: stroke }
+.marker { cursor: pointer; fill: var(--rust) }
+.marker.chosen circle { stroke: #fff; stroke-width: 2 }
+.marker text { fill: #2a0f08 }
+
+figcaption { margin-top: 0.4rem; font-size: 0.8rem }
+.key-escape { color: var(--gold) }
+.key-dead-end { color: var(--rust) }
+
+@media (hover: none) {
+  .keys { display: none }
+  .fingers { display: inline }
+}
+
+@media (max-aspect-ratio: 1), (max-width: 40rem) {
+  .game { grid-template: auto 1fr / minmax(0, 1fr); height: auto; min-height: 100dvh }
+  .stage { height: min(68dvh, 112vw) }
+  aside { box-sizing: border-box; width: min(100%, 34rem); margin-inline: auto; padding-top: 1rem; gap: 0.9rem }
+  aside header { display: flex; flex-wrap: wrap; align-items: baseline; justify-content: space-between; gap: 0 1rem }
+  h1 { font-size: 1.6rem }
+}

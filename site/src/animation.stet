@@ -1,3 +1,5 @@
+import math
+
 // Waits for the next frame, and returns the seconds since the one at `last`, which it updates. A
 // hidden tab gets no frames, so a long gap counts as a short one.
 pub fn next_frame(edit last: F64?) -> F64 {
@@ -6,3 +8,6 @@ pub fn next_frame(edit last: F64?) -> F64 {
   last = now
   seconds
 }
+
+// Turns a share of the time into a share of the way, starting and stopping gently.
+pub fn ease(share: F64) -> F64 { 0.5 - 0.5 * (math.pi * share.clamp(0.0, 1.0)).cos() }

@@ -5,7 +5,7 @@ import worker
 import ./growing/seasons
 import ./play/push { Push }
 import ./rules/pair { skin }
-import ./rules/pose { at_rest }
+import ./rules/pose { Pose, at_rest }
 import ./rules/route { Route }
 import ./rules/tangle { Draft, Tangle }
 
@@ -17,10 +17,14 @@ pub var tangle: Tangle? = none
 // Every pose that the loose antler has had in this try. It's only ever moved by adding to this.
 pub var trail: Route? = none
 
+// The poses of the earlier tries at this tangle.
+pub var abandoned: List<List<Pose>> = []
+
 // True if the search couldn't be started, as when its script didn't load.
 pub var has_failed = false
 
 pub live pose = @trail?.end() else at_rest
+pub live has_moved = (@trail?.poses.size else 0) > 1
 
 data Saved { draft: Draft? = none }
 Saved is Json
@@ -54,7 +58,15 @@ fn offer(next: Tangle) {
   @saved.set(Saved { draft: next.draft })
   @tangle = next
   @trail = Route.starting_at(next.escape.pair, next.escape.start(), skin)
+  @abandoned = []
   @phase = :locked
+}
+
+pub fn start_over() {
+  if @phase != :locked or not @has_moved { return }
+  last_try = @trail else return
+  @abandoned.push(last_try.poses)
+  @trail = Route.starting_at(last_try.pair, last_try.start(), skin)
 }
 
 // Takes one short step. Returns false if the antler didn't move.

@@ -1,5 +1,5 @@
 import test_tabs { css, wait }
-import ./helpers { drag_by, hold_key, open_box, point_at, pose_of }
+import ./player { drag_by, hold_key, open_box, point_at, pose_of }
 import ./rules/pose { at_rest }
 
 with test_tabs

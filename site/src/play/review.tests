@@ -1,5 +1,6 @@
 import ../rules/helpers { bar_and_box, in_the_box }
 import ../rules/pair { skin }
+import ../rules/route { degrees_twisted }
 
 const upright = Pose { x: 0, y: 0, turn: 9000 }
 const outside = Pose { x: 0, y: -2000, turn: 9000 }
@@ -25,7 +26,7 @@ test "each excursion is a dead end, and the replay leaves them out" {
     Review.of(trail_by([on_the_floor, in_the_box, upright, at_the_wall, upright, outside]), [])
   expect dead_ends_of(review) == [on_the_floor, at_the_wall]
   expect review.escape.poses.all(pose => pose.x.abs() < 250 and pose.y < 250)
-  expect review.escape.degrees_twisted() == 90
+  expect degrees_twisted(review.escape.poses) == 90
 }
 
 test "a dead end counts once, however often it's visited" {
@@ -49,5 +50,5 @@ test "the replay doesn't take a short cut through a wall" {
     Pose { ..outside, turn: 0 },
     Pose { x: 0, y: -1100, turn: 0 },
   ]
-  expect Review.of(trail_by(stops), []).escape.degrees_twisted() > 120
+  expect degrees_twisted(Review.of(trail_by(stops), []).escape.poses) > 120
 }

@@ -72,9 +72,28 @@ pub fn Route.glide_to(edit self, pose: Pose, stride: F64 = 80.0) -> Bool {
   true
 }
 
-// How much twisting there is along the route, in both directions together.
-pub fn Route.degrees_twisted(self) -> Int {
+pub fn Route.length(self) -> F64 {
+  var total = 0.0
+  for i in 1..@poses.size { total += @poses[i - 1].distance_to(@poses[i]) }
+  total
+}
+
+// The pose that's this share of the route's length along it, from 0 to 1.
+pub fn Route.pose_along(self, share: F64) -> Pose {
+  if share >= 1.0 { return @end() }
+  var left = share * @length()
+  for i in 1..@poses.size {
+    step = @poses[i - 1].distance_to(@poses[i])
+    if left < step { return @poses[i - 1].toward(@poses[i], left / step) }
+    left -= step
+  }
+
+  @end()
+}
+
+// How much twisting there is from each pose to the next, in both directions together.
+pub fn degrees_twisted(poses: [Pose]) -> Int {
   var total = 0
-  for i in 1..@poses.size { total += (@poses[i].turn - @poses[i - 1].turn).abs() }
+  for i in 1..poses.size { total += (poses[i].turn - poses[i - 1].turn).abs() }
   (total + pose.degree / 2) / pose.degree
 }

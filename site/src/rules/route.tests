@@ -38,7 +38,13 @@ test "the bar is free only once all of it is out of the slot" {
 test "twisting there and back counts both ways" {
   var route = boxed_in()
   for turn in [200, 400, 200, 0, -100] { expect route.step_to(Pose { x: 0, y: 0, turn }) }
-  expect route.degrees_twisted() == 9
+  expect degrees_twisted(route.poses) == 9
+}
+
+test "a pose along a route goes by distance, and not by the number of steps" {
+  var route = boxed_in()
+  for y in [10, 20, 800] { expect route.step_to(Pose { x: 0, y, turn: 0 }) }
+  expect [0.0, 0.25, 1.0].map(share => route.pose_along(share).y) == [0, 200, 800]
 }
 
 // The proof is about straight steps between rounded places. This covers the difference, for a point

@@ -1,11 +1,15 @@
 import ./antlers { AntlerShape }
+import ./map { trace, traced_point }
 import ./outline { coordinates, placement }
 import ./scenery { Mist, Scenery }
 import ./stags { Stag }
 import ../camera { knob }
 import ../game
 import ../play/push { contacts }
+import ../replay
 import ../rules/pose { at_rest }
+import ../rules/route { Route }
+import ../rules/tangle { Tangle }
 import ../rules/vector { Vector }
 import ../steering
 
@@ -33,6 +37,7 @@ fn turn_wheel(event: PointerEvent) {
 
 pub view Stage() {
   live is_free = game.phase == :free
+  live is_happy = @is_free and replay.inspected is none and replay.progress > 0.9
 
   <svg
     class="stage"
@@ -50,21 +55,20 @@ pub view Stage() {
     on.wheel={turn_wheel(event)}
   >
     <Scenery/>
-    <g class="fixed stag" transform="scale(-1 1)"><Stag pose={at_rest} is_happy={@is_free}/></g>
-    <g class="loose stag"><Stag pose={game.pose} is_happy={@is_free}/></g>
+    <g class="fixed stag" transform="scale(-1 1)"><Stag pose={at_rest} is_happy={@is_happy}/></g>
+    <g class="loose stag"><Stag pose={replay.pose} is_happy={@is_happy}/></g>
     <Mist/>
     if game.tangle is some(tangle) {
       <g class="fixed antler">
         <AntlerShape antler={tangle.draft.fixed} season={tangle.draft.season}/>
       </g>
-      <g class="loose antler" transform={placement(game.pose)}>
+      <g class="loose antler" transform={placement(replay.pose)}>
         <AntlerShape antler={tangle.draft.loose} season={tangle.draft.season}/>
         if game.phase == :locked { <Knob/> }
       </g>
-      if game.phase == :locked {
-        for i, place in contacts(tangle.escape.pair, game.pose) key i {
-          <circle class="contact" cx={place.x.round()} cy={place.y.round()} r="85"/>
-        }
+      if game.phase == :locked or replay.inspected is not none { <Contacts tangle={tangle}/> }
+      if replay.review is some(review) {
+        <Trace escape={review.escape} point={traced_point(tangle)}/>
       }
     }
   </svg>
@@ -77,4 +81,16 @@ view Knob() {
     <circle r="330"/>
     <text y="62">"twist"</text>
   </g>
+}
+
+view Contacts(tangle: Tangle) {
+  for i, place in contacts(tangle.escape.pair, replay.pose) key i {
+    <circle class="contact" cx={place.x.round()} cy={place.y.round()} r="85"/>
+  }
+}
+
+// Marks the tip that the map follows, and its way out.
+view Trace(escape: Route, point: Vector) {
+  <polyline class="trace" points={trace(escape.poses, point)}/>
+  <circle class="here" r="70" transform="translate({coordinates(replay.pose.locate(point))})"/>
 }

@@ -48,3 +48,14 @@ pub fn hold_key(tab: BrowserTab, key: Str, time: Duration) {
   tab.key_up(key)
   wait(200ms)
 }
+
+// Holds the bar by its middle while the keys stand it on end, and then lifts it out of the box.
+pub fn free_the_bar(tab: BrowserTab) {
+  start = pose_of(tab).center()
+  point_at(tab, start.x, start.y)
+  tab.pointer_down()
+  hold_key(tab, "e", 3900ms)
+  point_at(tab, start.x, -3000.0)
+  wait(500ms)
+  tab.pointer_up()
+}

@@ -1,0 +1,37 @@
+// The panel while the antlers are locked.
+import icons { Icon }
+import ../game
+import ../steering
+
+const button_twist = F64(4).to_radians()
+
+pub view Playing() {
+  <div class="controls">
+    <button on.click={steering.twist_by(-button_twist)}>
+      <Icon name={icons.rotate_ccw}/>"Twist left"
+    </button>
+    <button on.click={steering.twist_by(button_twist)}>
+      <Icon name={icons.rotate_cw}/>"Twist right"
+    </button>
+    <button disabled={not game.has_moved} on.click={start_over()}>
+      <Icon name={icons.undo_2}/>"Start over"
+    </button>
+  </div>
+  <dl class="how">
+    <dt>"Slide"</dt>
+    <dd>"Drag anywhere" <span class="keys">", or use the arrow keys"</span></dd>
+    <dt>"Twist"</dt>
+    <dd>
+      "Drag the gold knob"
+      <span class="keys">", scroll, or hold " <kbd>"Q"</kbd> " or " <kbd>"E"</kbd></span>
+      <span class="fingers">", or turn two fingers"</span>
+    </dd>
+    <dt>"Stuck?"</dt>
+    <dd>"Red rings show what's touching. Back off, and ease one tip over the other"</dd>
+  </dl>
+}
+
+fn start_over() {
+  steering.let_go()
+  game.start_over()
+}

@@ -1,0 +1,69 @@
+// The panel once the antlers are free.
+import icons { Icon }
+import ./map { TrailMap }
+import ../game
+import ../play/review { Review }
+import ../replay
+import ../rules/route { degrees_twisted }
+import ../rules/tangle { Tangle }
+
+pub view Solved(tangle: Tangle) {
+  if replay.review is some(review) {
+    <figure>
+      <TrailMap tangle={tangle} review={review}/>
+      <figcaption>
+        "Where the marked tip went: " <span class="key-escape">"the way out"</span> " and "
+        <span class="key-dead-end">"dead ends"</span> "."
+      </figcaption>
+    </figure>
+    <ReplayControls/>
+    <Figures review={review}/>
+    <DeadEndButtons count={review.dead_ends.size}/>
+  } else {
+    <p class="faint" aria-busy="true">"Drawing the map…"</p>
+  }
+}
+
+view ReplayControls() {
+  live percent = (replay.progress * 100.0).round().to_int_clamped(0, 100)
+
+  <div class="replay">
+    <button on.click={replay.play()}><Icon name={icons.play}/>"Replay"</button>
+    <input
+      type="range"
+      aria-label="Position in the replay"
+      min="0"
+      max="100"
+      value={@percent}
+      on.input={replay.scrub_to(F64(value) / 100.0)}
+    />
+  </div>
+}
+
+view Figures(review: Review) {
+  live tries = game.abandoned + [game.trail?.poses else []]
+
+  <dl class="figures">
+    <div><dt>"Dead ends"</dt><dd>"{review.dead_ends.size}"</dd></div>
+    <div><dt>"You twisted"</dt><dd>"{@tries.sum(poses => degrees_twisted(poses))}°"</dd></div>
+    <div><dt>"Replay twists"</dt><dd>"{degrees_twisted(review.escape.poses)}°"</dd></div>
+  </dl>
+}
+
+view DeadEndButtons(count: Int) {
+  if count == 0 { return }
+
+  <div class="dead-ends" role="group" aria-label="Dead ends">
+    <span class="faint">"Look again at"</span>
+    for i in 0..count {
+      <button
+        class="small"
+        aria-label="Dead end {i + 1}"
+        aria-pressed={replay.inspected == i}
+        on.click={replay.inspect(i)}
+      >
+        "{i + 1}"
+      </button>
+    }
+  </div>
+}
