@@ -29,6 +29,11 @@ body { margin: 0 }
   color: var(--ink);
 }
 
+/* The evening's colors go round with the seasons. */
+.game.sky-2 { --zenith: #08202b; --dusk: #17454f; --horizon: #7f8f62; --trees: #14323a }
+.game.sky-3 { --zenith: #1a1029; --dusk: #40244b; --horizon: #b0603f; --trees: #2e1b35 }
+.game.sky-0 { --zenith: #0a1526; --dusk: #213a5c; --horizon: #7f9ab8; --trees: #233753 }
+
 /* The stage */
 
 .stage { display: block; width: 100%; height: 100%; max-width: none }
@@ -49,10 +54,13 @@ body { margin: 0 }
 .loose { --bone: #d9c8a2; --sheen: #fbf3dd; --coat: #b08a62; --body: #8f6d4e; --pale: #e3cfb0 }
 .fixed { --bone: #a45f38; --sheen: #cf8753; --coat: #7a4630; --body: #5e3526; --pale: #b98a68 }
 
+.antler { animation: appear 0.6s }
+@keyframes appear { from { opacity: 0 } }
+
 .bone { fill: var(--bone) }
 .sheen { fill: var(--sheen) }
-.loose .new-tine { --bone: #b9d688; --sheen: #e6f7c0 }
-.fixed .new-tine { --bone: #6f9440; --sheen: #9cbf5c }
+.loose .new-tines { --bone: #b9d688; --sheen: #e6f7c0 }
+.fixed .new-tines { --bone: #6f9440; --sheen: #9cbf5c }
 
 .stag .body { fill: var(--body) }
 .stag .coat { fill: var(--coat) }
@@ -89,6 +97,12 @@ h1 { font-size: 2.1rem; font-weight: 600; line-height: 1.1 }
 aside .season { margin-top: 0.3rem; color: var(--gold); font: italic 1.15rem var(--font-heading) }
 [role=status] { font-size: 1rem; line-height: 1.5 }
 .faint, figcaption, aside dt { color: var(--faint) }
+
+.next { min-height: 2.75rem; flex: none }
+.searching { display: flex; align-items: center; gap: 0.6rem }
+
+aside footer { display: flex; align-items: center; gap: 1rem; margin-top: auto; font-size: 0.8rem }
+aside footer button { flex: none; margin-left: auto }
 
 .controls { display: grid; grid-template-columns: 1fr 1fr; gap: 0.5rem }
 .controls button { min-height: 2.75rem; touch-action: manipulation }

@@ -1,33 +1,48 @@
 // A puzzle in which one antler is slid and twisted out of another.
 import site
+import widgets/dialog
 import ./game
 import ./steering
 import ./views/playing { Playing }
+import ./views/seasons { Footer, FullGrown, Growing, title }
 import ./views/solved { Solved }
 import ./views/stage { Stage }
 
 const config = site.Config { base: "./", wasm: ["site/src/growing/seasons"] }
 
-table status(phase: game.Phase) -> Str {
-  :growing => "The antlers are growing…"
-  :locked  => "Two stags are stuck, and would like some help. Slide and twist the pale antler until it comes free."
-  :free    => "Free! Both stags are much obliged."
+live season = game.tangle?.draft.season else 1
+
+table status(phase: game.Phase, season: Int) -> Str {
+  :growing    | _ => "The antlers are growing…"
+  :locked     | 1 => "Two stags are stuck, and would like some help. Slide and twist the pale antler until it comes free."
+  :locked     | _ => "A year older and no wiser, they've done it again. The green tines are new."
+  :free       | _ => "Free! Both stags are much obliged."
+  :full_grown | _ => "You've seen these two through to full growth. The page can't find a harder tangle in their antlers, so it's time to shed them."
 }
 
 view Page() {
-  <main class="game dark" on.keydown={steering.key_down(event)} on.keyup={steering.key_up(event)}>
+  <main
+    class="game dark sky-{@season % 4}"
+    on.keydown={steering.key_down(event)}
+    on.keyup={steering.key_up(event)}
+  >
     <Stage/>
     <aside tabindex="-1">
       <header>
         <h1>"Locked Antlers"</h1>
-        if game.tangle is some(tangle) { <p class="season">"Season {tangle.draft.season}"</p> }
+        <p class="season">{title(@season)}</p>
       </header>
-      <p role="status">{status(game.phase)}</p>
-      match (game.phase, game.tangle) {
-        (:locked, _) => <Playing/>
-        (:free, some(tangle)) => <Solved tangle={tangle}/>
-        else => {}
+      <p role="status">{status(game.phase, @season)}</p>
+      match game.phase {
+        :growing => <Growing/>
+        :locked => <Playing/>
+        :free => if game.tangle is some(tangle) { <Solved tangle={tangle}/> }
+        :full_grown => <FullGrown/>
+      }
+      if game.tangle is some(tangle) and game.phase != :full_grown {
+        <Footer draft={tangle.draft}/>
       }
     </aside>
+    <dialog.ConfirmDialog/>
   </main>
 }

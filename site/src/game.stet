@@ -9,10 +9,17 @@ import ./rules/pose { Pose, at_rest }
 import ./rules/route { Route }
 import ./rules/tangle { Draft, Tangle }
 
-pub type Phase = growing | locked | free
+pub type Phase = growing | locked | free | full_grown
+
+// The next season is searched for while this one is being played.
+pub type Upcoming = searching | ready(Tangle) | full_grown | unavailable
 
 pub var phase = Phase.growing
 pub var tangle: Tangle? = none
+pub var upcoming = Upcoming.searching
+
+// How many tangles have been offered since the page loaded.
+pub var offers = 0
 
 // Every pose that the loose antler has had in this try. It's only ever moved by adding to this.
 pub var trail: Route? = none
@@ -26,36 +33,79 @@ pub var has_failed = false
 pub live pose = @trail?.end() else at_rest
 pub live has_moved = (@trail?.poses.size else 0) > 1
 
-data Saved { draft: Draft? = none }
+data Saved { draft: Draft? = none, is_solved: Bool = false }
 Saved is Json
 
 live saved = storage.slot("antlers", Saved {})
 
 // What was saved is checked like any other draft, since anything may have written it.
 task resume {
-  if @saved.value.draft is some(draft) and Tangle.of(draft) is some(checked) {
+  last_visit = @saved.value
+  if last_visit.draft is some(draft) and Tangle.of(draft) is some(checked) {
     offer(checked)
+    if last_visit.is_solved { grow() }
   } else {
     start_new_pair()
   }
 }
 
+fn new_seed() -> Int { Random.below(1_000_000_000) }
+
 pub action start_new_pair() {
   restart if running
 
-  @has_failed = false
-  @phase = :growing
-  seed = Random.below(1_000_000_000)
+  grow.stop()
+  search_ahead.stop()
+  @upcoming = :searching
+  (@phase, @has_failed) = (:growing, false)
+  seed = new_seed()
   draft = await worker.run(() => seasons.first_season(seed)) else {
     @has_failed = true
     return
   }
 
-  offer(Tangle.of(draft) else panic("the search only proposes escapes that it has checked"))
+  begin(Tangle.of(draft) else panic("the search only proposes escapes that it has checked"))
+}
+
+action search_ahead(current: Tangle) {
+  restart if running
+
+  @upcoming = :searching
+  (last, seed) = (current.draft, new_seed())
+  @upcoming = match await worker.run(() => seasons.next_season(last, seed)) {
+    none => :unavailable
+    some(none) => :full_grown
+    some(some(draft)) =>
+      :ready(current.followed_by(draft) else panic("the search keeps the rules of growth"))
+  }
+}
+
+// Goes on to the next season, once it has been found.
+pub action grow() {
+  skip if running
+
+  (@phase, @has_failed) = (:growing, false)
+  if @upcoming is :unavailable and @tangle is some(current) { search_ahead(current) }
+  await until @upcoming is not :searching
+  match @upcoming {
+    :ready(next) => begin(next)
+    :full_grown => @phase = :full_grown
+    else => @has_failed = true
+  }
+}
+
+pub fn try_again() {
+  if @upcoming is :unavailable { grow() } else { start_new_pair() }
+}
+
+fn begin(next: Tangle) {
+  @saved.set(Saved { draft: next.draft })
+  offer(next)
 }
 
 fn offer(next: Tangle) {
-  @saved.set(Saved { draft: next.draft })
+  @offers += 1
+  search_ahead(next)
   @tangle = next
   @trail = Route.starting_at(next.escape.pair, next.escape.start(), skin)
   @abandoned = []
@@ -72,10 +122,15 @@ pub fn start_over() {
 // Takes one short step. Returns false if the antler didn't move.
 pub fn step(wanted: Push) -> Bool {
   if @phase != :locked { return false }
-  if edit @trail is some(trail) and push.step(edit trail, wanted) {
-    if trail.pair.is_free(trail.end()) { @phase = :free }
-    return true
+  if edit @trail is some(trail) {
+    if not push.step(edit trail, wanted) { return false }
+    if trail.pair.is_free(trail.end()) { celebrate() }
   }
 
-  false
+  true
+}
+
+fn celebrate() {
+  @phase = :free
+  @saved.set(Saved { draft: @tangle?.draft, is_solved: true })
 }

@@ -1,4 +1,4 @@
-import json
+import json { Json }
 import test_tabs { BrowserTab, css, open_blank_tab, wait }
 import ./rules/helpers { box_draft }
 import ./rules/pose { Pose }
@@ -57,5 +57,29 @@ pub fn free_the_bar(tab: BrowserTab) {
   hold_key(tab, "e", 3900ms)
   point_at(tab, start.x, -3000.0)
   wait(500ms)
+  tab.pointer_up()
+}
+
+data Saved { draft: Draft }
+Saved is Json
+
+pub fn saved_draft(tab: BrowserTab) -> Draft {
+  saved =
+    json.try_decode<Saved>(tab.stored(:local, "antlers") else "") else panic("no tangle is saved")
+  saved.draft
+}
+
+// Steers through these poses as a person with a mouse would, by dragging and turning the wheel.
+pub fn follow(tab: BrowserTab, poses: [Pose]) {
+  start = pose_of(tab).center()
+  point_at(tab, start.x, start.y)
+  tab.pointer_down()
+  for pose in poses {
+    if tab.count(css(".knob")) == 0 { break }
+    point_at(tab, F64(pose.x), F64(pose.y))
+    tab.scroll_by(css(".stage"), 0.0, (pose_of(tab).radians() - pose.radians()) * 2000.0)
+    wait(50ms)
+  }
+
   tab.pointer_up()
 }

@@ -1,6 +1,7 @@
 // The panel once the antlers are free.
 import icons { Icon }
 import ./map { TrailMap }
+import ./seasons { NextSeason }
 import ../game
 import ../play/review { Review }
 import ../replay
@@ -8,6 +9,7 @@ import ../rules/route { degrees_twisted }
 import ../rules/tangle { Tangle }
 
 pub view Solved(tangle: Tangle) {
+  <NextSeason/>
   if replay.review is some(review) {
     <figure>
       <TrailMap tangle={tangle} review={review}/>

@@ -36,7 +36,7 @@ fn turn_wheel(event: PointerEvent) {
 }
 
 pub view Stage() {
-  live is_free = game.phase == :free
+  live is_free = game.phase is :free | :full_grown
   live is_happy = @is_free and replay.inspected is none and replay.progress > 0.9
 
   <svg
@@ -59,10 +59,10 @@ pub view Stage() {
     <g class="loose stag"><Stag pose={replay.pose} is_happy={@is_happy}/></g>
     <Mist/>
     if game.tangle is some(tangle) {
-      <g class="fixed antler">
+      <g key={game.offers} class="fixed antler">
         <AntlerShape antler={tangle.draft.fixed} season={tangle.draft.season}/>
       </g>
-      <g class="loose antler" transform={placement(replay.pose)}>
+      <g key={game.offers} class="loose antler" transform={placement(replay.pose)}>
         <AntlerShape antler={tangle.draft.loose} season={tangle.draft.season}/>
         if game.phase == :locked { <Knob/> }
       </g>

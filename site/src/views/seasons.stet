@@ -1,0 +1,69 @@
+// The parts of the panel that are about growing: which season it is, and going on to the next.
+import icons { Icon }
+import widgets/dialog
+import ../game
+import ../rules/tangle { Draft }
+
+// These are the old hunters' names for a red deer as he gets older.
+table rank(season: Int) -> Str {
+  1    => "Brockets"
+  2    => "Spayads"
+  3    => "Staggards"
+  4    => "Stags"
+  5    => "Harts"
+  6    => "Royals"
+  7    => "Imperials"
+  else => "Monarchs"
+}
+
+pub fn title(season: Int) -> Text { "Season {season} · {rank(season)}" }
+
+pub view NextSeason() {
+  <button class="primary next" on.click={game.grow()}>
+    <Icon name={icons.sprout}/>"Grow the next season"
+  </button>
+}
+
+pub view FullGrown() {
+  <button class="primary next" on.click={game.start_new_pair()}>
+    <Icon name={icons.leaf}/>"Begin with young stags"
+  </button>
+}
+
+pub view Growing() {
+  if game.has_failed {
+    <p role="alert">"The search for a tangle couldn't be loaded. Check your connection."</p>
+    <button class="next" on.click={game.try_again()}>"Try again"</button>
+  } else {
+    <p class="faint searching"><span class="spinner"></span>"Making sure that there's a way out"</p>
+  }
+}
+
+pub view Footer(draft: Draft) {
+  <footer>
+    <p class="faint">
+      "{draft.loose.tines.size + draft.fixed.tines.size - 2} tines, and about {draft.easing} mm of easing to get them past each other"
+    </p>
+    <button
+      class="small"
+      disabled={game.phase == :growing}
+      on.click={await ask_for_new_pair(draft.season)}
+    >
+      "New stags"
+    </button>
+  </footer>
+}
+
+fn ask_for_new_pair(season: Int) {
+  has_progress = season > 1 or game.phase == :free
+  detail = "These antlers will be shed, and you'll go back to season 1."
+  if not has_progress
+      or await dialog.confirm(
+        "Begin again with young stags?",
+        detail: detail,
+        accept: "Begin again",
+        is_destructive: true,
+      ) {
+    game.start_new_pair()
+  }
+}
