@@ -69,6 +69,8 @@ body { margin: 0 }
 .stag .white { fill: #f6efe2 }
 .stag .line { fill: none; stroke: #211519; stroke-width: 3.5; stroke-linecap: round }
 
+.ghost-antler { fill: #7fd8ff; opacity: 0.6; animation: appear 0.3s }
+
 .contact { fill: #ff5d3a; fill-opacity: 0.35; stroke: #ffb08f; stroke-width: 16 }
 
 .knob { cursor: ew-resize; fill: none; stroke: var(--gold); stroke-linecap: round; stroke-linejoin: round }

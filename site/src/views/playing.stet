@@ -1,6 +1,7 @@
 // The panel while the antlers are locked.
 import icons { Icon }
 import ../game
+import ../hint
 import ../steering
 
 const button_twist = F64(4).to_radians()
@@ -13,6 +14,7 @@ pub view Playing() {
     <button on.click={steering.twist_by(button_twist)}>
       <Icon name={icons.rotate_cw}/>"Twist right"
     </button>
+    <button on.click={hint.show()}><Icon name={icons.lightbulb}/>"Hint"</button>
     <button disabled={not game.has_moved} on.click={start_over()}>
       <Icon name={icons.undo_2}/>"Start over"
     </button>
@@ -33,5 +35,6 @@ pub view Playing() {
 
 fn start_over() {
   steering.let_go()
+  hint.hide()
   game.start_over()
 }

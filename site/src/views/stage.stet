@@ -1,10 +1,11 @@
 import ./antlers { AntlerShape }
 import ./map { trace, traced_point }
-import ./outline { coordinates, placement }
+import ./outline { coordinates, outline, placement }
 import ./scenery { Mist, Scenery }
 import ./stags { Stag }
 import ../camera { knob }
 import ../game
+import ../hint
 import ../play/push { contacts }
 import ../replay
 import ../rules/pose { at_rest }
@@ -59,6 +60,9 @@ pub view Stage() {
     <g class="loose stag"><Stag pose={replay.pose} is_happy={@is_happy}/></g>
     <Mist/>
     if game.tangle is some(tangle) {
+      if hint.ghost is some(pose) {
+        <g class="ghost-antler" transform={placement(pose)}><path d={outline(tangle.escape.pair.loose)}/></g>
+      }
       <g key={game.offers} class="fixed antler">
         <AntlerShape antler={tangle.draft.fixed} season={tangle.draft.season}/>
       </g>

@@ -1,0 +1,48 @@
+// Works out a hint: the next stretch of the escape, starting from wherever the player has got to.
+import ../rules/pose { Pose }
+import ../rules/route { Route }
+
+// How much of the escape a hint gives away, in the units of Pose.distance_to.
+const stretch = 900.0
+
+// The way back along the trail to where the escape is in plain reach, and then some way along that.
+pub fn next_moves(trail: Route, escape: Route) -> Route? {
+  claim if result is some(guide) { guide.pair == trail.pair }
+
+  var guide = try Route.starting_at(trail.pair, trail.end(), trail.gap)
+  for pose in reverse trail.poses {
+    invariant guide.pair == trail.pair
+
+    if pose != guide.end() and not guide.step_to(pose) { return none }
+    if join(edit guide, escape.poses) { return guide }
+  }
+
+  none
+}
+
+// Returns false, and leaves the guide as it was, if the nearest part of the escape is out of reach.
+fn join(edit guide: Route, escape: [Pose]) -> Bool {
+  claim guide.pair == old guide.pair
+
+  nearest = nearest_to(guide.end(), escape)
+  if not guide.glide_to(escape[nearest]) { return false }
+
+  var shown = 0.0
+  for pose in escape[nearest + 1..] {
+    invariant guide.pair == old guide.pair
+
+    shown += guide.end().distance_to(pose)
+    if not guide.step_to(pose) or shown > stretch { break }
+  }
+
+  true
+}
+
+fn nearest_to(pose: Pose, poses: [Pose]) -> Int {
+  var nearest = 0
+  for i, other in poses {
+    if other.distance_to(pose) < poses[nearest].distance_to(pose) { nearest = i }
+  }
+
+  nearest
+}
