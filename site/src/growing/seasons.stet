@@ -1,10 +1,10 @@
 // Grows a pair of antlers a season at a time. This runs as Wasm, in a worker.
 import random { Rng }
-import ./sliding
+import ./shortcuts
 import ./sprouts { Side }
 import ./thicket { Growth, Thicket }
 import ../rules/antler { Antler, Tine }
-import ../rules/pose { Pose }
+import ../rules/pose { Pose, at_rest }
 import ../rules/tangle { Draft }
 
 // Prongs fill the lanes below this one in the first season. It gets its own a little later.
@@ -12,7 +12,7 @@ const top_lane = 4
 
 // How much more easing each season aims to need, and the least that will do, in millimeters.
 const aimed_rise = 21
-const least_rise = 3
+const least_rise = 6
 
 // How many pairs of barbs are charted before the best so far is taken, and before giving up.
 const usual_tries = 90
@@ -22,7 +22,7 @@ export fn first_season(seed: Int) -> Draft {
   var rng = random.new(seed)
   loop {
     draft = try_first_season(edit rng) else continue
-    if not sliding.can_slide_free(draft.pair(), draft.escape[0]) { return draft }
+    if not shortcuts.can_slide_free(draft.pair(), draft.escape[0]) { return draft }
   }
 }
 
@@ -93,10 +93,7 @@ fn with_barbs(
     if thicket.with_growth(try barbs_across(edit rng, thicket, way, season)) is some(grown) {
       rise = (try grown.easing()) - last_easing
       if rise >= least_rise and both_grew(grown, season) {
-        candidates.push(Candidate {
-          thicket: grown,
-          merit: merit(rise, grown.room() / room_before),
-        })
+        candidates.push(Candidate { thicket: grown, merit: merit(grown, rise, room_before) })
       }
     }
 
@@ -112,8 +109,11 @@ fn both_grew(thicket: Thicket, season: Int) -> Bool {
   Side.all.all(side => thicket.antler(side).tines.any(tine => tine.season == season))
 }
 
-fn merit(rise: Int, share_of_room_left: F64) -> F64 {
-  share_of_room_left - 0.3 * F64((rise - aimed_rise).abs()) / F64(aimed_rise)
+// The best barbs leave the most room, add about the right amount of easing, and really catch.
+fn merit(grown: Thicket, rise: Int, room_before: F64) -> F64 {
+  miss = F64((rise - aimed_rise).abs()) / F64(aimed_rise)
+  slips_out = shortcuts.can_twist_free(grown.pair(), at_rest)
+  grown.room() / room_before - 0.3 * miss - (if slips_out { 1.0 } else { 0.0 })
 }
 
 fn barbs_across(edit rng: Rng, thicket: Thicket, way: [Pose], season: Int) -> Growth? {

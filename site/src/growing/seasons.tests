@@ -13,7 +13,7 @@ test "each season grows a harder tangle that can be escaped in comfort" {
   set_time_limit(4m)
   seed = each(1, 2)
   var tangle = Tangle.of(first_season(seed)) else panic("the first season isn't fit to offer")
-  expect not sliding.can_slide_free(tangle.escape.pair, tangle.escape.start())
+  expect not shortcuts.can_slide_free(tangle.escape.pair, tangle.escape.start())
   for season in 2..=4 {
     expect_comfortable(tangle)
     draft = next_season(tangle.draft, seed * season) else panic("young antlers stopped growing")

@@ -92,9 +92,13 @@ pub fn crown_tine(edit rng: Rng, antler: Antler, season: Int) -> Tine? {
   shoot.bend = -away * angle_between(edit rng, 20.0, 55.0)
 
   tine = try tine_with_room(antler, shoot, season)
-  point = tine.point().center()
-  is_outward = point.y < -2900.0 or (point.x.abs() > 3100.0 and point.x * shoot.root.x > 0.0)
-  if is_outward and point.x.abs() < 4300.0 and -4100.0 < point.y < 900.0 { tine } else { none }
+  if is_in_crown(tine.point().center()) { tine } else { none }
+}
+
+// The crown is above and beside the tangle. It leaves the middle of the sky for the twisting knob.
+fn is_in_crown(point: Vector) -> Bool {
+  out = point.x.abs()
+  1800.0 < out < 4300.0 and -4100.0 < point.y < 900.0 and (point.y < -2900.0 or out > 3100.0)
 }
 
 // A barb for each antler, which would catch on each other if the loose one were at this pose.

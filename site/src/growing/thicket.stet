@@ -36,6 +36,8 @@ pub fn Thicket.of(loose: Antler, fixed: Antler) -> Thicket {
   }
 }
 
+pub fn Thicket.pair(self) -> Pair { Pair { fixed: @fixed.limbs(), loose: @loose.limbs() } }
+
 pub fn Thicket.antler(self, side: Side) -> read Antler {
   if side == :left { @loose } else { @fixed }
 }
@@ -81,7 +83,7 @@ pub fn Thicket.draft(self, season: Int) -> Draft? {
 }
 
 fn Thicket.escape(self) -> Route? {
-  pair = Pair { fixed: @fixed.limbs(), loose: @loose.limbs() }
+  pair = @pair()
   var escape = try Route.starting_at(pair, at_rest, comfortable_gap)
   for spot in (try Search.of(@roomy.open)).way()[1..] {
     if not escape.step_to(@roomy.pose_at(spot)) { return none }

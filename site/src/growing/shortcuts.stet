@@ -1,3 +1,8 @@
+// Tries the ways out that take no thought, so that a tangle which gives in to one can be passed
+// over.
+import ./sprouts { hinge }
+import ../play/push { Push }
+import ../rules/route { Route }
 import ../rules/pair { Pair, skin }
 import ../rules/pose { Pose }
 
@@ -14,6 +19,20 @@ pub fn can_slide_free(pair: Pair, start: Pose) -> Bool {
       seen.add(next)
       waiting.push(next)
     }
+  }
+
+  false
+}
+
+// Whether it gets free if it's just twisted one way, and left to slip along whatever it meets.
+pub fn can_twist_free(pair: Pair, start: Pose) -> Bool {
+  var trail = Route.starting_at(pair, start, skin) else return false
+  for _ in 0..200 {
+    if not push.step(edit trail, Push { twist: -1.0, pivot: trail.end().locate(hinge) }) {
+      return false
+    }
+
+    if pair.is_free(trail.end()) { return true }
   }
 
   false
