@@ -14,6 +14,7 @@ body { margin: 0 }
   --horizon: #8a5670;
   --trees: #262647;
   --ground: #0d1022;
+  --raised: #171c36;
   --gold: #ffd27d;
   --rust: #f2866b;
   --ink: #f3ecdd;
@@ -103,8 +104,15 @@ aside .season { margin-top: 0.3rem; color: var(--gold); font: italic 1.15rem var
 .next { min-height: 2.75rem; flex: none }
 .searching { display: flex; align-items: center; gap: 0.6rem }
 
-aside footer { display: flex; align-items: center; gap: 1rem; margin-top: auto; font-size: 0.8rem }
-aside footer button { flex: none; margin-left: auto }
+aside footer { display: grid; grid-template-columns: 1fr auto; align-items: center; gap: 0.8rem 1rem; margin-top: auto; font-size: 0.8rem }
+
+.record { grid-column: 1 / -1; display: grid; grid-template-columns: repeat(4, 1fr); gap: 0.4rem; margin: 0; padding: 0; list-style: none }
+.record li { margin: 0; padding: 0.3rem; border-radius: 0.5rem; background: var(--raised) }
+.record li:last-child { outline: 1px solid var(--gold) }
+.record svg { display: block; width: 100% }
+
+aside button:not(.primary, [aria-pressed=true]) { background: #242a4a }
+aside button:not(.primary, [aria-pressed=true], :disabled):hover { background: #323a63 }
 
 .controls { display: grid; grid-template-columns: 1fr 1fr; gap: 0.5rem }
 .controls button { min-height: 2.75rem; touch-action: manipulation }
@@ -126,7 +134,7 @@ aside footer button { flex: none; margin-left: auto }
 
 /* The map */
 
-.map { display: block; width: 100%; aspect-ratio: 3 / 2; border-radius: 0.6rem; background: #171c36 }
+.map { display: block; width: 100%; aspect-ratio: 3 / 2; border-radius: 0.6rem; background: var(--raised) }
 .map polyline { fill: none; stroke-linecap: round; stroke-linejoin: round; vector-effect: non-scaling-stroke }
 .map .land { fill: #2c3052 }
 .map .visited { stroke: #8e92b8; stroke-width: 1px }
@@ -134,7 +142,7 @@ aside footer button { flex: none; margin-left: auto }
 .map .escape { stroke: var(--gold); stroke-width: 2.6px }
 .map text { font-size: 10px; font-weight: 700; text-anchor: middle }
 .landmark { fill: var(--gold) }
-.landmark text { fill: var(--ink); stroke: #171c36; stroke-width: 3; paint-order: stroke }
+.landmark text { fill: var(--ink); stroke: var(--raised); stroke-width: 3; paint-order: stroke }
 .marker { cursor: pointer; fill: var(--rust) }
 .marker.chosen circle { stroke: #fff; stroke-width: 2 }
 .marker text { fill: #2a0f08 }
@@ -143,7 +151,7 @@ figcaption { margin-top: 0.4rem; font-size: 0.8rem }
 .key-escape { color: var(--gold) }
 .key-dead-end { color: var(--rust) }
 
-@media (hover: none) {
+@media (pointer: coarse) {
   .keys { display: none }
   .fingers { display: inline }
 }

@@ -39,7 +39,7 @@ view Page() {
         :free => if game.tangle is some(tangle) { <Solved tangle={tangle}/> }
         :full_grown => <FullGrown/>
       }
-      if game.tangle is some(tangle) and game.phase != :full_grown {
+      if game.tangle is some(tangle) {
         <Footer draft={tangle.draft}/>
       }
     </aside>

@@ -1,5 +1,5 @@
 import test_tabs { BrowserTab, css, open_tab, role, wait }
-import ./player { follow, free_the_bar, open_with, pose_of, saved_draft }
+import ./player { follow, free_the_bar, open_box, open_with, pose_of, saved_draft }
 import ./rules/antler { Tine }
 import ./rules/helpers { box_draft, rod }
 import ./rules/pose { Pose, at_rest }
@@ -41,6 +41,9 @@ test "a real tangle can be solved by hand, and then grows into a harder one" {
   wait(3s)
   second = saved_draft(tab)
   expect season_of(tab) == ["Season 2 · Spayads"] and pose_of(tab) == at_rest
+  expect tab.count(css(".record li")) == 2
+  expect tab.attribute(css(".record li:first-child .loose"), "d") == outline(first.loose.limbs())
+  expect tab.attribute(css(".record li:last-child .fixed"), "d") == outline(second.fixed.limbs())
   expect second.easing > first.easing and tab.count(css(".map")) == 0
   for (group, before, after) in [
     (".loose", first.loose, second.loose),
@@ -96,4 +99,13 @@ test "the footer counts the tines of both antlers, but not their beams" {
   tab = open_with(Draft { ..draft, fixed: draft.fixed.with_tine(spur).with_tine(spur) })
   expect tab.texts(css("footer p"))
     == ["2 tines, and about 10 mm of easing to get them past each other"]
+}
+
+test "the page fits a phone, while playing and afterward" {
+  tab = open_box()
+  tab.resize(360, 700)
+  expect not tab.overflows_horizontally(css("html"))
+  expect tab.bounding_box("Hint").y < 700.0
+  free_the_bar(tab)
+  expect tab.count(css(".map")) == 1 and not tab.overflows_horizontally(css("html"))
 }

@@ -7,10 +7,11 @@ import ../rules/pose { Pose }
 import ../rules/tangle { Tangle }
 import ../rules/vector { Vector }
 
-// The map follows the point that reaches deepest into the other antler.
+// The map follows the same point in every season, which is the one that first reached deepest into
+// the other antler.
 pub fn traced_point(tangle: Tangle) -> Vector {
-  points = tangle.draft.loose.tines.map(tine => tine.point())
-  (points.max_by(point => point.x) else panic("an antler has a beam")).center()
+  points = tangle.draft.loose.tines.filter(tine => tine.season <= 1).map(tine => tine.point())
+  (points.max_by(point => point.x) else tangle.draft.loose.tines[0].point()).center()
 }
 
 pub fn trace(poses: [Pose], point: Vector) -> Text {

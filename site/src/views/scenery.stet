@@ -45,7 +45,7 @@ pub view Scenery() {
       <stop class="dusk" offset="0.62"/>
       <stop class="horizon" offset="1"/>
     </linearGradient>
-    <linearGradient id="mist" gradientUnits="userSpaceOnUse" x1="0" y1="3900" x2="0" y2="6200">
+    <linearGradient id="mist" gradientUnits="userSpaceOnUse" x1="0" y1="4200" x2="0" y2="6800">
       <stop class="ground" offset="0" stop-opacity="0"/>
       <stop class="ground" offset="1"/>
     </linearGradient>
@@ -60,5 +60,5 @@ pub view Scenery() {
 
 // This goes in front of the stags' bodies, which fade into it.
 pub view Mist() {
-  <rect x={-edge} y="3900" width={2 * edge} height={edge} fill="url(#mist)"/>
+  <rect x={-edge} y="4200" width={2 * edge} height={edge} fill="url(#mist)"/>
 }

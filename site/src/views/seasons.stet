@@ -1,6 +1,7 @@
 // The parts of the panel that are about growing: which season it is, and going on to the next.
 import icons { Icon }
 import widgets/dialog
+import ./record { GrowthRecord }
 import ../game
 import ../rules/tangle { Draft }
 
@@ -41,6 +42,7 @@ pub view Growing() {
 
 pub view Footer(draft: Draft) {
   <footer>
+    if draft.season > 1 and game.phase != :free { <GrowthRecord draft={draft}/> }
     <p class="faint">
       "{draft.loose.tines.size + draft.fixed.tines.size - 2} tines, and about {draft.easing} mm of easing to get them past each other"
     </p>

@@ -14,7 +14,7 @@ pub view Solved(tangle: Tangle) {
     <figure>
       <TrailMap tangle={tangle} review={review}/>
       <figcaption>
-        "Where the marked tip went: " <span class="key-escape">"the way out"</span> " and "
+        "The marked tip's path: " <span class="key-escape">"the way out"</span> " and "
         <span class="key-dead-end">"dead ends"</span> "."
       </figcaption>
     </figure>

@@ -56,12 +56,14 @@ pub view Stage() {
     on.wheel={turn_wheel(event)}
   >
     <Scenery/>
-    <g class="fixed stag" transform="scale(-1 1)"><Stag pose={at_rest} is_happy={@is_happy}/></g>
     <g class="loose stag"><Stag pose={replay.pose} is_happy={@is_happy}/></g>
+    <g class="fixed stag" transform="scale(-1 1)"><Stag pose={at_rest} is_happy={@is_happy}/></g>
     <Mist/>
     if game.tangle is some(tangle) {
       if hint.ghost is some(pose) {
-        <g class="ghost-antler" transform={placement(pose)}><path d={outline(tangle.escape.pair.loose)}/></g>
+        <g class="ghost-antler" transform={placement(pose)}>
+          <path d={outline(tangle.escape.pair.loose)}/>
+        </g>
       }
       <g key={game.offers} class="fixed antler">
         <AntlerShape antler={tangle.draft.fixed} season={tangle.draft.season}/>
