@@ -14,9 +14,13 @@ const top_lane = 4
 const aimed_rise = 21
 const least_rise = 6
 
-// How many pairs of barbs are charted before the best so far is taken, and before giving up.
-const usual_tries = 90
-const most_tries = 1350
+// How many barbs are tried in a round. The player is waiting for the first season's.
+const round_size = 90
+const first_round_size = 40
+const shortlist_size = 8
+
+// After this many rounds with nothing to show, the antlers count as full grown.
+const most_rounds = 15
 
 export fn first_season(seed: Int) -> Draft {
   var rng = random.new(seed)
@@ -30,7 +34,7 @@ fn try_first_season(edit rng: Rng) -> Draft? {
   var thicket = Thicket.of(sprouts.beam(edit rng, :left), sprouts.beam(edit rng, :right))
   for lane in 0..top_lane { thicket = try with_prong(edit rng, thicket, lane, 1) }
   thicket = with_crown(edit rng, with_crown(edit rng, thicket, 1), 1)
-  with_barbs(edit rng, thicket, 1, 0, usual_tries)
+  with_barbs(edit rng, thicket, 1, 0)
 }
 
 // It's none if no way was found to make the tangle harder, so that the antlers are full grown.
@@ -42,7 +46,12 @@ export fn next_season(last: Draft, seed: Int) -> Draft? {
     thicket = with_prong(edit rng, thicket, top_lane, season) else thicket
   }
 
-  with_barbs(edit rng, with_crown(edit rng, thicket, season), season, last.easing, most_tries)
+  thicket = with_crown(edit rng, thicket, season)
+  for _ in 0..most_rounds {
+    if with_barbs(edit rng, thicket, season, last.easing) is some(draft) { return draft }
+  }
+
+  none
 }
 
 fn with_prong(edit rng: Rng, thicket: Thicket, lane: Int, season: Int) -> Thicket? {
@@ -78,42 +87,29 @@ fn crown_tines(edit rng: Rng, antler: Antler, season: Int) -> List<Tine> {
 
 data Candidate { thicket: Thicket, merit: F64 }
 
-// Tries pairs of barbs that get in the way of the easiest escape, and keeps the best.
-fn with_barbs(
-  edit rng: Rng,
-  thicket: Thicket,
-  season: Int,
-  last_easing: Int,
-  tries: Int,
-) -> Draft? {
+// Tries a round of barbs that get in the way of the easiest escape, and keeps the best.
+fn with_barbs(edit rng: Rng, thicket: Thicket, season: Int, last_easing: Int) -> Draft? {
   way = try thicket.easiest_way()
   room_before = thicket.room()
   var candidates = List<Candidate>()
-  for tried in 1..=tries {
-    if thicket.with_growth(try barbs_across(edit rng, thicket, way, season)) is some(grown) {
-      rise = (try grown.easing()) - last_easing
-      if rise >= least_rise and both_grew(grown, season) {
-        candidates.push(Candidate { thicket: grown, merit: merit(grown, rise, room_before) })
-      }
-    }
-
-    if tried % usual_tries == 0 and best_draft(edit candidates, season) is some(draft) {
-      return draft
+  for _ in 0..if season == 1 { first_round_size } else { round_size } {
+    grown = thicket.with_growth(try barbs_across(edit rng, thicket, way, season)) else continue
+    rise = (grown.easing() else continue) - last_easing
+    if rise >= least_rise and both_grew(grown, season) {
+      candidates.push(Candidate { merit: merit(rise, grown.room() / room_before), thicket: grown })
     }
   }
 
-  none
+  best_draft(candidates, season)
 }
 
 fn both_grew(thicket: Thicket, season: Int) -> Bool {
   Side.all.all(side => thicket.antler(side).tines.any(tine => tine.season == season))
 }
 
-// The best barbs leave the most room, add about the right amount of easing, and really catch.
-fn merit(grown: Thicket, rise: Int, room_before: F64) -> F64 {
-  miss = F64((rise - aimed_rise).abs()) / F64(aimed_rise)
-  slips_out = shortcuts.can_twist_free(grown.pair(), at_rest)
-  grown.room() / room_before - 0.3 * miss - (if slips_out { 1.0 } else { 0.0 })
+// The best barbs add about the right amount of easing, and leave the most room.
+fn merit(rise: Int, share_of_room_left: F64) -> F64 {
+  share_of_room_left - 0.3 * F64((rise - aimed_rise).abs()) / F64(aimed_rise)
 }
 
 fn barbs_across(edit rng: Rng, thicket: Thicket, way: [Pose], season: Int) -> Growth? {
@@ -132,10 +128,17 @@ fn barbs_across(edit rng: Rng, thicket: Thicket, way: [Pose], season: Int) -> Gr
   none
 }
 
-// Uses up candidates, from the best down, until one has an escape that holds.
-fn best_draft(edit candidates: List<Candidate>, season: Int) -> Draft? {
-  candidates.sort_with((one, other) => one.merit < other.merit)
-  while candidates.pop() is some(candidate) {
+// The best candidate whose escape holds. One of the first few goes ahead of the others if its barbs
+// really catch.
+fn best_draft(take candidates: List<Candidate>, season: Int) -> Draft? {
+  candidates.sort_with((one, other) => one.merit > other.merit)
+  shortlist = candidates[..min(candidates.size, shortlist_size)]
+  if shortlist.find_where(it => not shortcuts.can_twist_free(it.thicket.pair(), at_rest))
+      is some(at) {
+    candidates.swap(0, at)
+  }
+
+  for candidate in candidates {
     if candidate.thicket.draft(season) is some(draft) { return draft }
   }
 
