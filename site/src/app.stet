@@ -13,11 +13,11 @@ const config = site.Config { base: "./", wasm: ["site/src/growing/seasons"] }
 live season = game.tangle?.draft.season else 1
 
 table status(phase: game.Phase, season: Int) -> Str {
-  :growing    | _ => "The antlers are growing…"
-  :locked     | 1 => "Two stags are stuck, and would like some help. Slide and twist the pale antler until it comes free."
-  :locked     | _ => "A year older and no wiser, they've done it again. The green tines are new."
-  :free       | _ => "Free! Both stags are much obliged."
-  :full_grown | _ => "You've seen these two through to full growth. The page can't find a harder tangle in their antlers, so it's time to shed them."
+  :growing          | _ => "The antlers are growing…"
+  :locked           | 1 => "Two stags are stuck, and would like some help. Slide and twist the pale antler until it comes free."
+  :locked           | _ => "A year older and no wiser, they've done it again. The green tines are new."
+  :parting or :free | _ => "Free! Both stags are much obliged."
+  :full_grown       | _ => "You've seen these two through to full growth. The page can't find a harder tangle in their antlers, so it's time to shed them."
 }
 
 view Page() {
@@ -37,6 +37,7 @@ view Page() {
         :growing => <Growing/>
         :locked => <Playing/>
         :free => if game.tangle is some(tangle) { <Solved tangle={tangle}/> }
+        :parting => {}
         :full_grown => <FullGrown/>
       }
       if game.tangle is some(tangle) {

@@ -1,5 +1,7 @@
-import test_tabs { BrowserTab, css, open_tab, role, wait }
-import ./player { follow, free_the_bar, open_box, open_with, pose_of, saved_draft }
+import test_tabs { BrowserTab, becomes_true, css, open_tab, role, wait }
+import ./player {
+  follow, free_the_bar, hold_key, open_box, open_with, point_at, pose_of, saved_draft,
+}
 import ./rules/antler { Tine }
 import ./rules/helpers { box_draft, rod }
 import ./rules/pose { Pose, at_rest }
@@ -108,4 +110,19 @@ test "the page fits a phone, while playing and afterward" {
   expect tab.bounding_box("Hint").y < 700.0
   free_the_bar(tab)
   expect tab.count(css(".map")) == 1 and not tab.overflows_horizontally(css("html"))
+}
+
+test "asking for new stags as the antlers part doesn't solve the new tangle" {
+  set_time_limit(2m)
+  tab = open_box()
+  point_at(tab, 0.0, 0.0)
+  tab.pointer_down()
+  hold_key(tab, "e", 3900ms)
+  point_at(tab, 0.0, -3000.0)
+  expect becomes_true(1s, () => tab.count(css(".knob")) == 0)
+  tab.pointer_up()
+  tab.click("New stags")
+  tab.click("Begin again")
+  wait(2s)
+  expect tab.count(css(".knob")) == 1 and pose_of(tab) == at_rest
 }

@@ -2,14 +2,19 @@
 import json { Json }
 import storage
 import worker
+import ./animation { ease, next_frame }
 import ./growing/seasons
 import ./play/push { Push }
 import ./rules/pair { skin }
 import ./rules/pose { Pose, at_rest }
 import ./rules/route { Route }
 import ./rules/tangle { Draft, Tangle }
+import ./rules/vector { Vector }
 
-pub type Phase = growing | locked | free | full_grown
+const parting_distance = 1300.0
+const parting_seconds = 0.7
+
+pub type Phase = growing | locked | parting | free | full_grown
 
 // The next season is searched for while this one is being played.
 pub type Upcoming = searching | ready(Tangle) | full_grown | unavailable
@@ -54,6 +59,7 @@ fn new_seed() -> Int { Random.below(1_000_000_000) }
 pub action start_new_pair() {
   restart if running
 
+  celebrate.stop()
   grow.stop()
   search_ahead.stop()
   @upcoming = :searching
@@ -130,7 +136,21 @@ pub fn step(wanted: Push) -> Bool {
   true
 }
 
-fn celebrate() {
-  @phase = :free
+// The pale stag steps back from the other, which becomes the end of the player's trail.
+action celebrate() {
+  restart if running
+
+  @phase = :parting
   @saved.set(Saved { draft: @tangle?.draft, is_solved: true })
+  from = @pose
+  way_apart = @trail?.pair.widest_parting(from) else return
+  direction = if way_apart.x < 0.0 { Vector { x: -1.0 } } else { way_apart }
+  var last_frame: F64? = none, elapsed = 0.0
+  while elapsed < parting_seconds {
+    elapsed += await next_frame(edit last_frame)
+    place = from.center() + direction * parting_distance * ease(elapsed / parting_seconds)
+    if edit @trail is some(trail) { _ = trail.glide_to(Pose.at(place, from.radians())) }
+  }
+
+  @phase = :free
 }

@@ -56,7 +56,7 @@ pub fn free_the_bar(tab: BrowserTab) {
   tab.pointer_down()
   hold_key(tab, "e", 3900ms)
   point_at(tab, start.x, -3000.0)
-  wait(500ms)
+  wait(1200ms)
   tab.pointer_up()
 }
 
@@ -82,4 +82,5 @@ pub fn follow(tab: BrowserTab, poses: [Pose]) {
   }
 
   tab.pointer_up()
+  wait(1s)
 }

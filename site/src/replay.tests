@@ -70,7 +70,7 @@ test "the replay goes from locked to free in small clear steps" {
 
   tab.click("Replay")
   var last = at_rest
-  for _ in 0..45 {
+  for _ in 0..60 {
     wait(100ms)
     here = pose_of(tab)
     expect last.distance_to(here) < 220.0

@@ -5,12 +5,12 @@ import ../rules/smoothing { smoothed }
 
 // A trail that comes back this near to an earlier pose has gone round in a loop, if nothing is in
 // between.
-const loop_distance = 450.0
+const loop_distance = 320.0
 
 // A trail has left the way out once it's this far from it, and found a dead end if it gets this
 // far.
-const astray = 110.0
-const dead_end_distance = 260.0
+const astray = 80.0
+const dead_end_distance = 190.0
 
 // `furthest` is the pose on the path that's furthest from the way out.
 pub data DeadEnd { path: List<Pose>, furthest: Pose }

@@ -42,22 +42,16 @@ pub view Growing() {
 
 pub view Footer(draft: Draft) {
   <footer>
-    if draft.season > 1 and game.phase != :free { <GrowthRecord draft={draft}/> }
+    if draft.season > 1 and game.phase is not :parting | :free { <GrowthRecord draft={draft}/> }
     <p class="faint">
       "{draft.loose.tines.size + draft.fixed.tines.size - 2} tines, and about {draft.easing} mm of easing to get them past each other"
     </p>
-    <button
-      class="small"
-      disabled={game.phase == :growing}
-      on.click={await ask_for_new_pair(draft.season)}
-    >
-      "New stags"
-    </button>
+    <button class="small" on.click={await ask_for_new_pair(draft.season)}>"New stags"</button>
   </footer>
 }
 
 fn ask_for_new_pair(season: Int) {
-  has_progress = season > 1 or game.phase == :free
+  has_progress = season > 1 or game.phase != :locked
   detail = "These antlers will be shed, and you'll go back to season 1."
   if not has_progress
       or await dialog.confirm(
