@@ -126,3 +126,8 @@ test "asking for new stags as the antlers part doesn't solve the new tangle" {
   wait(2s)
   expect tab.count(css(".knob")) == 1 and pose_of(tab) == at_rest
 }
+
+test "no run of clicks, keys and reloads breaks the page" {
+  set_time_limit(4m)
+  open_box().run_random_steps(25)
+}
