@@ -11,8 +11,6 @@ pub fn next_moves(trail: Route, escape: Route) -> Route? {
 
   var guide = try Route.starting_at(trail.pair, trail.end(), trail.gap)
   for pose in reverse trail.poses {
-    invariant guide.pair == trail.pair
-
     if pose != guide.end() and not guide.step_to(pose) { return none }
     if join(edit guide, escape.poses) { return guide }
   }
@@ -29,8 +27,6 @@ fn join(edit guide: Route, escape: [Pose]) -> Bool {
 
   var shown = 0.0
   for pose in escape[nearest + 1..] {
-    invariant guide.pair == old guide.pair
-
     shown += guide.end().distance_to(pose)
     if not guide.step_to(pose) or shown > stretch { break }
   }

@@ -36,8 +36,6 @@ fn without_loops(trail: Route) -> Route {
   var direct = Route.starting_at(trail.pair, trail.start(), trail.gap) else return trail
   var at = 0
   while at < trail.poses.size - 1 {
-    invariant direct.pair == trail.pair
-
     at = skip_ahead(edit direct, trail.poses, at) else return trail
   }
 

@@ -32,8 +32,6 @@ pub fn Route.through(pair: Pair, poses: [Pose], gap: Thickness) -> Route? {
 
   var route = try Route.starting_at(pair, try poses.first(), gap)
   for i in 1..poses.size {
-    invariant route.pair == pair and route.gap == gap and route.poses == poses[..i]
-
     if not route.step_to(poses[i]) { return none }
   }
 
@@ -61,8 +59,6 @@ pub fn Route.glide_to(edit self, pose: Pose, stride: F64 = 80.0) -> Bool {
   by_turn = (pose.turn - from.turn).abs().ceil_div(most_step_turn - 1)
   steps = max((from.distance_to(pose) / stride).ceil().to_int_clamped(1, 100_000), by_turn)
   for step in 1..=steps {
-    invariant @poses.size >= size
-
     if not @step_to(from.toward(pose, F64(step) / F64(steps))) {
       @poses.truncate(size)
       return false

@@ -21,9 +21,6 @@ proof fn stays_behind(
   require 0 <= share <= parts
   require fine_front(direction, from) <= wall, fine_front(direction, to) <= wall
   claim fine_front(direction, between(from, to, share, parts)) <= wall * parts
-
-  mul_monotonic(fine_front(direction, from), wall, parts - share)
-  mul_monotonic(fine_front(direction, to), wall, share)
 }
 
 // The same is true ahead of it.
@@ -38,9 +35,6 @@ proof fn stays_ahead(
   require 0 <= share <= parts
   require fine_back(direction, from) >= wall, fine_back(direction, to) >= wall
   claim fine_back(direction, between(from, to, share, parts)) >= wall * parts
-
-  mul_monotonic(wall, fine_back(direction, from), parts - share)
-  mul_monotonic(wall, fine_back(direction, to), share)
 }
 
 // A vector is at least as long as its shadow in any direction. This is Cauchy's inequality.
@@ -52,12 +46,12 @@ proof fn outreaches_shadow(x: Int, y: Int, across: Int, down: Int, reach: Int) {
   shadow = x * across + y * down
   sideways = x * down - y * across
   length_squared = across * across + down * down
+
+  // The shadow and what's left over are the two sides of a right triangle.
   prove shadow * shadow + sideways * sideways == (x * x + y * y) * length_squared
   prove sideways * sideways >= 0
-  prove length_squared >= 0
   mul_monotonic(x * x + y * y, unit * unit, length_squared)
   mul_monotonic(reach * unit, shadow, shadow)
-  mul_monotonic(reach * unit, shadow, reach * unit)
 }
 
 proof fn discs_keep_apart(
