@@ -10,6 +10,9 @@ import ./steering
 // The point of the loose antler's plane at which the knob for twisting it is drawn.
 pub const knob = Vector { x: -650.0, y: -3550.0 }
 
+// The lowest part of the pale stag's head.
+const jaw = Vector { x: -1200.0, y: 3550.0 }
+
 // This holds the stags' heads and a young pair of antlers.
 const home = Frame { from: Vector { x: -3700.0, y: -4100.0 }, to: Vector { x: 3700.0, y: 4100.0 } }
 
@@ -20,7 +23,9 @@ live wanted = if game.tangle is some(tangle) { frame_for(tangle, game.pose) } el
 fn frame_for(tangle: Tangle, pose: Pose) -> Frame {
   pair = tangle.escape.pair
   antlers = Frame.around_limbs(pair.fixed + pair.loose + pair.loose.map(limb => pose.place(limb)))
-  home.joined(antlers.padded(200.0)).joined(Frame.around([pose.locate(knob)]).padded(500.0))
+  home
+    .joined(antlers.padded(200.0))
+    .joined(Frame.around([pose.locate(knob), pose.locate(jaw)]).padded(500.0))
 }
 
 // It holds still during a drag, so that the field doesn't slip from under the pointer.

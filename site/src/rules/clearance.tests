@@ -14,6 +14,11 @@ test "a limb can slide along another at just the gap that's asked for" {
   expect not stays_clear(post, top, bottom, 41)
 }
 
+test "two bare points are clear at exactly their distance" {
+  (one, other) = (rod((20, 0), (20, 0), 0), rod((0, 0), (0, 0), 0))
+  expect stays_clear(one, other, other, 20) and not stays_clear(one, other, other, 21)
+}
+
 test "crossed limbs aren't clear, though their ends are all far apart" {
   bar = rod((-500, 0), (500, 0))
   expect not stays_clear(post, bar, bar, 0)
@@ -22,7 +27,9 @@ test "crossed limbs aren't clear, though their ends are all far apart" {
 test "limbs at rest are called clear just when they measure so" (one: SmallLimb, other: SmallLimb) {
   (fixed, loose) = (one.limb(), other.limb())
   gap = measured_gap(fixed, loose)
-  if gap < 20.0 { expect not stays_clear(fixed, loose, loose, 20) }
+
+  // Measuring rounds, so a gap of exactly 20 can come out as a hair less.
+  if gap < 20.0 - 1e-9 { expect not stays_clear(fixed, loose, loose, 20) }
   if gap > 30.0 {
     expect stays_clear(fixed, loose, loose, 20)
     expect fixed.approach(loose).gap.is_near(gap, 1.5)
