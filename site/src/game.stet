@@ -17,11 +17,11 @@ const parting_seconds = 0.7
 pub type Phase = growing | locked | parting | free | full_grown
 
 // The next season is searched for while this one is being played.
-pub type Upcoming = searching | ready(Tangle) | full_grown | unavailable
+type Upcoming = searching | ready(Tangle) | full_grown | unavailable
 
 pub var phase = Phase.growing
 pub var tangle: Tangle? = none
-pub var upcoming = Upcoming.searching
+var upcoming = Upcoming.searching
 
 // How many tangles have been offered since the page loaded.
 pub var offers = 0

@@ -83,3 +83,22 @@ test "Q and E twist it, and the browser's shortcuts don't" {
   hold_key(tab, "e", 300ms)
   expect pose_of(tab).turn > 200
 }
+
+test "each twist button turns the antler four degrees its own way" {
+  (button, turn) = each(("Twist left", -400), ("Twist right", 400))
+  tab = open_box()
+  tab.click(button)
+  wait(300ms)
+  expect (pose_of(tab).turn - turn).abs() <= 5
+}
+
+test "a key that's down when the player leaves the tab is let go" {
+  tab = open_box()
+  tab.key_down("down")
+  wait(100ms)
+  tab.hide()
+  tab.show()
+  left_at = pose_of(tab)
+  wait(500ms)
+  expect left_at.y > 0 and pose_of(tab) == left_at
+}
