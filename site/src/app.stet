@@ -2,6 +2,7 @@
 import site
 import widgets/dialog
 import ./game
+import ./searches { InAWorker, Searches }
 import ./steering
 import ./views/playing { Playing }
 import ./views/seasons { Footer, FullGrown, Growing, title }
@@ -9,6 +10,8 @@ import ./views/solved { Solved }
 import ./views/stage { Stage }
 
 const config = site.Config { base: "./", wasm: ["site/src/growing/seasons"] }
+
+with Searches = InAWorker {}
 
 live season = game.tangle?.draft.season else 1
 

@@ -1,15 +1,14 @@
 // Which tangle is being played, and how far the player has got with it.
 import json { Json }
 import storage
-import worker
 import ./animation { ease, next_frame }
-import ./growing/seasons
 import ./play/push { Push }
 import ./rules/pair { skin }
 import ./rules/pose { Pose, at_rest }
 import ./rules/route { Route }
 import ./rules/tangle { Draft, Tangle }
 import ./rules/vector { Vector }
+import ./searches { Searches }
 
 const parting_distance = 1300.0
 const parting_seconds = 0.7
@@ -54,8 +53,6 @@ task resume {
   }
 }
 
-fn new_seed() -> Int { Random.below(1_000_000_000) }
-
 pub action start_new_pair() {
   restart if running
 
@@ -64,8 +61,7 @@ pub action start_new_pair() {
   search_ahead.stop()
   @upcoming = :searching
   (@phase, @has_failed) = (:growing, false)
-  seed = new_seed()
-  draft = await worker.run(() => seasons.first_season(seed)) else {
+  :found(draft) = await Searches.first_season() else {
     @has_failed = true
     return
   }
@@ -77,12 +73,11 @@ action search_ahead(current: Tangle) {
   restart if running
 
   @upcoming = :searching
-  (last, seed) = (current.draft, new_seed())
-  @upcoming = match await worker.run(() => seasons.next_season(last, seed)) {
-    none => :unavailable
-    some(none) => :full_grown
-    some(some(draft)) =>
+  @upcoming = match await Searches.next_season(current.draft) {
+    :found(draft) =>
       :ready(current.followed_by(draft) else panic("the search keeps the rules of growth"))
+    :full_grown => :full_grown
+    else => :unavailable
   }
 }
 

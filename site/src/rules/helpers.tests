@@ -88,3 +88,15 @@ pub fn box_draft() -> Draft {
     escape: way_out_of_the_box(),
   }
 }
+
+// The same draft a season on, with a spur on the box's right and a stub on the bar.
+pub fn season_after(draft: Draft, stub: Length = 100) -> Draft {
+  season = draft.season + 1
+  Draft {
+    ..draft,
+    season,
+    easing: draft.easing + 1,
+    loose: draft.loose.with_tine(Tine { season, limbs: [rod((0, 0), (0, stub))] }),
+    fixed: draft.fixed.with_tine(Tine { season, limbs: [rod((1000, 0), (1400, 0))] }),
+  }
+}

@@ -1,0 +1,121 @@
+import test_tabs { BrowserTab, css, open_tab, role, wait }
+import ./player { free_the_bar, open_box, open_with, saved_draft }
+import ./rules/helpers { box_draft, season_after }
+
+with test_tabs, Searches = BoxSearches {}
+
+// Grows the bar in its box. While `is_slow`, a later season's search doesn't end. That's costly to
+// simulate, so keep it brief.
+type BoxSearches { is_slow: Bool = false }
+
+BoxSearches is Searches {
+  fn first_season(self) -> Searches.first_season { :found(box_draft()) }
+
+  fn next_season(self, last: Draft) -> Searches.next_season {
+    if @is_slow { :timed_out } else { :found(season_after(last)) }
+  }
+}
+
+const failure = "The search for a tangle couldn't be loaded. Check your connection."
+
+fn is_playing(tab: BrowserTab, season: Int) -> Bool {
+  tab.count(css(".knob")) == 1
+    and tab.count(role(:alert)) == 0
+    and tab.texts(css(".season"))[0].starts_with("Season {season} ")
+    and saved_draft(tab).season == season
+}
+
+test "a first search that fails says so, until another try works" {
+  Searches.first_season.answer_next(:unavailable)
+  tab = open_tab("/")
+  wait(1s)
+  expect tab.texts(role(:alert)) == [failure] and tab.count(css(".antler")) == 0
+
+  Searches.first_season.answer_next(:unavailable)
+  tab.click("Try again")
+  wait(1s)
+  expect tab.texts(role(:alert)) == [failure]
+
+  tab.click("Try again")
+  wait(1s)
+  expect is_playing(tab, 1)
+}
+
+test "a search that fails during play is made again, and nobody is told" {
+  Searches.next_season.answer_next(:unavailable)
+  tab = open_box()
+  expect is_playing(tab, 1)
+  free_the_bar(tab)
+  tab.click("Grow the next season")
+  wait(1s)
+  expect is_playing(tab, 2)
+}
+
+test "trying a later season again grows the same antlers, even after a reload" {
+  is_reloaded = each(false, true)
+  fifth = Draft { ..box_draft(), season: 5 }
+  Searches.next_season.answer_next(:unavailable)
+  tab = open_with(fifth)
+  free_the_bar(tab)
+  Searches.next_season.answer_next(:unavailable)
+  if is_reloaded { tab.reload() } else { tab.click("Grow the next season") }
+  wait(1s)
+  expect tab.texts(role(:alert)) == [failure] and saved_draft(tab) == fifth
+
+  tab.click("Try again")
+  wait(1s)
+  expect is_playing(tab, 6) and saved_draft(tab) == season_after(fifth)
+}
+
+test "if new stags fail to come, the old ones stay saved, and Try again asks for new ones" {
+  fifth = Draft { ..box_draft(), season: 5 }
+  if each(false, true) { Searches.next_season.answer_next(:unavailable) }
+  tab = open_with(fifth)
+  Searches.first_season.answer_next(:unavailable)
+  tab.click("New stags")
+  tab.click("Begin again")
+  wait(1s)
+  expect tab.texts(role(:alert)) == [failure] and saved_draft(tab) == fifth
+
+  tab.click("Try again")
+  wait(1s)
+  expect is_playing(tab, 1)
+}
+
+test "a slow season is waited for, without the last try's failure on show" {
+  for _ in 0..2 { Searches.next_season.answer_next(:unavailable) }
+  tab = open_box()
+  free_the_bar(tab)
+  tab.click("Grow the next season")
+  wait(1s)
+
+  Searches.is_slow = true
+  tab.click("Try again")
+  wait(100ms)
+  expect tab.count(css(".searching")) == 1 and tab.count(role(:alert)) == 0
+  expect tab.count(css(".knob")) == 0
+  Searches.is_slow = false
+  wait(1s)
+  expect is_playing(tab, 2)
+}
+
+test "a season that's still being searched for never reaches new stags" {
+  is_awaited = each(false, true)
+  tab = open_with(Draft { ..box_draft(), season: 5 })
+  if is_awaited { free_the_bar(tab) }
+  Searches.is_slow = true
+  tab.reload()
+  wait(50ms)
+  expect tab.count(css(".searching")) == if is_awaited { 1 } else { 0 }
+
+  tab.click("New stags")
+  tab.click("Begin again")
+  Searches.is_slow = false
+  wait(1s)
+  expect is_playing(tab, 1)
+
+  free_the_bar(tab)
+  tab.click("Grow the next season")
+  wait(1s)
+  expect is_playing(tab, 2) and saved_draft(tab) == season_after(box_draft())
+}
