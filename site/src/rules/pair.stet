@@ -6,8 +6,10 @@ import ./pose { Pose, degree }
 import ./vector { Vector }
 
 // A step is checked as if each point went in a straight line, though a turn takes it round an arc.
-// In a turn this small, the two are less than `skin` apart.
+// In a turn this small, the two are less than `skin` apart, for a point that's within `most_reach`
+// of the antler's center.
 pub const most_step_turn = 2 * degree
+pub const most_reach = 8000
 
 // The antlers always keep this far apart, which is too little to see.
 pub const skin = 4

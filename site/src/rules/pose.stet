@@ -37,6 +37,8 @@ pub fn Pose.point_at(self, place: Vector) -> Vector {
 }
 
 pub fn Pose.place(self, limb: Limb) -> Limb {
+  claim result.base.radius == limb.base.radius and result.tip.radius == limb.tip.radius
+
   Limb {
     base: Disc.at(@locate(limb.base.center()), limb.base.radius),
     tip: Disc.at(@locate(limb.tip.center()), limb.tip.radius),
@@ -48,6 +50,42 @@ pub fn Pose.toward(self, other: Pose, share: F64) -> Pose {
     @center() + (other.center() - @center()) * share,
     @radians() + (other.radians() - @radians()) * share,
   )
+}
+
+// A step is divided into this many instants.
+pub const instants = 1024
+
+pub type Instant = Int where 0 <= it <= instants
+
+// Whether a pose is one that a step goes through, to the nearest whole numbers.
+pub spec fn is_in_step(from: Pose, to: Pose, pose: Pose) -> Bool {
+  any instant: Instant {
+    is_nearest(from.x, to.x, instant, pose.x)
+      and is_nearest(from.y, to.y, instant, pose.y)
+      and is_nearest(from.turn, to.turn, instant, pose.turn)
+  }
+}
+
+spec fn is_nearest(from: Int, to: Int, instant: Instant, number: Int) -> Bool {
+  exact = from * (instants - instant) + to * instant
+  2 * (number * instants - exact).abs() <= instants
+}
+
+// It's like `toward`, but works in whole numbers, so that it can be proved to keep to the step.
+pub fn Pose.during_step(self, to: Pose, instant: Instant) -> Pose {
+  claim is_in_step(self, to, result)
+
+  Pose {
+    x: part_way(@x, to.x, instant),
+    y: part_way(@y, to.y, instant),
+    turn: part_way(@turn, to.turn, instant),
+  }
+}
+
+fn part_way(from: Turn, to: Turn, instant: Instant) -> Int {
+  claim is_nearest(from, to, instant, result) and min(from, to) <= result <= max(from, to)
+
+  from + ((to - from) * instant + instants / 2).floor_div(instants)
 }
 
 // About how far a typical tine is from the antler's center.

@@ -2,7 +2,7 @@
 // replay are all Routes, so none of them can take one antler through the other.
 import ./limb { Thickness }
 import ./pair { Pair, is_clear_step, most_step_turn, skin }
-import ./pose { Pose }
+import ./pose { Pose, instants, is_in_step }
 
 pub type Route {
   pub readonly pair: Pair,
@@ -38,8 +38,22 @@ pub fn Route.through(pair: Pair, poses: [Pose], gap: Thickness) -> Route? {
   route
 }
 
-pub fn Route.start(self) -> Pose { @poses[0] }
-pub fn Route.end(self) -> Pose { @poses[@poses.size - 1] }
+pub fn Route.start(self) -> Pose {
+  claim @poses.first() == result
+
+  @poses[0]
+}
+
+pub fn Route.end(self) -> Pose {
+  claim @poses.last() == result
+
+  @poses[@poses.size - 1]
+}
+
+// Whether a pose is one of the route's own, or is partway through one of its steps.
+pub spec fn Route.passes(self, pose: Pose) -> Bool {
+  @poses.has(pose) or any i in 1..@poses.size { is_in_step(@poses[i - 1], @poses[i], pose) }
+}
 
 // Returns false, and stays where it is, if the way isn't clear.
 pub fn Route.step_to(edit self, pose: Pose) -> Bool {
@@ -76,11 +90,20 @@ pub fn Route.length(self) -> F64 {
 
 // The pose that's this share of the route's length along it, from 0 to 1.
 pub fn Route.pose_along(self, share: F64) -> Pose {
+  claim @passes(result)
+  claim if share <= 0.0 { result == @start() }
+  claim if share >= 1.0 { result == @end() }
+
+  if share <= 0.0 { return @start() }
   if share >= 1.0 { return @end() }
   var left = share * @length()
   for i in 1..@poses.size {
     step = @poses[i - 1].distance_to(@poses[i])
-    if left < step { return @poses[i - 1].toward(@poses[i], left / step) }
+    if left < step {
+      instant = (left / step * F64(instants)).round().to_int_clamped(0, instants)
+      return @poses[i - 1].during_step(@poses[i], instant)
+    }
+
     left -= step
   }
 

@@ -1,5 +1,8 @@
+import math
 import ./helpers { bar_and_box, in_the_box, way_out_of_the_box }
-import ./pair { most_step_turn }
+import ./limb { Length }
+import ./pair { most_reach, most_step_turn }
+import ./pose { Turn }
 import ./vector { Vector }
 
 fn boxed_in() -> Route {
@@ -47,6 +50,14 @@ test "a pose along a route goes by distance, and not by the number of steps" {
   expect [0.0, 0.25, 1.0].map(share => route.pose_along(share).y) == [0, 200, 800]
 }
 
+test "a share that's out of range, or a step of no length, can't lead off the route" {
+  var route = boxed_in()
+  for y in [0, 400, 400, 800] { expect route.step_to(Pose { x: 0, y, turn: 0 }) }
+  expect [-5.0, 0.0, 0.5, 0.75, 7.0].map(share => route.pose_along(share).y)
+    == [0, 0, 400, 600, 800]
+  expect boxed_in().pose_along(0.5) == in_the_box
+}
+
 // The proof is about straight steps between rounded places. This covers the difference, for a point
 // that's further from the center than any antler reaches.
 test "a turning point strays from its straight step by less than the skin" (
@@ -63,4 +74,43 @@ test "a turning point strays from its straight step by less than the skin" (
   on_arc = center + point.turned(Vector.toward(from.radians() + share * F64(2).to_radians()))
   on_line = from.place(limb).base.center() * (1.0 - share) + to.place(limb).base.center() * share
   expect (on_arc - on_line).length() < F64(skin) - 1.0
+}
+
+// Where an SVG transform puts a point, worked out with none of the page's code.
+fn transformed(pose: Pose, x: Length, y: Length) -> Vector {
+  angle = F64(pose.turn) * math.pi / 18_000.0
+  Vector {
+    x: F64(pose.x) + F64(x) * angle.cos() - F64(y) * angle.sin(),
+    y: F64(pose.y) + F64(x) * angle.sin() + F64(y) * angle.cos(),
+  }
+}
+
+// The claims use Pose.place too, so they wouldn't notice a mistake in it.
+test "both ends of a limb are placed to the nearest unit, at any pose" (
+  center: (i16, i16),
+  turn: Turn,
+  base: (i16, i16),
+  tip: (i16, i16),
+) {
+  pose = Pose { x: center.0, y: center.1, turn }
+  placed = pose.place(helpers.rod((base.0, base.1), (tip.0, tip.1)))
+  expect (placed.base.center() - transformed(pose, base.0, base.1)).length() < 0.71
+  expect (placed.tip.center() - transformed(pose, tip.0, tip.1)).length() < 0.71
+}
+
+// A replay rounds the pose as well. This is the furthest point that a Tangle may have.
+test "a point that's drawn partway through a step is less than the skin from where it was checked" (
+  angle: u16,
+  slide: (i8, i8),
+  twist: u8,
+) {
+  from = Pose { x: 17, y: -5, turn: angle }
+  to = Pose { x: slide.0, y: slide.1, turn: from.turn + most_step_turn - Int(twist) % 8 }
+  limb = helpers.rod((most_reach, 0), (0, 0))
+  for instant in 0..=instants by 8 {
+    share = F64(instant) / F64(instants)
+    checked = from.place(limb).base.center() * (1.0 - share) + to.place(limb).base.center() * share
+    drawn = transformed(from.during_step(to, instant), most_reach, 0)
+    expect (drawn - checked).length() < F64(skin) - 0.5
+  }
 }

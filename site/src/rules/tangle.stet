@@ -2,8 +2,8 @@
 // one.
 import json { Json }
 import ./antler { Antler }
-import ./limb { millimeter }
-import ./pair { Pair }
+import ./limb { Disc, millimeter }
+import ./pair { Pair, most_reach }
 import ./pose { Pose }
 import ./route { Route }
 
@@ -22,6 +22,10 @@ pub type Tangle { pub readonly draft: Draft, pub readonly escape: Route }
   claim @escape.pair == @draft.pair() and @escape.poses == @draft.escape
   claim @escape.gap >= 40
   claim not @escape.pair.is_free(@escape.start()) and @escape.pair.is_free(@escape.end())
+  // The loose antler is short enough for the skin to cover the arcs that it turns through.
+  claim every limb in @escape.pair.loose {
+    every disc in [limb.base, limb.tip] { disc.x * disc.x + disc.y * disc.y <= 8000 * 8000 }
+  }
 
 // It's none unless the draft's escape holds up.
 pub fn Tangle.of(draft: Draft) -> Tangle? {
@@ -29,8 +33,14 @@ pub fn Tangle.of(draft: Draft) -> Tangle? {
 
   escape = try Route.through(draft.pair(), draft.escape, comfortable_gap)
   if escape.pair.is_free(escape.start()) or not escape.pair.is_free(escape.end()) { return none }
+  if not escape.pair.loose.all(limb => is_in_reach(limb.base) and is_in_reach(limb.tip)) {
+    return none
+  }
+
   Tangle { draft, escape }
 }
+
+fn is_in_reach(disc: Disc) -> Bool { disc.x * disc.x + disc.y * disc.y <= most_reach * most_reach }
 
 // It's none unless the draft is also these same antlers a season on, and is harder.
 pub fn Tangle.followed_by(self, draft: Draft) -> Tangle? {

@@ -1,4 +1,4 @@
-import ./helpers { box_draft, season_after }
+import ./helpers { box_draft, rod, season_after }
 
 fn first() -> Tangle {
   Tangle.of(box_draft()) else panic("the bar can leave the box")
@@ -16,6 +16,13 @@ test "an escape has to begin locked and end free" {
 test "an escape that's possible but cramped isn't offered" {
   expect Tangle.of(season_after(box_draft(), stub: 195)) is not none
   expect Tangle.of(season_after(box_draft(), stub: 205)) is none
+}
+
+test "an antler that's too long for the skin to cover its arcs isn't offered" {
+  (height, is_offered) = each((8000, true), (8001, false))
+  var draft = box_draft()
+  draft.loose.tines[0].limbs.push(rod((-height, 0), (-height, 0)))
+  expect (Tangle.of(draft) is not none) == is_offered
 }
 
 test "a season has to keep every tine, add to both antlers, and be harder" {
