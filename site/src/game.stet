@@ -28,8 +28,8 @@ pub var offers = 0
 // Every pose that the loose antler has had in this try. It's only ever moved by adding to this.
 pub var trail: Route? = none
 
-// The poses of the earlier tries at this tangle.
-pub var abandoned: List<List<Pose>> = []
+// The earlier tries at this tangle.
+pub var abandoned: List<Route> = []
 
 // True if the search couldn't be started, as when its script didn't load.
 pub var has_failed = false
@@ -116,7 +116,7 @@ fn offer(next: Tangle) {
 pub fn start_over() {
   if @phase != :locked or not @has_moved { return }
   last_try = @trail else return
-  @abandoned.push(last_try.poses)
+  @abandoned.push(last_try)
   @trail = Route.starting_at(last_try.pair, last_try.start(), skin)
 }
 

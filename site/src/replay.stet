@@ -16,11 +16,7 @@ pub var progress = 1.0
 pub var inspected: Int? = none
 
 // Where the loose antler is drawn.
-pub live pose = match (@review, @inspected) {
-  (some(review), some(index)) => review.dead_ends[index].furthest
-  (some(review), none) => review.escape.pose_along(@progress)
-  else => game.pose
-}
+pub live pose = @review?.pose_at(@progress, @inspected) else game.pose
 
 task look_back {
   run while game.phase == :free

@@ -7,7 +7,7 @@ const stretch = 900.0
 
 // The way back along the trail to where the escape is in plain reach, and then some way along that.
 pub fn next_moves(trail: Route, escape: Route) -> Route? {
-  claim if result is some(guide) { guide.pair == trail.pair }
+  claim if result is some(guide) { guide.pair == trail.pair and guide.start() == trail.end() }
 
   var guide = try Route.starting_at(trail.pair, trail.end(), trail.gap)
   for pose in reverse trail.poses {
@@ -20,7 +20,7 @@ pub fn next_moves(trail: Route, escape: Route) -> Route? {
 
 // Returns false, and leaves the guide as it was, if the nearest part of the escape is out of reach.
 fn join(edit guide: Route, escape: [Pose]) -> Bool {
-  claim guide.pair == old guide.pair
+  claim guide.continues(old guide)
 
   nearest = nearest_to(guide.end(), escape)
   if not guide.glide_to(escape[nearest]) { return false }

@@ -31,6 +31,9 @@ pub fn Push.first_step(self) -> Push {
 // Takes one short step toward where a push leads. Returns false if the antler is there, or is
 // stuck.
 pub fn step(edit trail: Route, push: Push) -> Bool {
+  claim trail.continues(old trail)
+  claim trail.poses.size == old trail.poses.size + if result { 1 } else { 0 }
+
   from = trail.end()
   walls = walls_near(trail.pair, from)
   Push { slide, twist, pivot } = push.first_step()

@@ -15,17 +15,37 @@ const dead_end_distance = 190.0
 // `furthest` is the pose on the path that's furthest from the way out.
 pub data DeadEnd { path: List<Pose>, furthest: Pose }
 
-// `visited` has the poses of each try, of which the last is the one that got free.
-pub data Review { visited: List<List<Pose>>, escape: Route, dead_ends: List<DeadEnd> }
+// The last of the tries is the one that got free. `visited` has fewer poses of each, for the map.
+pub type Review {
+  tries: List<Route>,
+  pub readonly visited: List<List<Pose>>,
+  pub readonly escape: Route,
+  pub readonly dead_ends: List<DeadEnd>,
+}
+  claim every route in @tries { route.sets_out_like(@escape) }
+  // A dead end is shown at a pose that the antler really had.
+  claim every dead_end in @dead_ends {
+    any route in @tries { route.poses.has(dead_end.furthest) }
+  }
 
-pub fn Review.of(trail: Route, abandoned: [List<Pose>]) -> Review {
+pub fn Review.of(trail: Route, abandoned: [Route]) -> Review {
+  require abandoned.all(route => route.sets_out_like(trail))
+  claim result.tries == abandoned + [trail]
   claim result.escape.pair == trail.pair
   claim result.escape.start() == trail.start() and result.escape.end() == trail.end()
 
   direct = without_loops(trail)
-  visited = abandoned.map(spaced_out) + [spaced_out(trail.poses)]
+  tries = abandoned + [trail]
+  visited = tries.map(route => spaced_out(route.poses))
   dead_ends = visited.flat_map(poses => dead_ends_in(poses, direct.poses))
-  Review { visited, escape: smoothed(direct), dead_ends: distinct(dead_ends) }
+  Review { tries, visited, escape: smoothed(direct), dead_ends: distinct(dead_ends) }
+}
+
+// The pose of a dead end if one is being inspected, and otherwise that of the replay.
+pub fn Review.pose_at(self, progress: F64, inspected: Int?) -> Pose {
+  claim @escape.can_lead_to(result)
+
+  if inspected is some(index) { @dead_ends[index].furthest } else { @escape.pose_along(progress) }
 }
 
 fn without_loops(trail: Route) -> Route {
@@ -62,6 +82,8 @@ fn skip_ahead(edit direct: Route, poses: [Pose], at: Int) -> Int? {
 
 // Leaves out poses that are too close together to tell apart on a map.
 fn spaced_out(poses: List<Pose>) -> List<Pose> {
+  claim every pose in result { poses.has(pose) }
+
   var kept = List<Pose>()
   for i, pose in poses {
     is_close = kept.last() is some(last) and last.distance_to(pose) < 15.0
@@ -72,6 +94,8 @@ fn spaced_out(poses: List<Pose>) -> List<Pose> {
 }
 
 fn dead_ends_in(poses: [Pose], way_out: [Pose]) -> List<DeadEnd> {
+  claim every dead_end in result { poses.has(dead_end.furthest) }
+
   distances = poses.map(pose => distance_from(way_out, pose))
   var found = List<DeadEnd>(), from = 0
   while from < poses.size {
@@ -100,6 +124,8 @@ fn distance_from(way: [Pose], pose: Pose) -> F64 {
 
 // Going down the same dead end twice doesn't make two of them.
 fn distinct(dead_ends: [DeadEnd]) -> List<DeadEnd> {
+  claim every dead_end in result { dead_ends.has(dead_end) }
+
   var kept = List<DeadEnd>()
   for dead_end in dead_ends {
     if kept.all(other => other.furthest.distance_to(dead_end.furthest) > astray) {

@@ -35,7 +35,7 @@ test "a dead end counts once, however often it's visited" {
 }
 
 test "a try that was given up is on the map too" {
-  review = Review.of(trail_by([upright, outside]), [trail_by([on_the_floor]).poses])
+  review = Review.of(trail_by([upright, outside]), [trail_by([on_the_floor])])
   expect dead_ends_of(review) == [on_the_floor] and review.visited.size == 2
 }
 

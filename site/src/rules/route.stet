@@ -55,6 +55,26 @@ pub spec fn Route.passes(self, pose: Pose) -> Bool {
   @poses.has(pose) or any i in 1..@poses.size { is_in_step(@poses[i - 1], @poses[i], pose) }
 }
 
+// Whether two routes are for the same antlers, and start at the same pose.
+pub fn Route.sets_out_like(self, other: Route) -> Bool {
+  claim result == (@pair == other.pair and @poses[0] == other.poses[0])
+
+  @start() == other.start() and @pair == other.pair
+}
+
+// Whether the antlers can get from this route's start to a pose, by clear steps alone.
+pub spec fn Route.can_lead_to(self, pose: Pose) -> Bool {
+  any route: Route { route.sets_out_like(self) and route.passes(pose) }
+}
+
+// Whether it's an earlier route, with any number of steps added to its end.
+pub spec fn Route.continues(self, earlier: Route) -> Bool {
+  @pair == earlier.pair
+    and @gap == earlier.gap
+    and @poses.size >= earlier.poses.size
+    and every i, pose in earlier.poses { @poses[i] == pose }
+}
+
 // Returns false, and stays where it is, if the way isn't clear.
 pub fn Route.step_to(edit self, pose: Pose) -> Bool {
   claim @pair == old @pair and @gap == old @gap
@@ -67,13 +87,15 @@ pub fn Route.step_to(edit self, pose: Pose) -> Bool {
 
 // Goes straight to a pose, in steps of about this length. If any is blocked, it takes none of them.
 pub fn Route.glide_to(edit self, pose: Pose, stride: F64 = 80.0) -> Bool {
-  claim @pair == old @pair and @gap == old @gap
+  claim @continues(old self)
+  claim if result { @end() == pose } else { @poses == old @poses }
 
   (from, size) = (@end(), @poses.size)
   by_turn = (pose.turn - from.turn).abs().ceil_div(most_step_turn - 1)
   steps = max((from.distance_to(pose) / stride).ceil().to_int_clamped(1, 100_000), by_turn)
   for step in 1..=steps {
-    if not @step_to(from.toward(pose, F64(step) / F64(steps))) {
+    next = if step == steps { pose } else { from.toward(pose, F64(step) / F64(steps)) }
+    if not @step_to(next) {
       @poses.truncate(size)
       return false
     }

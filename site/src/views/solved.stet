@@ -43,7 +43,7 @@ view ReplayControls() {
 }
 
 view Figures(review: Review) {
-  live tries = game.abandoned + [game.trail?.poses else []]
+  live tries = game.abandoned.map(route => route.poses) + [game.trail?.poses else []]
 
   <dl class="figures">
     <div><dt>"Dead ends"</dt><dd>"{review.dead_ends.size}"</dd></div>
