@@ -2,6 +2,7 @@
 import site
 import widgets/dialog
 import ./game
+import ./play/puzzle { Puzzle }
 import ./searches { InAWorker, Searches }
 import ./steering
 import ./views/playing { Playing }
@@ -12,6 +13,11 @@ import ./views/stage { Stage }
 const config = site.Config { base: "./", wasm: ["site/src/growing/seasons"] }
 
 with Searches = InAWorker {}
+
+// A Puzzle's antlers only change by growing, so these are the only other ways to get new ones. The
+// page may begin at a later season only with what was saved.
+claim never uses Puzzle.resumed except [game.resume]
+claim never uses Puzzle.young except [game.start_new_pair]
 
 live season = game.tangle?.draft.season else 1
 

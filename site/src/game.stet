@@ -3,10 +3,9 @@ import json { Json }
 import storage
 import ./animation { ease, next_frame }
 import ./play/push { Push }
-import ./rules/pair { skin }
+import ./play/puzzle { Puzzle }
 import ./rules/pose { Pose, at_rest }
-import ./rules/route { Route }
-import ./rules/tangle { Draft, Tangle }
+import ./rules/tangle { Draft }
 import ./rules/vector { Vector }
 import ./searches { Searches }
 
@@ -16,41 +15,46 @@ const parting_seconds = 0.7
 pub type Phase = growing | locked | parting | free | full_grown
 
 // The next season is searched for while this one is being played.
-type Upcoming = searching | ready(Tangle) | full_grown | unavailable
+type Upcoming = searching | ready | full_grown | unavailable
 
 pub var phase = Phase.growing
-pub var tangle: Tangle? = none
+pub var puzzle: Puzzle? = none
 var upcoming = Upcoming.searching
 
 // How many tangles have been offered since the page loaded.
 pub var offers = 0
 
-// Every pose that the loose antler has had in this try. It's only ever moved by adding to this.
-pub var trail: Route? = none
-
-// The earlier tries at this tangle.
-pub var abandoned: List<Route> = []
-
 // True if the search couldn't be started, as when its script didn't load.
 pub var has_failed = false
 
-pub live pose = @trail?.end() else at_rest
-pub live has_moved = (@trail?.poses.size else 0) > 1
+// The puzzle changes at every step, so what only needs the antlers reads this.
+pub live tangle = @puzzle?.tangle
+
+pub live pose = @puzzle?.trail.end() else at_rest
+pub live has_moved = (@puzzle?.trail.poses.size else 0) > 1
+
+// Play ends when the antlers are free, and not before.
+tested claim if @phase == :locked { @puzzle?.is_free() == false }
+tested claim if @phase is :parting | :free { @puzzle?.is_free() == true }
 
 data Saved { draft: Draft? = none, is_solved: Bool = false }
 Saved is Json
 
 live saved = storage.slot("antlers", Saved {})
 
-// What was saved is checked like any other draft, since anything may have written it.
 task resume {
   last_visit = @saved.value
-  if last_visit.draft is some(draft) and Tangle.of(draft) is some(checked) {
-    offer(checked)
+  if last_visit.draft is some(draft) and resume_from(draft) {
     if last_visit.is_solved { grow() }
   } else {
     start_new_pair()
   }
+}
+
+fn resume_from(draft: Draft) -> Bool {
+  @puzzle = some(Puzzle.resumed(draft) else return false)
+  offer()
+  true
 }
 
 pub action start_new_pair() {
@@ -66,18 +70,24 @@ pub action start_new_pair() {
     return
   }
 
-  begin(Tangle.of(draft) else panic("the search only proposes escapes that it has checked"))
+  @puzzle =
+    some(Puzzle.young(draft) else panic("the search only proposes escapes that it has checked"))
+  begin()
 }
 
-action search_ahead(current: Tangle) {
+action search_ahead() {
   restart if running
 
+  last = @puzzle?.tangle.draft else return
   @upcoming = :searching
-  @upcoming = match await Searches.next_season(current.draft) {
-    :found(draft) =>
-      :ready(current.followed_by(draft) else panic("the search keeps the rules of growth"))
-    :full_grown => :full_grown
-    else => :unavailable
+  match await Searches.next_season(last) {
+    :found(draft) => {
+      is_accepted = edit @puzzle is some(puzzle) and puzzle.prepare(draft)
+      if not is_accepted { panic("the search keeps the rules of growth") }
+      @upcoming = :ready
+    }
+    :full_grown => @upcoming = :full_grown
+    else => @upcoming = :unavailable
   }
 }
 
@@ -86,10 +96,10 @@ pub action grow() {
   skip if running
 
   (@phase, @has_failed) = (:growing, false)
-  if @upcoming is :unavailable and @tangle is some(current) { search_ahead(current) }
+  if @upcoming is :unavailable { search_ahead() }
   await until @upcoming is not :searching
   match @upcoming {
-    :ready(next) => begin(next)
+    :ready => if edit @puzzle is some(puzzle) and puzzle.grow() { begin() }
     :full_grown => @phase = :full_grown
     else => @has_failed = true
   }
@@ -99,33 +109,27 @@ pub fn try_again() {
   if @upcoming is :unavailable { grow() } else { start_new_pair() }
 }
 
-fn begin(next: Tangle) {
-  @saved.set(Saved { draft: next.draft })
-  offer(next)
+fn begin() {
+  @saved.set(Saved { draft: @puzzle?.tangle.draft })
+  offer()
 }
 
-fn offer(next: Tangle) {
+fn offer() {
   @offers += 1
-  search_ahead(next)
-  @tangle = next
-  @trail = Route.starting_at(next.escape.pair, next.escape.start(), skin)
-  @abandoned = []
+  search_ahead()
   @phase = :locked
 }
 
 pub fn start_over() {
-  if @phase != :locked or not @has_moved { return }
-  last_try = @trail else return
-  @abandoned.push(last_try)
-  @trail = Route.starting_at(last_try.pair, last_try.start(), skin)
+  if @phase == :locked and @has_moved and edit @puzzle is some(puzzle) { puzzle.start_over() }
 }
 
 // Takes one short step. Returns false if the antler didn't move.
 pub fn step(wanted: Push) -> Bool {
   if @phase != :locked { return false }
-  if edit @trail is some(trail) {
-    if not push.step(edit trail, wanted) { return false }
-    if trail.pair.is_free(trail.end()) { celebrate() }
+  if edit @puzzle is some(puzzle) {
+    if not puzzle.step(wanted) { return false }
+    if puzzle.is_free() { celebrate() }
   }
 
   true
@@ -138,13 +142,13 @@ action celebrate() {
   @phase = :parting
   @saved.set(Saved { draft: @tangle?.draft, is_solved: true })
   from = @pose
-  way_apart = @trail?.pair.widest_parting(from) else return
+  way_apart = @tangle?.escape.pair.widest_parting(from) else return
   direction = if way_apart.x < 0.0 { Vector { x: -1.0 } } else { way_apart }
   var last_frame: F64? = none, elapsed = 0.0
   while elapsed < parting_seconds {
     elapsed += await next_frame(edit last_frame)
     place = from.center() + direction * parting_distance * ease(elapsed / parting_seconds)
-    if edit @trail is some(trail) { _ = trail.glide_to(Pose.at(place, from.radians())) }
+    if edit @puzzle is some(puzzle) { _ = puzzle.glide_to(Pose.at(place, from.radians())) }
   }
 
   @phase = :free

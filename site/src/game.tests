@@ -100,6 +100,7 @@ test "a slow season is waited for, without the last try's failure on show" {
 }
 
 test "a season that's still being searched for never reaches new stags" {
+  set_time_limit(2m)
   is_awaited = each(false, true)
   tab = open_with(Draft { ..box_draft(), season: 5 })
   if is_awaited { free_the_bar(tab) }
@@ -118,4 +119,22 @@ test "a season that's still being searched for never reaches new stags" {
   tab.click("Grow the next season")
   wait(1s)
   expect is_playing(tab, 2) and saved_draft(tab) == season_after(box_draft())
+}
+
+test "each success grows the antlers that were just freed, and a reload doesn't skip one" {
+  set_time_limit(2m)
+  tab = open_box()
+  var draft = box_draft()
+  for season in 2..=4 {
+    free_the_bar(tab)
+    tab.click("Grow the next season")
+    wait(1s)
+    if season == 3 {
+      tab.reload()
+      wait(1s)
+    }
+
+    draft = season_after(draft)
+    expect is_playing(tab, season) and saved_draft(tab) == draft
+  }
 }

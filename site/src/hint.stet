@@ -1,35 +1,42 @@
 // A ghost of the loose antler, which acts out the next few moves.
 import ./animation { ease, next_frame }
 import ./game
-import ./play/guide
-import ./rules/pose { Pose }
+import ./rules/route { Route }
 
 // The ghost's average speed, in the units of Pose.distance_to a second.
 const speed = 450.0
 
-pub var ghost: Pose? = none
+// The moves that are being acted out, and how much of them has been, from 0 to 1.
+var moves: Route? = none
+var progress = 0.0
+
+pub live ghost = if @moves is some(moves) {
+  game.puzzle?.ghost_pose(moves, @progress)
+} else {
+  none
+}
 
 pub action show() {
   restart if running
 
-  (some(trail), some(tangle)) = (game.trail, game.tangle) else return
-  moves = guide.next_moves(trail, tangle.escape) else tangle.escape
-  seconds = (moves.length() / speed).clamp(1.0, 6.0)
+  hint = game.puzzle?.hint() else return
+  seconds = (hint.length() / speed).clamp(1.0, 6.0)
+  @moves = hint
   var last_frame: F64? = none, elapsed = 0.0
   while elapsed < seconds {
-    @ghost = moves.pose_along(ease(elapsed / seconds))
+    @progress = ease(elapsed / seconds)
     elapsed += await next_frame(edit last_frame)
   }
 
   // It waits at the end, to give the player something to aim for.
-  @ghost = moves.end()
+  @progress = 1.0
   await sleep(4s)
-  @ghost = none
+  @moves = none
 }
 
 pub fn hide() {
   show.stop()
-  @ghost = none
+  @moves = none
 }
 
 task hide_once_play_ends {

@@ -3,6 +3,7 @@ import worker
 import ./animation { next_frame }
 import ./game
 import ./play/review { Review }
+import ./rules/pose { at_rest }
 
 // The replay's average speed, in the units of Pose.distance_to a second.
 const speed = 1100.0
@@ -16,14 +17,13 @@ pub var progress = 1.0
 pub var inspected: Int? = none
 
 // Where the loose antler is drawn.
-pub live pose = @review?.pose_at(@progress, @inspected) else game.pose
+pub live pose = game.puzzle?.shown_pose(@review, @progress, @inspected) else at_rest
 
 task look_back {
   run while game.phase == :free
 
-  trail = game.trail else return
-  abandoned = game.abandoned
-  @review = await worker.run(() => Review.of(trail, abandoned)) else Review.of(trail, abandoned)
+  puzzle = game.puzzle else return
+  @review = await worker.run(() => puzzle.review()) else puzzle.review()
   if not Window.matches_media("(prefers-reduced-motion: reduce)") { play(pause: 900ms) }
 }
 

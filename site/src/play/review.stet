@@ -29,7 +29,7 @@ pub type Review {
   }
 
 pub fn Review.of(trail: Route, abandoned: [Route]) -> Review {
-  require abandoned.all(route => route.sets_out_like(trail))
+  proved require every route in abandoned { route.sets_out_like(trail) }
   claim result.tries == abandoned + [trail]
   claim result.escape.pair == trail.pair
   claim result.escape.start() == trail.start() and result.escape.end() == trail.end()

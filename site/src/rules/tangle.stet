@@ -44,12 +44,7 @@ fn is_in_reach(disc: Disc) -> Bool { disc.x * disc.x + disc.y * disc.y <= most_r
 
 // It's none unless the draft is also these same antlers a season on, and is harder.
 pub fn Tangle.followed_by(self, draft: Draft) -> Tangle? {
-  claim if result is some(next) {
-    next.draft.season == @draft.season + 1
-      and next.draft.easing > @draft.easing
-      and keeps_and_adds(@draft.loose, next.draft.loose)
-      and keeps_and_adds(@draft.fixed, next.draft.fixed)
-  }
+  claim if result is some(next) { next.draft == draft and next.follows(self) }
 
   if draft.season <= @draft.season or draft.season - 1 != @draft.season { return none }
   if draft.easing <= @draft.easing { return none }
@@ -58,6 +53,13 @@ pub fn Tangle.followed_by(self, draft: Draft) -> Tangle? {
   }
 
   Tangle.of(draft)
+}
+
+pub spec fn Tangle.follows(self, last: Tangle) -> Bool {
+  @draft.season == last.draft.season + 1
+    and @draft.easing > last.draft.easing
+    and keeps_and_adds(last.draft.loose, @draft.loose)
+    and keeps_and_adds(last.draft.fixed, @draft.fixed)
 }
 
 spec fn keeps_and_adds(before: Antler, after: Antler) -> Bool {

@@ -43,11 +43,11 @@ view ReplayControls() {
 }
 
 view Figures(review: Review) {
-  live tries = game.abandoned.map(route => route.poses) + [game.trail?.poses else []]
+  live tries = if game.puzzle is some(puzzle) { puzzle.abandoned + [puzzle.trail] } else { [] }
 
   <dl class="figures">
     <div><dt>"Dead ends"</dt><dd>"{review.dead_ends.size}"</dd></div>
-    <div><dt>"You twisted"</dt><dd>"{@tries.sum(poses => degrees_twisted(poses))}°"</dd></div>
+    <div><dt>"You twisted"</dt><dd>"{@tries.sum(route => degrees_twisted(route.poses))}°"</dd></div>
     <div><dt>"Replay twists"</dt><dd>"{degrees_twisted(review.escape.poses)}°"</dd></div>
   </dl>
 }

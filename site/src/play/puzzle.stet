@@ -1,0 +1,115 @@
+// A tangle that's being played. The page keeps one of these, and only the functions here can change
+// it, so its claims hold whatever a handler does.
+import ./guide
+import ./push { Push }
+import ./review { Review }
+import ../rules/pair { skin }
+import ../rules/pose { Pose }
+import ../rules/route { Route }
+import ../rules/tangle { Draft, Tangle }
+
+pub type Puzzle {
+  pub readonly tangle: Tangle,
+  pub readonly trail: Route,                 // Every pose of the loose antler in this try.
+  pub readonly abandoned: List<Route> = [],  // The earlier tries.
+  next: Tangle? = none,                      // The next season, once it has been found.
+}
+  // Every try is among the tangle's own antlers, and starts where they lock.
+  claim @trail.sets_out_like(@tangle.escape)
+  claim every route in @abandoned { route.sets_out_like(@tangle.escape) }
+  // The antler never jumps. It only moves by adding clear steps to its trail.
+  claim every method except [start_over, grow] { @trail.continues(old @trail) }
+  // The antlers only ever change by growing a season.
+  claim if @next is some(next) { next.follows(@tangle) }
+  claim every method { @tangle == old @tangle or @tangle.follows(old @tangle) }
+
+// It's none unless the draft is a first season that's fit to offer.
+pub fn Puzzle.young(draft: Draft) -> Puzzle? {
+  claim if result is some(puzzle) { puzzle.tangle.draft == draft and draft.season == 1 }
+
+  if draft.season != 1 { return none }
+  unplayed(try Tangle.of(draft))
+}
+
+// What was saved is checked like any other draft, since anything may have written it.
+pub fn Puzzle.resumed(draft: Draft) -> Puzzle? {
+  claim if result is some(puzzle) { puzzle.tangle.draft == draft }
+
+  unplayed(try Tangle.of(draft))
+}
+
+fn unplayed(tangle: Tangle) -> Puzzle {
+  trail = Route.starting_at(tangle.escape.pair, tangle.escape.start(), skin)
+    else panic("the escape starts here, with more room")
+  Puzzle { tangle, trail }
+}
+
+pub fn Puzzle.is_free(self) -> Bool { @trail.pair.is_free(@trail.end()) }
+
+// Takes one short step. Returns false if the antler didn't move.
+pub fn Puzzle.step(edit self, wanted: Push) -> Bool { push.step(edit @trail, wanted) }
+
+// Returns false, and stays where it is, if the way isn't clear.
+pub fn Puzzle.glide_to(edit self, pose: Pose) -> Bool { @trail.glide_to(pose) }
+
+pub fn Puzzle.start_over(edit self) {
+  claim @trail.poses == [@tangle.escape.start()] and @abandoned == old @abandoned + [old @trail]
+
+  @abandoned.push(replace(edit @trail, unplayed(@tangle).trail))
+}
+
+// Keeps a draft for the next season. Returns false if it doesn't follow from this one.
+pub fn Puzzle.prepare(edit self, draft: Draft) -> Bool {
+  claim @tangle == old @tangle
+  claim if result { @next is some(next) and next.draft == draft }
+
+  @next = some(@tangle.followed_by(draft) else return false)
+  true
+}
+
+// Goes on to the season that was prepared. Returns false if there's none.
+pub fn Puzzle.grow(edit self) -> Bool {
+  claim result == (old @next is not none)
+  claim if result {
+    old @next == @tangle and @trail.poses.size == 1 and @abandoned.is_empty()
+  }
+
+  claim if not result { identical(self, old self) }
+
+  self = unplayed(@next else return false)
+  true
+}
+
+pub fn Puzzle.review(self) -> Review {
+  claim result.escape.sets_out_like(@tangle.escape) and result.escape.end() == @trail.end()
+
+  Review.of(@trail, @abandoned)
+}
+
+// Where to draw the loose antler. A review of any other tangle is ignored.
+pub fn Puzzle.shown_pose(self, review: Review?, progress: F64, inspected: Int?) -> Pose {
+  claim @tangle.escape.can_lead_to(result)
+  claim if review is none { result == @trail.end() }
+
+  if review is some(shown) and shown.escape.sets_out_like(@trail) {
+    return shown.pose_at(progress, inspected)
+  }
+
+  @trail.end()
+}
+
+// The next few moves from where the antler is, or failing that, the whole escape.
+pub fn Puzzle.hint(self) -> Route {
+  claim result.pair == @tangle.escape.pair
+  claim result.start() == @trail.end() or result == @tangle.escape
+
+  guide.next_moves(@trail, @tangle.escape) else @tangle.escape
+}
+
+// Where to draw a hint's ghost. It's none for a hint about other antlers.
+pub fn Puzzle.ghost_pose(self, hint: Route, progress: F64) -> Pose? {
+  claim (result is not none) == (hint.pair == @tangle.escape.pair)
+  claim if result is some(pose) { hint.passes(pose) }
+
+  if hint.pair == @trail.pair { hint.pose_along(progress) } else { none }
+}
