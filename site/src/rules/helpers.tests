@@ -1,3 +1,4 @@
+import json
 import ./antler { Antler, Tine }
 import ./tangle { Draft }
 import ./limb { Disc, Length, Limb, Thickness }
@@ -99,4 +100,24 @@ pub fn season_after(draft: Draft, stub: Length = 100) -> Draft {
     loose: draft.loose.with_tine(Tine { season, limbs: [rod((0, 0), (0, stub))] }),
     fixed: draft.fixed.with_tine(Tine { season, limbs: [rod((1000, 0), (1400, 0))] }),
   }
+}
+
+const full_grown_json: [u8] = embed "full_grown.json"
+
+// A pair that the search grew for 14 seasons, with 56 tines. Growing it again would take minutes.
+pub fn full_grown_draft() -> Draft {
+  json.try_decode<Draft>(full_grown_json.utf8_lossy()) else panic("it was written from a Draft")
+}
+
+// The least gap while the antler goes straight from one pose to another, looking every millimeter
+// or two. The thinnest tip is over 3 mm across, so it can't slip through between looks.
+pub fn measured_room_between(pair: Pair, from: Pose, to: Pose) -> F64 {
+  travel = (to.center() - from.center()).length() + (to.radians() - from.radians()).abs() * 5000.0
+  looks = (travel / 20.0).ceil().to_int_clamped(1, 10_000)
+  var least = F64.infinity()
+  for look in 1..=looks {
+    least = min(least, measured_room(pair, from.toward(to, F64(look) / F64(looks)), 12))
+  }
+
+  least
 }
