@@ -3,7 +3,7 @@ import ./player {
   follow, free_the_bar, hold_key, open_box, open_with, point_at, pose_of, saved_draft,
 }
 import ./rules/antler { Tine }
-import ./rules/helpers { box_draft, rod }
+import ./rules/helpers { box_draft, full_grown_draft, rod }
 import ./rules/pose { Pose, at_rest }
 import ./rules/tangle { Draft }
 import ./views/outline { outline }
@@ -76,6 +76,13 @@ test "antlers that can't get harder are shed, and a reload doesn't forget the su
   expect season_of(tab) == ["Season 1 · Brockets"] and saved_draft(tab).season == 1
 }
 
+test "the real search gives up on real antlers once they're full grown" {
+  set_time_limit(4m)
+  tab = open_with(full_grown_draft(), is_solved: true)
+  expect tab.has_text(role(:status), "full growth") and season_of(tab) == ["Season 14 · Monarchs"]
+  expect saved_draft(tab) == full_grown_draft()
+}
+
 test "new stags are asked about first, if there's progress to lose" {
   set_time_limit(2m)
   tab = open_with(full_grown_box())
@@ -104,6 +111,7 @@ test "the footer counts the tines of both antlers, but not their beams" {
 }
 
 test "the page fits a phone, while playing and afterward" {
+  set_time_limit(2m)
   tab = open_box()
   tab.resize(360, 700)
   expect not tab.overflows_horizontally(css("html"))

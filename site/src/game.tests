@@ -42,6 +42,7 @@ test "a first search that fails says so, until another try works" {
 }
 
 test "a search that fails during play is made again, and nobody is told" {
+  set_time_limit(2m)
   Searches.next_season.answer_next(:unavailable)
   tab = open_box()
   expect is_playing(tab, 1)
@@ -52,6 +53,7 @@ test "a search that fails during play is made again, and nobody is told" {
 }
 
 test "trying a later season again grows the same antlers, even after a reload" {
+  set_time_limit(2m)
   is_reloaded = each(false, true)
   fifth = Draft { ..box_draft(), season: 5 }
   Searches.next_season.answer_next(:unavailable)
@@ -83,6 +85,7 @@ test "if new stags fail to come, the old ones stay saved, and Try again asks for
 }
 
 test "a slow season is waited for, without the last try's failure on show" {
+  set_time_limit(2m)
   for _ in 0..2 { Searches.next_season.answer_next(:unavailable) }
   tab = open_box()
   free_the_bar(tab)

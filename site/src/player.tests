@@ -5,9 +5,9 @@ import ./rules/pose { Pose }
 import ./rules/tangle { Draft }
 
 // Opens the page with this tangle saved in it.
-pub fn open_with(draft: Draft) -> BrowserTab {
+pub fn open_with(draft: Draft, is_solved: Bool = false) -> BrowserTab {
   tab = open_blank_tab()
-  tab.store(:local, "antlers", `{"draft":` + json.encode(draft) + "}")
+  tab.store(:local, "antlers", json.encode(Saved { draft, is_solved }))
   tab.visit("/")
   wait(1s)
   tab
@@ -60,7 +60,7 @@ pub fn free_the_bar(tab: BrowserTab) {
   tab.pointer_up()
 }
 
-data Saved { draft: Draft }
+data Saved { draft: Draft, is_solved: Bool }
 Saved is Json
 
 pub fn saved_draft(tab: BrowserTab) -> Draft {

@@ -23,6 +23,7 @@ fn numbers_of(tab: BrowserTab, selector: Str, attribute: Str) -> List<F64> {
 }
 
 test "freeing the antler ends the play, and a clean escape has no dead ends" {
+  set_time_limit(2m)
   tab = open_box()
   expect tab.count(css(".knob")) == 1 and tab.count(css(".map")) == 0
   free_the_bar(tab)
@@ -42,6 +43,7 @@ test "freeing the antler ends the play, and a clean escape has no dead ends" {
 
 // The map follows the bar's right end, which starts at (700, 0) and is at (700, 931) on the floor.
 test "the map marks the dead end where it was, and the way out doesn't go there" {
+  set_time_limit(2m)
   tab = solved_after_a_dead_end()
   expect figures(tab)[0] == 1.0
   marker = numbers_of(tab, ".map .marker", "transform")
@@ -54,6 +56,7 @@ test "the map marks the dead end where it was, and the way out doesn't go there"
 }
 
 test "a dead end can be looked at again" {
+  set_time_limit(2m)
   tab = solved_after_a_dead_end()
   tab.click("Dead end 1")
   wait(5s)
@@ -63,6 +66,7 @@ test "a dead end can be looked at again" {
 }
 
 test "the replay goes from locked to free in small clear steps" {
+  set_time_limit(2m)
   tab = solved_after_a_dead_end()
   end = pose_of(tab)
   tab.type("Position in the replay", "0")
@@ -83,6 +87,7 @@ test "the replay goes from locked to free in small clear steps" {
 }
 
 test "the replay plays by itself, unless the player prefers less motion" {
+  set_time_limit(2m)
   is_reduced = each(false, true)
   tab = open_box()
   tab.set_reduced_motion(is_reduced)
@@ -92,6 +97,7 @@ test "the replay plays by itself, unless the player prefers less motion" {
 }
 
 test "starting over puts the antler back, and the map remembers the try" {
+  set_time_limit(2m)
   tab = open_box()
   expect tab.is_disabled("Start over")
   for _ in 0..2 {

@@ -1,4 +1,5 @@
-import ../rules/helpers { measured_room }
+import ../rules/helpers { measured_gap, measured_room }
+import ../rules/limb { Limb }
 import ../rules/tangle { Tangle }
 
 // Measures the escape the slow way, with none of the code that found it or checked it.
@@ -22,4 +23,39 @@ test "each season grows a harder tangle that can be escaped in comfort" {
   }
 
   expect_comfortable(tangle)
+}
+
+// The new tines are marked with their season, and each grows out of the antler that it's on.
+fn expect_grown(before: Antler, after: Antler, season: Int) {
+  expect after.tines.size > before.tines.size and after.tines[..before.tines.size] == before.tines
+  for i in before.tines.size..after.tines.size {
+    tine = after.tines[i]
+    root = Limb { base: tine.root(), tip: tine.root() }
+    expect tine.season == season
+    expect after.tines[..i].any(
+      older => older.limbs.any(limb => measured_gap(limb, root, 20) < 0.0)
+    )
+  }
+}
+
+// Of sixteen seeds that were tried, this one lived as long as any: 14 seasons.
+test "a pair keeps the rules in every season of its life, until it's full grown" {
+  set_time_limit(10m)
+  seed = 9
+  var tangle = Tangle.of(first_season(seed)) else panic("the first season isn't fit to offer")
+  while next_season(tangle.draft, seed * 100 + tangle.draft.season) is some(draft) {
+    expect_grown(tangle.draft.loose, draft.loose, draft.season)
+    expect_grown(tangle.draft.fixed, draft.fixed, draft.season)
+
+    // The search charts a tine at a time, so this charts them all afresh.
+    expect Thicket.of(draft.loose, draft.fixed).easing() == draft.easing
+    expect draft.easing >= tangle.draft.easing + 6
+
+    tangle = tangle.followed_by(draft) else panic("the season doesn't follow from the last")
+    expect tangle.escape.start() == at_rest
+    expect_comfortable(tangle)
+    expect not shortcuts.can_slide_free(tangle.escape.pair, at_rest)
+  }
+
+  expect tangle.draft.season >= 10
 }

@@ -1,0 +1,72 @@
+// Reads back what the page draws of real antlers.
+import test_tabs { BrowserTab, css, role, wait }
+import ./player { follow, open_with, point_at, pose_of }
+import ./rules/helpers { full_grown_draft, measured_room }
+import ./rules/pose { Pose, at_rest }
+import ./rules/tangle { Draft }
+import ./searches { Searches }
+
+// A real search of these antlers would hold up each test for a long time, and find nothing.
+data NoMoreSeasons {}
+
+NoMoreSeasons is Searches {
+  fn first_season(self) -> Searches.first_season { :unavailable }
+  fn next_season(self, _last: Draft) -> Searches.next_season { :full_grown }
+}
+
+with test_tabs, Searches = NoMoreSeasons {}
+
+// The poses at which a group is drawn for a while. None of them may touch the fixed antler.
+fn watch(tab: BrowserTab, selector: Str, looks: Int, interval: Duration) -> List<Pose> {
+  pair = full_grown_draft().pair()
+  var seen = List<Pose>()
+  for _ in 0..looks {
+    wait(interval)
+    pose = pose_of(tab, selector)
+    expect measured_room(pair, pose) > 0.0
+    seen.push(pose)
+  }
+
+  seen
+}
+
+test "a pointer that jumps from corner to corner never gets a tine drawn across another" {
+  set_time_limit(2m)
+  tab = open_with(full_grown_draft())
+  point_at(tab, 0.0, 0.0)
+  tab.pointer_down()
+  for (x, y) in [(3500.0, 3500.0), (-3500.0, -3500.0), (3500.0, -3500.0), (-3500.0, 3500.0)] {
+    before = pose_of(tab)
+    point_at(tab, x, y)
+    expect watch(tab, ".loose.antler", 8, 17ms).last() != before
+    expect tab.count(css(".contact")) > 0 and tab.count(css(".knob")) == 1
+  }
+}
+
+test "a hint's ghost threads its way between the tines" {
+  set_time_limit(2m)
+  tab = open_with(full_grown_draft())
+  tab.click("Hint")
+  seen = watch(tab, ".ghost-antler", 30, 100ms)
+  expect Set.of(seen).size > 15 and full_grown_draft().escape[10..].has(seen[29])
+  expect pose_of(tab) == at_rest
+}
+
+// Steering all the way would be slow, so this tangle begins partway through its escape.
+test "the replay is drawn clear of every tine, and then the antlers are shed" {
+  set_time_limit(4m)
+  whole = full_grown_draft()
+  escape = whole.escape[whole.escape.size - 30..]
+  tab = open_with(Draft { ..whole, escape })
+  follow(tab, escape + [Pose { ..escape[29], x: escape[29].x - 300 }])
+  expect tab.texts(role(:status)) == ["Free! Both stags are much obliged."]
+
+  tab.type("Position in the replay", "0")
+  expect pose_of(tab) == escape[0]
+  tab.click("Replay")
+  seen = watch(tab, ".loose.antler", 50, 100ms)
+  expect Set.of(seen).size > 15 and whole.pair().is_free(seen[49])
+
+  tab.click("Grow the next season")
+  expect tab.has_text(role(:status), "full growth") and tab.is_visible("Begin with young stags")
+}
