@@ -5,6 +5,7 @@ import ./rules/helpers { full_grown_draft, measured_room }
 import ./rules/pose { Pose, at_rest }
 import ./rules/tangle { Draft }
 import ./searches { Searches }
+import ./views/outline { outline }
 
 // A real search of these antlers would hold up each test for a long time, and find nothing.
 data NoMoreSeasons {}
@@ -28,6 +29,25 @@ fn watch(tab: BrowserTab, selector: Str, looks: Int, interval: Duration) -> List
   }
 
   seen
+}
+
+fn shapes_in(path: Str) -> List<Text> {
+  path.split('Z').list().map(shape => Text(shape.trim())).filter(shape => shape != "").sorted()
+}
+
+// A saved tine may carry any season, and it's solid whichever that is.
+test "every tine that's solid is drawn, once" {
+  set_time_limit(2m)
+  var draft = full_grown_draft()
+  draft.loose.tines[3].season = each(14, 15, -1)
+  tab = open_with(draft)
+  wait(1s)
+  for (group, antler) in [(".loose", draft.loose), (".fixed", draft.fixed)] {
+    paths = [".old-tines", ".new-tines"].map(
+      age => tab.attribute(css("{group} {age} .bone"), "d") else ""
+    )
+    expect shapes_in(paths.join(" ")) == shapes_in(outline(antler.limbs()))
+  }
 }
 
 test "a pointer that jumps from corner to corner never gets a tine drawn across another" {

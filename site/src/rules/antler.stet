@@ -21,6 +21,21 @@ pub fn Antler.limbs(self) -> List<Limb> {
   @tines.flat_map(tine => tine.limbs)
 }
 
+// The older tines, and those that are new in this season. In the first, none counts as new.
+pub fn Antler.older_and_newest(self, season: Int) -> (List<Tine>, List<Tine>) {
+  // Every tine is solid, so none may be left out of the picture.
+  claim is_permutation(result.0 + result.1, @tines)
+  claim every tine in result.0 { season <= 1 or tine.season != season }
+  claim every tine in result.1 { season > 1 and tine.season == season }
+
+  var older = List<Tine>(), newest = List<Tine>()
+  for tine in @tines {
+    if season > 1 and tine.season == season { newest.push(tine) } else { older.push(tine) }
+  }
+
+  (older, newest)
+}
+
 pub fn Antler.with_tine(take self, tine: Tine) -> Antler { Antler { tines: @tines + [tine] } }
 
 // Whether it has every tine of an earlier antler, unchanged, and at least one more.

@@ -9,10 +9,9 @@ const growing_seconds = 1.6
 pub view AntlerShape(antler: Antler, season: Int) {
   var growth = if Window.matches_media("(prefers-reduced-motion: reduce)") { 1.0 } else { 0.0 }
 
-  live older =
-    antler.tines.filter(tine => season == 1 or tine.season < season).flat_map(tine => tine.limbs)
-  live newest = antler.tines.filter(tine => season > 1 and tine.season == season)
-  live growing = @newest.flat_map(tine => part_grown(tine.limbs, ease(@growth)))
+  live tines = antler.older_and_newest(season)
+  live older = @tines.0.flat_map(tine => tine.limbs)
+  live growing = @tines.1.flat_map(tine => part_grown(tine.limbs, ease(@growth)))
 
   task grow {
     var last_frame: F64? = none
