@@ -2,7 +2,7 @@
 // one.
 import json { Json }
 import ./antler { Antler }
-import ./limb { Disc, millimeter }
+import ./limb { Disc, Limb, millimeter }
 import ./pair { Pair, most_reach }
 import ./pose { Pose }
 import ./route { Route }
@@ -15,7 +15,21 @@ pub const comfortable_gap = 4 * millimeter
 pub data Draft { season: Int, loose: Antler, fixed: Antler, easing: Int, escape: List<Pose> }
 pub Draft is Json
 
-pub fn Draft.pair(self) -> Pair { Pair { fixed: @fixed.limbs(), loose: @loose.limbs() } }
+pub fn Draft.pair(self) -> Pair {
+  claim is_made_of(result.fixed, @fixed) and is_made_of(result.loose, @loose)
+
+  Pair { fixed: @fixed.limbs(), loose: @loose.limbs() }
+}
+
+// Every limb of the antler is solid, and nothing else is.
+spec fn is_made_of(solid: [Limb], antler: Antler) -> Bool {
+  (every tine in antler.tines {
+    every limb in tine.limbs { solid.has(limb) }
+  })
+    and every limb in solid {
+      any tine in antler.tines { tine.limbs.has(limb) }
+    }
+}
 
 pub type Tangle { pub readonly draft: Draft, pub readonly escape: Route }
   // The escape is for these very antlers, is comfortable, and takes them from locked to free.
