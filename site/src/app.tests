@@ -76,6 +76,7 @@ test "antlers that can't get harder are shed, and a reload doesn't forget the su
   expect season_of(tab) == ["Season 1 · Brockets"] and saved_draft(tab).season == 1
 }
 
+// The search is random, but gets the same seed in every run of a page test.
 test "the real search gives up on real antlers once they're full grown" {
   set_time_limit(4m)
   tab = open_with(full_grown_draft(), is_solved: true)
