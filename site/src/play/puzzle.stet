@@ -82,6 +82,9 @@ pub fn Puzzle.grow(edit self) -> Bool {
 
 pub fn Puzzle.review(self) -> Review {
   claim result.escape.sets_out_like(@tangle.escape) and result.escape.end() == @trail.end()
+  claim every dead_end in result.dead_ends {
+    any route in @abandoned + [@trail] { route.poses.has(dead_end.furthest) }
+  }
 
   Review.of(@trail, @abandoned)
 }

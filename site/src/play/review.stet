@@ -44,6 +44,11 @@ pub fn Review.of(trail: Route, abandoned: [Route]) -> Review {
 // The pose of a dead end if one is being inspected, and otherwise that of the replay.
 pub fn Review.pose_at(self, progress: F64, inspected: Int?) -> Pose {
   claim @escape.can_lead_to(result)
+  claim if inspected is none {
+    @escape.passes(result)
+  } else {
+    any dead_end in @dead_ends { dead_end.furthest == result }
+  }
 
   if inspected is some(index) { @dead_ends[index].furthest } else { @escape.pose_along(progress) }
 }
