@@ -141,3 +141,51 @@ test "each success grows the antlers that were just freed, and a reload doesn't 
     expect is_playing(tab, season) and saved_draft(tab) == draft
   }
 }
+
+fn ninth_season() -> Draft { Draft { ..box_draft(), season: 9 } }
+
+test "a success in an old tab doesn't replace a later season" {
+  set_time_limit(2m)
+  old_tab = open_box()
+  open_with(ninth_season()).close()
+  free_the_bar(old_tab)
+  expect saved_draft(old_tab) == ninth_season()
+  old_tab.click("Grow the next season")
+  wait(1s)
+  old_tab.reload()
+  wait(1s)
+  expect is_playing(old_tab, 9)
+}
+
+test "an old tab asks before new stags replace a later season" {
+  old_tab = open_box()
+  open_with(ninth_season()).close()
+  old_tab.click("New stags")
+  wait(1s)
+  expect saved_draft(old_tab) == ninth_season()
+  old_tab.click("Begin again")
+  wait(1s)
+  expect is_playing(old_tab, 1)
+}
+
+test "Try again in an old tab doesn't replace a later season" {
+  Searches.first_season.answer_next(:unavailable)
+  old_tab = open_tab("/")
+  wait(1s)
+  open_with(ninth_season()).close()
+  old_tab.click("Try again")
+  wait(1s)
+  expect old_tab.count(css(".knob")) == 1 and saved_draft(old_tab) == ninth_season()
+}
+
+// The button comes up about where Grow the next season was, so a double tap can land on it.
+test "full-grown antlers aren't shed without asking" {
+  Searches.next_season.answer_next(:full_grown)
+  tab = open_with(ninth_season(), is_solved: true)
+  tab.click("Begin with young stags")
+  wait(1s)
+  expect saved_draft(tab) == ninth_season()
+  tab.click("Begin again")
+  wait(1s)
+  expect is_playing(tab, 1)
+}
