@@ -19,6 +19,9 @@ with Searches = InAWorker {}
 claim never uses Puzzle.resumed except [game.resume]
 claim never uses Puzzle.young except [game.start_new_pair]
 
+// There's one way to save, and it goes by the rules of Saved.update.
+claim never uses Storage.set except [game.save]
+
 live season = game.tangle?.draft.season else 1
 
 table status(phase: game.Phase, season: Int) -> Str {

@@ -1,9 +1,9 @@
 // Which tangle is being played, and how far the player has got with it.
-import json { Json }
 import storage
 import ./animation { ease, next_frame }
 import ./play/push { Push }
 import ./play/puzzle { Puzzle }
+import ./play/saved { Saved }
 import ./rules/pose { Pose, at_rest }
 import ./rules/tangle { Draft }
 import ./rules/vector { Vector }
@@ -37,10 +37,12 @@ pub live has_moved = (@puzzle?.trail.poses.size else 0) > 1
 tested claim if @phase == :locked { @puzzle?.is_free() == false }
 tested claim if @phase is :parting | :free { @puzzle?.is_free() == true }
 
-data Saved { draft: Draft? = none, is_solved: Bool = false }
-Saved is Json
-
 live saved = storage.slot("antlers", Saved {})
+
+fn save(is_solved: Bool) {
+  newer = Saved { draft: @puzzle?.tangle.draft, is_solved }
+  @saved.change(it => it.update(newer, Saved {}))
+}
 
 task resume {
   last_visit = @saved.value
@@ -110,7 +112,7 @@ pub fn try_again() {
 }
 
 fn begin() {
-  @saved.set(Saved { draft: @puzzle?.tangle.draft })
+  save(is_solved: false)
   offer()
 }
 
@@ -140,7 +142,7 @@ action celebrate() {
   restart if running
 
   @phase = :parting
-  @saved.set(Saved { draft: @tangle?.draft, is_solved: true })
+  save(is_solved: true)
   from = @pose
   way_apart = @tangle?.escape.pair.widest_parting(from) else return
   direction = if way_apart.x < 0.0 { Vector { x: -1.0 } } else { way_apart }

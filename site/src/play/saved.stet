@@ -1,0 +1,23 @@
+// What the browser keeps between visits. Every tab shares it, and any of them may be out of date.
+import json { Json }
+import ../rules/tangle { Draft }
+
+pub data Saved { draft: Draft? = none, is_solved: Bool = false }
+pub Saved is Json
+
+pub fn Saved.season(self) -> Int { @draft?.season else 0 }
+
+// `given_up` is what was saved when the player last agreed to begin again.
+pub fn Saved.update(edit self, newer: Saved, given_up: Saved) {
+  // No season or success is lost, unless the player gave it up.
+  claim if old self != given_up {
+    @season() > old @season() or (@season() == old @season() and (@is_solved or not old @is_solved))
+  }
+
+  // A later season, a success and a fresh start are all kept.
+  claim if newer.season() > old @season() or old self == given_up { self == newer }
+  claim if newer.season() == old @season() and newer.is_solved { self == newer }
+  claim self == newer or self == old self
+
+  self = newer
+}
