@@ -22,8 +22,6 @@ claim never uses Puzzle.young except [game.start_new_pair]
 // There's one way to save, and it goes by the rules of Saved.update.
 claim never uses Storage.set except [game.save]
 
-live season = game.tangle?.draft.season else 1
-
 table status(phase: game.Phase, season: Int) -> Str {
   :growing          | _ => "The antlers are growing…"
   :locked           | 1 => "Two stags are stuck, and would like some help. Slide and twist the pale antler until it comes free."
@@ -34,7 +32,7 @@ table status(phase: game.Phase, season: Int) -> Str {
 
 view Page() {
   <main
-    class="game dark sky-{@season % 4}"
+    class="game dark sky-{game.season % 4}"
     on.keydown={steering.key_down(event)}
     on.keyup={steering.key_up(event)}
   >
@@ -42,9 +40,9 @@ view Page() {
     <aside tabindex="-1">
       <header>
         <h1>"Locked Antlers"</h1>
-        <p class="season">{title(@season)}</p>
+        <p class="season">{title(game.season)}</p>
       </header>
-      <p role="status">{status(game.phase, @season)}</p>
+      <p role="status">{status(game.phase, game.season)}</p>
       match game.phase {
         :growing => <Growing/>
         :locked => <Playing/>

@@ -72,6 +72,7 @@ test "antlers that can't get harder are shed, and a reload doesn't forget the su
   }
 
   tab.click("Begin with young stags")
+  tab.click("Begin again")
   wait(1s)
   expect season_of(tab) == ["Season 1 · Brockets"] and saved_draft(tab).season == 1
 }

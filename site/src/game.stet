@@ -1,5 +1,6 @@
 // Which tangle is being played, and how far the player has got with it.
 import storage
+import widgets/dialog
 import ./animation { ease, next_frame }
 import ./play/push { Push }
 import ./play/puzzle { Puzzle }
@@ -29,6 +30,7 @@ pub var has_failed = false
 
 // The puzzle changes at every step, so what only needs the antlers reads this.
 pub live tangle = @puzzle?.tangle
+pub live season = @tangle?.draft.season else 1
 
 pub live pose = @puzzle?.trail.end() else at_rest
 pub live has_moved = (@puzzle?.trail.poses.size else 0) > 1
@@ -39,9 +41,12 @@ tested claim if @phase is :parting | :free { @puzzle?.is_free() == true }
 
 live saved = storage.slot("antlers", Saved {})
 
+// The one save that younger antlers may replace.
+var given_up = Saved {}
+
 fn save(is_solved: Bool) {
-  newer = Saved { draft: @puzzle?.tangle.draft, is_solved }
-  @saved.change(it => it.update(newer, Saved {}))
+  (newer, replaceable) = (Saved { draft: @puzzle?.tangle.draft, is_solved }, @given_up)
+  @saved.change(it => it.update(newer, replaceable))
 }
 
 task resume {
@@ -49,6 +54,8 @@ task resume {
   if last_visit.draft is some(draft) and resume_from(draft) {
     if last_visit.is_solved { grow() }
   } else {
+    // A save that can't be played mustn't keep new stags from being saved.
+    @given_up = last_visit
     start_new_pair()
   }
 }
@@ -59,7 +66,30 @@ fn resume_from(draft: Draft) -> Bool {
   true
 }
 
-pub action start_new_pair() {
+// It asks first if there's progress to lose, whether that was made in this tab or in another.
+pub fn ask_for_new_pair() {
+  saved_season = @saved.value.season()
+  if @season > 1 or @phase != :locked or saved_season > 1 or @saved.value.is_solved {
+    detail = if saved_season > @season {
+      "Another tab has reached season {saved_season}. Those antlers will be shed too."
+    } else {
+      "These antlers will be shed, and you'll go back to season 1."
+    }
+
+    is_sure = await dialog.confirm(
+      "Begin again with young stags?",
+      detail: detail,
+      accept: "Begin again",
+      is_destructive: true,
+    )
+    if not is_sure { return }
+    @given_up = @saved.value
+  }
+
+  start_new_pair()
+}
+
+action start_new_pair() {
   restart if running
 
   celebrate.stop()

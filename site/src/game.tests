@@ -163,6 +163,7 @@ test "an old tab asks before new stags replace a later season" {
   old_tab.click("New stags")
   wait(1s)
   expect saved_draft(old_tab) == ninth_season()
+  expect old_tab.has_text(css("dialog"), "Another tab has reached season 9.")
   old_tab.click("Begin again")
   wait(1s)
   expect is_playing(old_tab, 1)
@@ -188,4 +189,11 @@ test "full-grown antlers aren't shed without asking" {
   tab.click("Begin again")
   wait(1s)
   expect is_playing(tab, 1)
+}
+
+test "at the start of season 1, new stags come without a question" {
+  tab = open_with(Draft { ..box_draft(), easing: 20 })
+  tab.click("New stags")
+  wait(1s)
+  expect is_playing(tab, 1) and saved_draft(tab) == box_draft()
 }

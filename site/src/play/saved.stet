@@ -7,7 +7,12 @@ pub Saved is Json
 
 pub fn Saved.season(self) -> Int { @draft?.season else 0 }
 
-// `given_up` is what was saved when the player last agreed to begin again.
+fn Saved.is_ahead_of(self, other: Saved) -> Bool {
+  (@season(), @is_solved) > (other.season(), other.is_solved)
+}
+
+// Keeps whichever is further on. `given_up` is what was saved when the player last agreed to begin
+// again.
 pub fn Saved.update(edit self, newer: Saved, given_up: Saved) {
   // No season or success is lost, unless the player gave it up.
   claim if old self != given_up {
@@ -19,5 +24,5 @@ pub fn Saved.update(edit self, newer: Saved, given_up: Saved) {
   claim if newer.season() == old @season() and newer.is_solved { self == newer }
   claim self == newer or self == old self
 
-  self = newer
+  if self == given_up or not @is_ahead_of(newer) { self = newer }
 }

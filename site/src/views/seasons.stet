@@ -1,6 +1,5 @@
 // The parts of the panel that are about growing: which season it is, and going on to the next.
 import icons { Icon }
-import widgets/dialog
 import ./record { GrowthRecord }
 import ../game
 import ../rules/tangle { Draft }
@@ -26,7 +25,7 @@ pub view NextSeason() {
 }
 
 pub view FullGrown() {
-  <button class="primary next" on.click={game.start_new_pair()}>
+  <button class="primary next" on.click={await game.ask_for_new_pair()}>
     <Icon name={icons.leaf}/>"Begin with young stags"
   </button>
 }
@@ -46,20 +45,6 @@ pub view Footer(draft: Draft) {
     <p class="faint">
       "{draft.loose.tines.size + draft.fixed.tines.size - 2} tines, and about {draft.easing} mm of easing to get them past each other"
     </p>
-    <button class="small" on.click={await ask_for_new_pair(draft.season)}>"New stags"</button>
+    <button class="small" on.click={await game.ask_for_new_pair()}>"New stags"</button>
   </footer>
-}
-
-fn ask_for_new_pair(season: Int) {
-  has_progress = season > 1 or game.phase != :locked
-  detail = "These antlers will be shed, and you'll go back to season 1."
-  if not has_progress
-      or await dialog.confirm(
-        "Begin again with young stags?",
-        detail: detail,
-        accept: "Begin again",
-        is_destructive: true,
-      ) {
-    game.start_new_pair()
-  }
 }
