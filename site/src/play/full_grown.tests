@@ -94,6 +94,17 @@ test "hints lead out from wherever a player gets lost, and their ghost touches n
   follow_hints_out(edit puzzle)
 }
 
+test "a hint doesn't act out the player's rattling about in a dead end" {
+  set_time_limit(2m)
+  var puzzle = lost(each(1, 2, 3, 4))
+  poses = copy puzzle.trail.poses
+  for _ in 0..100 {
+    follow(edit puzzle, [poses[poses.size - 2], poses[poses.size - 1]])
+  }
+
+  expect puzzle.hint().length() < 2500.0
+}
+
 test "the replay of a messy escape is direct and even, and touches nothing" {
   set_time_limit(3m)
   var puzzle = lost(each(1, 2))
