@@ -1,5 +1,5 @@
-import ../rules/helpers { bar_and_box, in_the_box, way_out_of_the_box }
-import ../rules/pair { skin }
+import ../rules/helpers { bar_and_box, in_the_box, rod, way_out_of_the_box }
+import ../rules/pair { Pair, skin }
 
 fn hint_after(stops: [Pose]) -> Route {
   escape = Route.through(bar_and_box, way_out_of_the_box(), 40) else panic("the way out is clear")
@@ -26,4 +26,36 @@ test "a hint backs out of a dead end first" {
     Pose { x: 800, y: -220, turn: 9000 },
   ])
   expect hint.end().x == 0 and hint.end().y <= -1000
+}
+
+fn route_round_the_wall(stops: [(Int, Int)]) -> Route {
+  peg_and_wall = Pair { fixed: [rod((0, -2000), (0, 2000))], loose: [rod((0, 0), (0, 10))] }
+  var route = Route.starting_at(peg_and_wall, Pose { x: 200, y: 2200, turn: 0 }, skin)
+    else panic("the peg starts past the wall's end")
+  for (x, y) in stops { expect route.glide_to(Pose { x, y, turn: 0 }) }
+  route
+}
+
+// The escape goes up the right of a wall. The player has gone up its left, and paces about there.
+test "however long a player has been lost, hints are short and lead out without the pacing" (
+  places: List<(u8, i8)>,
+  laps: u8,
+) {
+  escape = route_round_the_wall([(200, -2000)])
+  stops: List<(Int, Int)> = [(-200, 2200), (-200, 0)]
+    + places[..min(places.size, 6)].map(((x, y)) => (-200 - 3 * Int(x), 8 * Int(y)))
+  var trail = route_round_the_wall(stops)
+  way_back_and_out = trail.length() + escape.length()
+  for _ in 0..laps % 32 {
+    far_end = trail.end()
+    expect trail.glide_to(Pose { ..far_end, x: far_end.x - 400 }) and trail.glide_to(far_end)
+  }
+
+  var shown = 0.0
+  while trail.end() != escape.end() {
+    hint = next_moves(trail, escape) else panic("there's always a hint")
+    shown += hint.length()
+    expect 0.0 < hint.length() < 3000.0 and shown < way_back_and_out + 400.0
+    for pose in hint.poses[1..] { expect trail.step_to(pose) }
+  }
 }
