@@ -1,21 +1,25 @@
 // Works out a hint: the next stretch of the escape, starting from wherever the player has got to.
+import ./loops { skip_ahead }
 import ../rules/pose { Pose }
 import ../rules/route { Route }
 
 // How much of the escape a hint gives away, in the units of Pose.distance_to.
 const stretch = 900.0
 
-// The way back along the trail to where the escape is in plain reach, and then some way along that.
+// The way back along the trail, without its loops, to where the escape is in plain reach, and then
+// some way along that. If the way back is long, it's only the first stretch of it.
 pub fn next_moves(trail: Route, escape: Route) -> Route? {
   claim if result is some(guide) { guide.pair == trail.pair and guide.start() == trail.end() }
 
   var guide = try Route.starting_at(trail.pair, trail.end(), trail.gap)
-  for pose in reverse trail.poses {
-    if pose != guide.end() and not guide.step_to(pose) { return none }
-    if join(edit guide, escape.poses) { return guide }
+  way_back = trail.poses.reversed()
+  var at = 0
+  while not join(edit guide, escape.poses) and guide.length() < stretch {
+    if at == way_back.size - 1 { return none }
+    at = try skip_ahead(edit guide, way_back, at)
   }
 
-  none
+  guide
 }
 
 // Returns false, and leaves the guide as it was, if the nearest part of the escape is out of reach.

@@ -1,11 +1,8 @@
 // Looks back over a solved tangle, to tell the way out from the dead ends.
+import ./loops { skip_ahead }
 import ../rules/pose { Pose }
 import ../rules/route { Route }
 import ../rules/smoothing { smoothed }
-
-// A trail that comes back this near to an earlier pose has gone round in a loop, if nothing is in
-// between.
-const loop_distance = 320.0
 
 // A trail has left the way out once it's this far from it, and found a dead end if it gets this
 // far.
@@ -65,24 +62,6 @@ fn without_loops(trail: Route) -> Route {
   }
 
   if direct.start() == trail.start() and direct.end() == trail.end() { direct } else { trail }
-}
-
-// Takes the route from the pose at `at` to the latest one that's near by and in plain reach, and
-// returns which that was.
-fn skip_ahead(edit direct: Route, poses: [Pose], at: Int) -> Int? {
-  claim direct.pair == old direct.pair
-
-  var last_blocked: Pose? = none
-  for later in reverse at + 2..poses.size {
-    if poses[at].distance_to(poses[later]) > loop_distance { continue }
-
-    // A pose that's right beside one that was out of reach isn't worth trying.
-    if last_blocked is some(blocked) and blocked.distance_to(poses[later]) < astray { continue }
-    if direct.glide_to(poses[later]) { return later }
-    last_blocked = poses[later]
-  }
-
-  if direct.step_to(poses[at + 1]) { at + 1 } else { none }
 }
 
 // Leaves out poses that are too close together to tell apart on a map.
