@@ -102,3 +102,15 @@ test "a key that's down when the player leaves the tab is let go" {
   wait(500ms)
   expect left_at.y > 0 and pose_of(tab) == left_at
 }
+
+// A trackpad reports a slow scroll a pixel at a time.
+test "a slow scroll twists the antler" {
+  set_time_limit(2m)
+  tab = open_box()
+  for _ in 0..20 {
+    tab.scroll_by(css(".stage"), 0.0, 1.0)
+    wait(20ms)
+  }
+
+  expect pose_of(tab).turn is -60..=-45
+}
