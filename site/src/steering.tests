@@ -114,3 +114,28 @@ test "a slow scroll twists the antler" {
 
   expect pose_of(tab).turn is -60..=-45
 }
+
+// In 300 ms and a tap's 40, a key slides the antler 272 or twists it 7.8 degrees. The wheel's 40
+// pixels are 1.15 degrees. The pointer holds the bar's middle, where a twist moves it least.
+test "the antler goes as far as it's asked, however finely that's divided" {
+  set_time_limit(4m)
+  (frame_rate, pixels) = each((60, 2), (144, 1), (360, 40), (500, 5))
+  tab = open_box()
+  tab.set_frame_rate(frame_rate)
+  hold_key(tab, "s", 300ms)
+  slid = pose_of(tab)
+  expect (slid.y - 272).abs() <= 20
+
+  point_at(tab, 0.0, F64(slid.y))
+  tab.pointer_down()
+  hold_key(tab, "e", 300ms)
+  twisted = pose_of(tab)
+  expect (twisted.turn - 779).abs() <= 45
+
+  for _ in 0..40 / pixels {
+    tab.scroll_by(css(".stage"), 0.0, F64(pixels))
+    wait(20ms)
+  }
+
+  expect (twisted.turn - pose_of(tab).turn - 115).abs() <= 15
+}
