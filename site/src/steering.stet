@@ -10,6 +10,11 @@ const slide_speed = 800.0
 const twist_speed = 0.4
 const tap_seconds = 0.04
 
+// Less than this would be too little for a step, at least along a slanting tine, and would be lost.
+// So it stays owed until there's more.
+const least_slide = 12.0
+const least_twist = 0.0015
+
 // The antler follows a fast pointer by up to this many steps in a frame, and catches up later.
 const steps_per_frame = 6
 
@@ -38,6 +43,9 @@ var held = Set<Move>()
 // What taps and the wheel have asked for, which is played out over a few frames.
 var owed_slide = Vector {}
 var owed_twist = 0.0
+
+live is_slide_due = @owed_slide.length() >= least_slide
+live is_twist_due = @owed_twist.abs() >= least_twist
 
 pub fn press(id: Int, place: Vector, is_on_knob: Bool) {
   if game.phase == :locked { @hand.press(id, place, game.pose, is_on_knob) }
@@ -95,14 +103,16 @@ task let_go_when_free {
 }
 
 task drive {
-  run while @hand.is_holding() or @held.size > 0 or @owed_twist != 0.0 or @owed_slide != Vector {}
+  run while @hand.is_holding() or @held.size > 0 or @is_slide_due or @is_twist_due
 
   var last_frame: F64? = none
   loop {
     seconds = await next_frame(edit last_frame)
     for move in copy @held { owe(move, seconds) }
-    slide = @owed_slide.limited_to(3.0 * slide_speed * seconds)
-    twist = @owed_twist.clamp(-3.0 * twist_speed * seconds, 3.0 * twist_speed * seconds)
+    most_slide = max(3.0 * slide_speed * seconds, least_slide)
+    most_twist = max(3.0 * twist_speed * seconds, least_twist)
+    slide = if @is_slide_due { @owed_slide.limited_to(most_slide) } else { Vector {} }
+    twist = if @is_twist_due { @owed_twist.clamp(-most_twist, most_twist) } else { 0.0 }
     @owed_slide -= slide
     @owed_twist -= twist
     advance(Push { slide, twist })
