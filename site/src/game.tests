@@ -197,3 +197,12 @@ test "at the start of season 1, new stags come without a question" {
   wait(1s)
   expect is_playing(tab, 1) and saved_draft(tab) == box_draft()
 }
+
+test "a search that gives up isn't the end of antlers that can still grow" {
+  Searches.next_season.answer_next(:full_grown)
+  tab = open_with(ninth_season(), is_solved: true)
+  expect tab.has_text(role(:status), "full growth")
+  tab.click("Search again")
+  wait(1s)
+  expect is_playing(tab, 10)
+}
