@@ -206,3 +206,21 @@ test "a search that gives up isn't the end of antlers that can still grow" {
   wait(1s)
   expect is_playing(tab, 10)
 }
+
+test "however searches come to nothing, the same antlers can be searched again" {
+  set_time_limit(2m)
+  Searches.next_season.answer_next(:full_grown)
+  tab = open_with(ninth_season(), is_solved: true)
+  var button = "Search again"
+  for gives_up in [each(false, true), each(false, true)] {
+    Searches.next_season.answer_next(if gives_up { :full_grown } else { :unavailable })
+    tab.click(button)
+    wait(1s)
+    expect saved_draft(tab) == ninth_season() and tab.count(css(".knob")) == 0
+    button = if gives_up { "Search again" } else { "Try again" }
+  }
+
+  tab.click(button)
+  wait(1s)
+  expect is_playing(tab, 10) and saved_draft(tab) == season_after(ninth_season())
+}
