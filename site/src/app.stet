@@ -27,7 +27,7 @@ table status(phase: game.Phase, season: Int) -> Str {
   :locked           | 1 => "Two stags are stuck, and would like some help. Slide and twist the pale antler until it comes free."
   :locked           | _ => "A year older and no wiser, they've done it again. The green tines are new."
   :parting or :free | _ => "Free! Both stags are much obliged."
-  :full_grown       | _ => "You've seen these two through to full growth. The page can't find a harder tangle in their antlers, so it's time to shed them."
+  :full_grown       | _ => "These two may have reached full growth. The search found no harder tangle in their antlers, though another one sometimes does."
 }
 
 view Page() {

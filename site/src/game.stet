@@ -123,12 +123,13 @@ action search_ahead() {
   }
 }
 
-// Goes on to the next season, once it has been found.
+// Goes on to the next season, once it has been found. The search is random, so one that gave up is
+// worth making again.
 pub action grow() {
   skip if running
 
+  if @upcoming is :unavailable or @phase == :full_grown { search_ahead() }
   (@phase, @has_failed) = (:growing, false)
-  if @upcoming is :unavailable { search_ahead() }
   await until @upcoming is not :searching
   match @upcoming {
     :ready => if edit @puzzle is some(puzzle) and puzzle.grow() { begin() }

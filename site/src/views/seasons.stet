@@ -25,6 +25,7 @@ pub view NextSeason() {
 }
 
 pub view FullGrown() {
+  <button class="next" on.click={game.grow()}><Icon name={icons.sprout}/>"Search again"</button>
   <button class="primary next" on.click={await game.ask_for_new_pair()}>
     <Icon name={icons.leaf}/>"Begin with young stags"
   </button>
