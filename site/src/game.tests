@@ -1,5 +1,5 @@
 import test_tabs { BrowserTab, css, open_tab, role, wait }
-import ./player { free_the_bar, open_box, open_with, saved_draft }
+import ./player { free_the_bar, open_box, open_with, pose_of, saved_draft }
 import ./rules/helpers { box_draft, season_after }
 
 with test_tabs, Searches = BoxSearches {}
@@ -223,4 +223,24 @@ test "however searches come to nothing, the same antlers can be searched again" 
   tab.click(button)
   wait(1s)
   expect is_playing(tab, 10) and saved_draft(tab) == season_after(ninth_season())
+}
+
+// A reload forgets where the antler was, so it's drawn where it locks.
+test "between seasons, the picture's description agrees with what's drawn" {
+  set_time_limit(2m)
+  is_reloaded = each(true, false)
+  answer = each(Searches.next_season.full_grown, Searches.next_season.unavailable)
+  Searches.next_season.answer_next(answer)
+  tab = open_box()
+  free_the_bar(tab)
+  Searches.next_season.answer_next(answer)
+  if is_reloaded { tab.reload() } else { tab.click("Grow the next season") }
+  wait(1s)
+  expect tab.count(css(".knob")) == 0 and (pose_of(tab) == at_rest) == is_reloaded
+  expect tab.attribute(css(".stage"), "aria-label")
+    == if is_reloaded {
+      "Two stags with locked antlers"
+    } else {
+      "Two stags whose antlers are free"
+    }
 }
