@@ -37,7 +37,7 @@ fn turn_wheel(event: PointerEvent) {
 }
 
 pub view Stage() {
-  live is_free = game.phase is :parting | :free | :full_grown
+  live is_free = game.phase != :locked and game.puzzle?.is_free() == true
   live is_happy = @is_free and replay.inspected is none and replay.progress > 0.9
 
   <svg
