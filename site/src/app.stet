@@ -27,7 +27,7 @@ table status(phase: game.Phase, season: Int) -> Str {
   :locked           | 1 => "Two stags are stuck, and would like some help. Slide and twist the pale antler until it comes free."
   :locked           | _ => "A year older and no wiser, they've done it again. The green tines are new."
   :parting or :free | _ => "Free! Both stags are much obliged."
-  :full_grown       | _ => "These two may have reached full growth. The search found no harder tangle in their antlers, though another one sometimes does."
+  :full_grown       | _ => "These two may have reached full growth. No harder tangle was found in their antlers, though another search sometimes finds one."
 }
 
 view Page() {
