@@ -1,19 +1,11 @@
 // Reads back what the page draws of real antlers.
 import test_tabs { BrowserTab, css, role, wait }
-import ./player { follow, open_with, point_at, pose_of }
+import ./player { NoMoreSeasons, follow, open_with, point_at, pose_of }
 import ./rules/helpers { full_grown_draft, measured_room }
 import ./rules/pose { Pose, at_rest }
 import ./rules/tangle { Draft }
 import ./searches { Searches }
 import ./views/outline { outline }
-
-// A real search of these antlers would hold up each test for a long time, and find nothing.
-data NoMoreSeasons {}
-
-NoMoreSeasons is Searches {
-  fn first_season(self) -> Searches.first_season { :unavailable }
-  fn next_season(self, _last: Draft) -> Searches.next_season { :full_grown }
-}
 
 with test_tabs, Searches = NoMoreSeasons {}
 

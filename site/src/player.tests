@@ -3,6 +3,15 @@ import test_tabs { BrowserTab, css, open_blank_tab, wait }
 import ./rules/helpers { box_draft }
 import ./rules/pose { Pose }
 import ./rules/tangle { Draft }
+import ./searches { Searches }
+
+// For tests that don't go on to another season, which a real search would only hold up.
+pub data NoMoreSeasons {}
+
+pub NoMoreSeasons is Searches {
+  fn first_season(self) -> Searches.first_season { :unavailable }
+  fn next_season(self, _last: Draft) -> Searches.next_season { :full_grown }
+}
 
 // Opens the page with this tangle saved in it.
 pub fn open_with(draft: Draft, is_solved: Bool = false) -> BrowserTab {
