@@ -20,12 +20,19 @@ const most_give = 55.0
 pub data Push { slide: Vector = Vector {}, twist: F64 = 0.0, pivot: Vector = Vector {} }
 
 // As much of the push as one step can take.
-pub fn Push.first_step(self) -> Push {
+fn Push.first_step(self) -> Push {
   Push {
     ..self,
     slide: @slide.limited_to(longest_slide),
     twist: @twist.clamp(-widest_twist, widest_twist),
   }
+}
+
+// This push, with one step's worth of `extra` taken off that and added to it.
+pub fn Push.with_step_of(self, edit extra: Push) -> Push {
+  share = extra.first_step()
+  extra = Push { slide: extra.slide - share.slide, twist: extra.twist - share.twist }
+  Push { ..self, slide: @slide + share.slide, twist: @twist + share.twist }
 }
 
 // Takes one short step toward where a push leads. Returns false if the antler is there, or is
