@@ -20,8 +20,8 @@ fn expect_no_key_frees(draft: Draft) {
 }
 
 test "no one key frees a first season" {
-  set_time_limit(5m)
-  expect_no_key_frees(first_season(104))
+  set_time_limit(10m)
+  expect_no_key_frees(first_season(each(101..=112)))
 }
 
 test "no one key frees a later season" {

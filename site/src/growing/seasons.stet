@@ -23,6 +23,8 @@ const shortlist_size = 8
 const most_rounds = 15
 
 export fn first_season(seed: Int) -> Draft {
+  claim not shortcuts.can_one_key_free(result.pair(), result.escape[0])
+
   var rng = random.new(seed)
   loop {
     draft = try_first_season(edit rng) else continue
@@ -39,6 +41,8 @@ fn try_first_season(edit rng: Rng) -> Draft? {
 
 // It's none if no way was found to make the tangle harder, so that the antlers are full grown.
 export fn next_season(last: Draft, seed: Int) -> Draft? {
+  claim if result is some(draft) { not shortcuts.can_one_key_free(draft.pair(), draft.escape[0]) }
+
   var rng = random.new(seed)
   season = last.season + 1
   var thicket = Thicket.of(last.loose, last.fixed)
