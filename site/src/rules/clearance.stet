@@ -3,6 +3,7 @@
 // It looks for a straight wall with the fixed limb on one side, and the moving limb on the other
 // both before and after the step. Everything in between is then on that side too. Floats suggest
 // which way the wall should face, and whole numbers decide, so rounding can't let a limb through.
+import hint
 import ./limb { Disc, Limb, Thickness }
 import ./vector { Vector }
 
@@ -92,7 +93,10 @@ fn Direction.shields(self, fixed: Limb, from: Limb, to: Limb, gap: Thickness) ->
 pub fn stays_clear(fixed: Limb, from: Limb, to: Limb, gap: Thickness) -> Bool {
   claim if result { never_closer(fixed, from, to, gap) }
 
-  // Nearly every pair is far apart, and this settles those cheaply.
+  // Inlined into a loop, all of this would be worked out for every pair, however far apart.
+  hint.no_inline()
+
+  // This settles many pairs cheaply.
   if rough_direction(fixed, from).shields(fixed, from, to, gap) { return true }
 
   before = fixed.approach(from).direction
@@ -110,4 +114,33 @@ fn rough_direction(from: Limb, to: Limb) -> Direction {
   } else {
     Direction { x: 0, y: if down >= 0 { unit } else { -unit } }
   }
+}
+
+// An upright rectangle round some limbs. Nearly every two limbs are far apart, and comparing these
+// settles that cheaply.
+pub data Bounds { left: Int, right: Int, top: Int, bottom: Int }
+
+pub fn Bounds.of(limb: Limb) -> Bounds {
+  Bounds.of_disc(limb.base).joined(Bounds.of_disc(limb.tip))
+}
+
+fn Bounds.of_disc(disc: Disc) -> Bounds {
+  Disc { x, y, radius } = disc
+  Bounds { left: x - radius, right: x + radius, top: y - radius, bottom: y + radius }
+}
+
+pub fn Bounds.joined(self, other: Bounds) -> Bounds {
+  Bounds {
+    left: min(@left, other.left),
+    right: max(@right, other.right),
+    top: min(@top, other.top),
+    bottom: max(@bottom, other.bottom),
+  }
+}
+
+pub fn Bounds.misses(self, other: Bounds, gap: Thickness) -> Bool {
+  other.left >= @right + gap
+    or @left >= other.right + gap
+    or other.top >= @bottom + gap
+    or @top >= other.bottom + gap
 }

@@ -1,6 +1,6 @@
 // The two antlers as solid shapes: which steps the loose one may take, and when it's free.
 import math { tau }
-import ./clearance { Direction, never_closer, stays_clear }
+import ./clearance { Bounds, Direction, bounds_keep_apart, never_closer, stays_clear }
 import ./limb { Limb, Thickness }
 import ./pose { Pose, degree }
 import ./vector { Vector }
@@ -26,9 +26,17 @@ pub fn Pair.allows(self, from: Pose, to: Pose, gap: Thickness) -> Bool {
   claim if result { is_clear_step(self, from, to, gap) }
 
   if (to.turn - from.turn).abs() > most_step_turn { return false }
+  bounds = @fixed.map(Bounds.of)
   for loose in @loose {
     (before, after) = (from.place(loose), to.place(loose))
-    if not @fixed.all(fixed => stays_clear(fixed, before, after, gap)) { return false }
+    swept = Bounds.of(before).joined(Bounds.of(after))
+    for i, fixed in @fixed {
+      if bounds[i].misses(swept, gap) {
+        proof bounds_keep_apart(fixed, before, after, gap)
+      } else if not stays_clear(fixed, before, after, gap) {
+        return false
+      }
+    }
   }
 
   true

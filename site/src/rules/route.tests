@@ -21,6 +21,12 @@ test "one long step can't go through a wall" {
   expect route.poses == [in_the_box, Pose { x: 0, y: 900, turn: 0 }]
 }
 
+test "each wall of the box stops the bar at just the gap that's asked for" {
+  (x, y) = each((200, 0), (-200, 0), (0, 900), (0, -900))
+  expect bar_and_box.allows(in_the_box, Pose { x, y, turn: 0 }, 40)
+  expect not bar_and_box.allows(in_the_box, Pose { x, y, turn: 0 }, 41)
+}
+
 test "a large turn has to be taken in small steps" {
   var route = boxed_in()
   expect not route.step_to(Pose { x: 0, y: 0, turn: 201 })

@@ -113,3 +113,20 @@ proof fn wall_keeps_apart(direction: Direction, fixed: Limb, from: Limb, to: Lim
     discs_keep_apart(direction, fixed, from, to, gap, here, there, time, parts)
   }
 }
+
+// A side of a rectangle is a wall like any other.
+pub proof fn bounds_keep_apart(fixed: Limb, from: Limb, to: Limb, gap: Thickness) {
+  require Bounds.of(fixed).misses(Bounds.of(from).joined(Bounds.of(to)), gap)
+  claim never_closer(fixed, from, to, gap)
+
+  (still, swept) = (Bounds.of(fixed), Bounds.of(from).joined(Bounds.of(to)))
+  if swept.left >= still.right + gap {
+    wall_keeps_apart(Direction { x: unit, y: 0 }, fixed, from, to, gap)
+  } else if still.left >= swept.right + gap {
+    wall_keeps_apart(Direction { x: -unit, y: 0 }, fixed, from, to, gap)
+  } else if swept.top >= still.bottom + gap {
+    wall_keeps_apart(Direction { x: 0, y: unit }, fixed, from, to, gap)
+  } else {
+    wall_keeps_apart(Direction { x: 0, y: -unit }, fixed, from, to, gap)
+  }
+}
