@@ -17,13 +17,12 @@ const least_rise = 6
 // How many barbs are tried in a round. The player is waiting for the first season's.
 const round_size = 90
 const first_round_size = 40
-const shortlist_size = 8
 
 // After this many rounds with nothing to show, the antlers count as full grown.
 const most_rounds = 15
 
 export fn first_season(seed: Int) -> Draft {
-  claim not shortcuts.can_one_key_free(result.pair(), result.escape[0])
+  claim resists_each_key(result)
 
   var rng = random.new(seed)
   loop {
@@ -41,7 +40,7 @@ fn try_first_season(edit rng: Rng) -> Draft? {
 
 // It's none if no way was found to make the tangle harder, so that the antlers are full grown.
 export fn next_season(last: Draft, seed: Int) -> Draft? {
-  claim if result is some(draft) { not shortcuts.can_one_key_free(draft.pair(), draft.escape[0]) }
+  claim if result is some(draft) { resists_each_key(draft) }
 
   var rng = random.new(seed)
   season = last.season + 1
@@ -132,19 +131,20 @@ fn barbs_across(edit rng: Rng, thicket: Thicket, way: [Pose], season: Int) -> Gr
   none
 }
 
-// The best candidate whose escape holds. One of the first few goes ahead of the others if its barbs
-// really catch.
+// The best candidate whose escape holds, and whose barbs really catch.
 fn best_draft(take candidates: List<Candidate>, season: Int) -> Draft? {
-  candidates.sort_with((one, other) => one.merit > other.merit)
-  shortlist = candidates[..min(candidates.size, shortlist_size)]
-  if shortlist.find_where(it => not shortcuts.can_twist_free(it.thicket.pair(), at_rest))
-      is some(at) {
-    candidates.swap(0, at)
-  }
+  claim if result is some(draft) { resists_each_key(draft) }
 
+  candidates.sort_with((one, other) => one.merit > other.merit)
   for candidate in candidates {
-    if candidate.thicket.draft(season) is some(draft) { return draft }
+    if shortcuts.can_twist_free(candidate.thicket.pair(), at_rest) { continue }
+    draft = candidate.thicket.draft(season) else continue
+    if resists_each_key(draft) { return draft }
   }
 
   none
+}
+
+fn resists_each_key(draft: Draft) -> Bool {
+  draft.escape.first() is some(start) and not shortcuts.can_one_key_free(draft.pair(), start)
 }

@@ -1,12 +1,15 @@
 // Tries the ways out that take no thought, so that a tangle which gives in to one can be passed
 // over.
+import math { tau }
+import random
 import ./sprouts { hinge }
 import ../play/hand { Hand }
 import ../play/owed { Move, Owed, steps_per_frame }
 import ../play/push { Push }
 import ../rules/route { Route }
 import ../rules/pair { Pair, skin }
-import ../rules/pose { Pose }
+import ../rules/pose { Pose, degree }
+import ../rules/vector { Vector }
 
 const stride = 100
 
@@ -26,15 +29,37 @@ pub fn can_slide_free(pair: Pair, start: Pose) -> Bool {
   false
 }
 
-// Whether it gets free if it's just twisted one way, and left to slip along whatever it meets.
+// The hand shakes by up to half a millimeter, and gives up after this many pushes that gain
+// nothing.
+const tremor = 5.0
+const patience = 40
+const shaky_tries = 6
+
+// A swing of 120 degrees takes the antler's center this far.
+const swung_out = 4000.0
+
+// Whether it gets free if it's just twisted one way by a shaky hand, and left to slip along
+// whatever it meets. A catch that this slips past is so slight that uneven frames could take a key
+// past it.
 pub fn can_twist_free(pair: Pair, start: Pose) -> Bool {
-  var trail = Route.starting_at(pair, start, skin) else return false
-  for _ in 0..200 {
-    if not push.step(edit trail, Push { twist: -1.0, pivot: trail.end().locate(hinge) }) {
-      return false
+  var rng = random.new(1)
+  for _ in 0..shaky_tries {
+    var trail = Route.starting_at(pair, start, skin) else return false
+    var furthest = start.turn, fruitless = 0
+    while fruitless < patience and furthest > start.turn - 180 * degree {
+      wanted = Push {
+        slide: Vector.toward(tau * rng.float()) * tremor * rng.float(),
+        twist: -0.002 - 0.01 * rng.float(),
+        pivot: trail.end().locate(hinge),
+      }
+
+      if push.step(edit trail, wanted) and pair.is_free(trail.end()) { return true }
+      fruitless = if trail.end().turn < furthest { 0 } else { fruitless + 1 }
+      furthest = min(furthest, trail.end().turn)
     }
 
-    if pair.is_free(trail.end()) { return true }
+    // It can swing right out of the tangle, and yet keep too close for a line to fit between.
+    if (trail.end().center() - start.center()).length() > swung_out { return true }
   }
 
   false
