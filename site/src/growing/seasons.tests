@@ -25,6 +25,24 @@ test "each season grows a harder tangle that can be escaped in comfort" {
   expect_comfortable(tangle)
 }
 
+// Measures the slow way that the new antlers overlap somewhere along last season's escape.
+fn expect_blocked(last: Draft, next: Draft) {
+  pair = next.pair()
+  expect last.escape.any(
+    pose => measured_room(pair, pose, 4) < 40.0 and measured_room(pair, pose, 64) < 0.0
+  )
+}
+
+test "each season's tines block the escape of the season before" {
+  set_time_limit(10m)
+  var last = first_season(112)
+  for seed in 11_201..=11_205 {
+    next = next_season(last, seed) else panic("young antlers stopped growing")
+    expect_blocked(last, next)
+    last = next
+  }
+}
+
 // The new tines are marked with their season, and each grows out of the antler that it's on.
 fn expect_grown(before: Antler, after: Antler, season: Int) {
   expect after.tines.size > before.tines.size and after.tines[..before.tines.size] == before.tines
@@ -46,6 +64,7 @@ test "a pair keeps the rules in every season of its life, until it's full grown"
   while next_season(tangle.draft, seed * 100 + tangle.draft.season) is some(draft) {
     expect_grown(tangle.draft.loose, draft.loose, draft.season)
     expect_grown(tangle.draft.fixed, draft.fixed, draft.season)
+    expect_blocked(tangle.draft, draft)
 
     // The search charts a tine at a time, so this charts them all afresh.
     expect Thicket.of(draft.loose, draft.fixed).easing() == draft.easing

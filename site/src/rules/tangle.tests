@@ -37,3 +37,10 @@ test "a season has to keep every tine, add to both antlers, and be harder" {
   trimmed.loose.tines[0].limbs[0].tip.x -= 1
   expect first().followed_by(trimmed) is none
 }
+
+test "a season whose tines are out of the way is refused, whatever its figure for easing" {
+  idle = season_after(box_draft())
+  expect Tangle.of(idle) is not none
+  expect first().followed_by(idle) is none
+  expect first().followed_by(Draft { ..idle, easing: 1000 }) is none
+}
