@@ -3,9 +3,9 @@
 import ./guide
 import ./push { Push }
 import ./review { Review }
-import ../rules/pair { skin }
+import ../rules/pair { is_blocked, skin }
 import ../rules/pose { Pose }
-import ../rules/route { Route }
+import ../rules/route { Route, is_never_blocked }
 import ../rules/tangle { Draft, Tangle }
 
 pub type Puzzle {
@@ -75,6 +75,17 @@ pub fn Puzzle.grow(edit self) -> Bool {
   }
 
   claim if not result { identical(self, old self) }
+
+  // Last season's escape is no way out of this one, however tight a squeeze is allowed.
+  claim if result {
+    every route: Route {
+      route.pair != @tangle.escape.pair or route.poses != old @tangle.escape.poses
+    }
+  }
+
+  prove every route: Route { not is_blocked(route.pair, route.poses) } by {
+    is_never_blocked(route)
+  }
 
   self = unplayed(@next else return false)
   true

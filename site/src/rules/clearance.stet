@@ -56,6 +56,26 @@ pub spec fn never_closer(fixed: Limb, from: Limb, to: Limb, gap: Thickness) -> B
   }
 }
 
+// Limbs are divided this finely to look for an overlap.
+const sections = 64
+
+type Section = Int where 0 <= it <= sections
+
+spec fn disc_at(limb: Limb, along: Section) -> FineDisc {
+  between(fine(limb.base), fine(limb.tip), along, sections)
+}
+
+// Some disc of one limb cuts into some disc of the other.
+pub spec fn overlap(fixed: Limb, loose: Limb) -> Bool {
+  opaque
+
+  any here: Section {
+    any there: Section {
+      not are_apart(disc_at(fixed, here), disc_at(loose, there), 0)
+    }
+  }
+}
+
 // The length that stands for one in a Direction.
 const unit = 65_536
 

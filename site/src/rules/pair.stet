@@ -1,6 +1,6 @@
 // The two antlers as solid shapes: which steps the loose one may take, and when it's free.
 import math { tau }
-import ./clearance { Bounds, Direction, bounds_keep_apart, never_closer, stays_clear }
+import ./clearance { Bounds, Direction, bounds_keep_apart, never_closer, overlap, stays_clear }
 import ./limb { Limb, Thickness }
 import ./pose { Pose, degree }
 import ./vector { Vector }
@@ -40,6 +40,19 @@ pub fn Pair.allows(self, from: Pose, to: Pose, gap: Thickness) -> Bool {
   }
 
   true
+}
+
+pub spec fn overlaps_at(pair: Pair, pose: Pose) -> Bool {
+  any loose in pair.loose {
+    any fixed in pair.fixed { overlap(fixed, pose.place(loose)) }
+  }
+}
+
+// Going through these poses would put one antler into the other, before they had come free.
+pub spec fn is_blocked(pair: Pair, way: [Pose]) -> Bool {
+  any at, pose in way {
+    overlaps_at(pair, pose) and every before in 0..at { not pair.is_free(way[before]) }
+  }
 }
 
 // The antlers are free once a straight line can be drawn between them.

@@ -1,7 +1,8 @@
 // A movement of the loose antler. The player's own trail, the escape that the page finds and the
 // replay are all Routes, so none of them can take one antler through the other.
+import ./clearance { ends_without_overlap, overlap }
 import ./limb { Thickness }
-import ./pair { Pair, is_clear_step, most_step_turn, skin }
+import ./pair { Pair, is_blocked, is_clear_step, most_step_turn, skin }
 import ./pose { Pose, instants, is_in_step }
 
 pub type Route {
@@ -130,6 +131,24 @@ pub fn Route.pose_along(self, share: F64) -> Pose {
   }
 
   @end()
+}
+
+// No route goes by a way that its antlers block.
+pub proof fn is_never_blocked(route: Route) {
+  claim not is_blocked(route.pair, route.poses)
+
+  prove every i, pose in route.poses {
+    every loose in route.pair.loose {
+      every fixed in route.pair.fixed { not overlap(fixed, pose.place(loose)) }
+    }
+  } by {
+    ends_without_overlap(
+      fixed,
+      route.poses[max(i - 1, 0)].place(loose),
+      pose.place(loose),
+      route.gap,
+    )
+  }
 }
 
 // How much twisting there is from each pose to the next, in both directions together.

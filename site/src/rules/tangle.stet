@@ -3,7 +3,7 @@
 import json { Json }
 import ./antler { Antler }
 import ./limb { Disc, Limb, millimeter }
-import ./pair { Pair, most_reach }
+import ./pair { Pair, is_blocked, most_reach }
 import ./pose { Pose }
 import ./route { Route }
 
@@ -74,6 +74,7 @@ pub spec fn Tangle.follows(self, last: Tangle) -> Bool {
     and @draft.easing > last.draft.easing
     and keeps_and_adds(last.draft.loose, @draft.loose)
     and keeps_and_adds(last.draft.fixed, @draft.fixed)
+    and is_blocked(@escape.pair, last.escape.poses)
 }
 
 spec fn keeps_and_adds(before: Antler, after: Antler) -> Bool {

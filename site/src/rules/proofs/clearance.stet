@@ -130,3 +130,35 @@ pub proof fn bounds_keep_apart(fixed: Limb, from: Limb, to: Limb, gap: Thickness
     wall_keeps_apart(Direction { x: 0, y: -unit }, fixed, from, to, gap)
   }
 }
+
+proof fn discs_end_apart(
+  fixed: Limb,
+  from: Limb,
+  to: Limb,
+  gap: Thickness,
+  here: Section,
+  there: Section,
+) {
+  require never_closer(fixed, from, to, gap)
+  claim are_apart(disc_at(fixed, here), disc_at(to, there), 0)
+
+  one = disc_in_step(fixed, fixed, here, sections, sections)
+  other = disc_in_step(from, to, there, sections, sections)
+  prove are_apart(one, other, gap * sections * sections) by {
+    unfold never_closer(fixed, from, to, gap) 1
+  }
+
+  prove are_apart(one, other, 0)
+}
+
+// A step that's clear all the way is clear at its end.
+pub proof fn ends_without_overlap(fixed: Limb, from: Limb, to: Limb, gap: Thickness) {
+  require never_closer(fixed, from, to, gap)
+  claim not overlap(fixed, to)
+
+  prove every here: Section {
+    every there: Section { are_apart(disc_at(fixed, here), disc_at(to, there), 0) }
+  } by {
+    discs_end_apart(fixed, from, to, gap, here, there)
+  }
+}
