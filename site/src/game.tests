@@ -1,5 +1,5 @@
 import test_tabs { BrowserTab, css, open_tab, role, wait }
-import ./player { free_the_bar, open_box, open_with, pose_of, saved_draft }
+import ./player { drag_by, free_the_bar, open_box, open_with, pose_of, saved_draft }
 import ./rules/helpers { box_draft, season_after }
 
 with test_tabs, Searches = BoxSearches {}
@@ -129,6 +129,8 @@ test "each success grows the antlers that were just freed, and a reload doesn't 
   tab = open_box()
   var draft = box_draft()
   for season in 2..=4 {
+    // The slot narrows in each season, so the bar is lined up with it first.
+    drag_by(tab, F64(draft.escape[draft.escape.size - 1].x), 0.0)
     free_the_bar(tab)
     tab.click("Grow the next season")
     wait(1s)

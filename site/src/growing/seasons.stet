@@ -15,11 +15,11 @@ const aimed_rise = 21
 const least_rise = 6
 
 // How many barbs are tried in a round. The player is waiting for the first season's.
-const round_size = 90
+const round_size = 180
 const first_round_size = 40
 
 // After this many rounds with nothing to show, the antlers count as full grown.
-const most_rounds = 15
+const most_rounds = 8
 
 export fn first_season(seed: Int) -> Draft {
   claim resists_each_key(result)
@@ -35,7 +35,7 @@ fn try_first_season(edit rng: Rng) -> Draft? {
   var thicket = Thicket.of(sprouts.beam(edit rng, :left), sprouts.beam(edit rng, :right))
   for lane in 0..top_lane { thicket = try with_prong(edit rng, thicket, lane, 1) }
   thicket = with_crown(edit rng, with_crown(edit rng, thicket, 1), 1)
-  with_barbs(edit rng, thicket, 1, 0)
+  with_barbs(edit rng, thicket, 1, none)
 }
 
 // It's none if no way was found to make the tangle harder, so that the antlers are full grown.
@@ -51,7 +51,7 @@ export fn next_season(last: Draft, seed: Int) -> Draft? {
 
   thicket = with_crown(edit rng, thicket, season)
   for _ in 0..most_rounds {
-    if with_barbs(edit rng, thicket, season, last.easing) is some(draft) { return draft }
+    if with_barbs(edit rng, thicket, season, last) is some(draft) { return draft }
   }
 
   none
@@ -91,16 +91,16 @@ fn crown_tines(edit rng: Rng, antler: Antler, season: Int) -> List<Tine> {
 data Candidate { thicket: Thicket, merit: F64 }
 
 // Tries a round of barbs that get in the way of the easiest escape, and keeps the best.
-fn with_barbs(edit rng: Rng, thicket: Thicket, season: Int, last_easing: Int) -> Draft? {
+fn with_barbs(edit rng: Rng, thicket: Thicket, season: Int, last: read Draft?) -> Draft? {
   way = try thicket.easiest_way()
   room_before = thicket.room()
   var candidates = List<Candidate>()
   for _ in 0..if season == 1 { first_round_size } else { round_size } {
     grown = thicket.with_growth(try barbs_across(edit rng, thicket, way, season)) else continue
-    rise = (grown.easing() else continue) - last_easing
-    if rise >= least_rise and both_grew(grown, season) {
-      candidates.push(Candidate { merit: merit(rise, grown.room() / room_before), thicket: grown })
-    }
+    rise = (grown.easing() else continue) - (last?.easing else 0)
+    if rise < least_rise or not both_grew(grown, season) { continue }
+    if last is some(before) and not grown.pair().blocks(before.escape) { continue }
+    candidates.push(Candidate { merit: merit(rise, grown.room() / room_before), thicket: grown })
   }
 
   best_draft(candidates, season)

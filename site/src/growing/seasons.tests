@@ -56,7 +56,7 @@ fn expect_grown(before: Antler, after: Antler, season: Int) {
   }
 }
 
-// Of sixteen seeds that were tried, this one lived as long as any: 14 seasons.
+// This seed lives 10 seasons, which is about the usual.
 test "a pair keeps the rules in every season of its life, until it's full grown" {
   set_time_limit(10m)
   seed = 9

@@ -136,6 +136,41 @@ fn rough_direction(from: Limb, to: Limb) -> Direction {
   }
 }
 
+// It may miss an overlap that's too slight to show between the sections.
+pub fn is_overlap_found(fixed: Limb, loose: Limb) -> Bool {
+  claim if result { overlap(fixed, loose) }
+
+  if stays_clear(fixed, loose, loose, 0) { return false }
+  for here in 0..=sections {
+    for there in 0..=sections {
+      if discs_overlap(fixed, loose, here, there) { return true }
+    }
+  }
+
+  false
+}
+
+fn discs_overlap(fixed: Limb, loose: Limb, here: Section, there: Section) -> Bool {
+  claim result == not are_apart(disc_at(fixed, here), disc_at(loose, there), 0)
+
+  (x, y, radius) = section_of(fixed, here)
+  (other_x, other_y, other_radius) = section_of(loose, there)
+  (across, down, reach) = (other_x - x, other_y - y, radius + other_radius)
+  across * across + down * down < reach * reach
+}
+
+fn section_of(limb: Limb, along: Section) -> (Int, Int, Int) {
+  claim disc_at(limb, along) == FineDisc { x: result.0, y: result.1, radius: result.2 }
+
+  Limb { base, tip } = limb
+  rest = sections - along
+  (
+    base.x * rest + tip.x * along,
+    base.y * rest + tip.y * along,
+    base.radius * rest + tip.radius * along,
+  )
+}
+
 // An upright rectangle round some limbs. Nearly every two limbs are far apart, and comparing these
 // settles that cheaply.
 pub data Bounds { left: Int, right: Int, top: Int, bottom: Int }

@@ -90,8 +90,23 @@ pub fn box_draft() -> Draft {
   }
 }
 
-// The same draft a season on, with a spur on the box's right and a stub on the bar.
-pub fn season_after(draft: Draft, stub: Length = 100) -> Draft {
+// The same draft a season on, with the slot narrowed from the right until the bar has to go out
+// 5 mm further left. There's room for that four times.
+pub fn season_after(draft: Draft) -> Draft {
+  season = draft.season + 1
+  x = draft.escape[draft.escape.size - 1].x - 50
+  Draft {
+    season,
+    easing: draft.easing + 1,
+    loose: draft.loose.with_tine(Tine { season, limbs: [rod((0, 0), (100, 0))] }),
+    fixed: draft.fixed.with_tine(Tine { season, limbs: [rod((300, -1000), (x + 105, -1000))] }),
+    escape: way_out_of_the_box()
+      .map(pose => if pose.turn == 9000 { Pose { ..pose, x } } else { pose }),
+  }
+}
+
+// The same draft and escape a season on, with a spur on the box's right and a stub on the bar.
+pub fn with_idle_tines(draft: Draft, stub: Length = 100) -> Draft {
   season = draft.season + 1
   Draft {
     ..draft,

@@ -1,6 +1,8 @@
 // The two antlers as solid shapes: which steps the loose one may take, and when it's free.
 import math { tau }
-import ./clearance { Bounds, Direction, bounds_keep_apart, never_closer, overlap, stays_clear }
+import ./clearance {
+  Bounds, Direction, bounds_keep_apart, is_overlap_found, never_closer, overlap, stays_clear,
+}
 import ./limb { Limb, Thickness }
 import ./pose { Pose, degree }
 import ./vector { Vector }
@@ -53,6 +55,26 @@ pub spec fn is_blocked(pair: Pair, way: [Pose]) -> Bool {
   any at, pose in way {
     overlaps_at(pair, pose) and every before in 0..at { not pair.is_free(way[before]) }
   }
+}
+
+pub fn Pair.blocks(self, way: [Pose]) -> Bool {
+  claim if result { is_blocked(self, way) }
+
+  at = way.find_where(pose => @is_overlap_found(pose)) else return false
+  not way[..at].any(pose => @is_free(pose))
+}
+
+fn Pair.is_overlap_found(self, pose: Pose) -> Bool {
+  claim if result { overlaps_at(self, pose) }
+
+  // Most poses are clear, and this is the quick way to tell.
+  if @allows(pose, pose, 0) { return false }
+  for loose in @loose {
+    placed = pose.place(loose)
+    if @fixed.any(fixed => is_overlap_found(fixed, placed)) { return true }
+  }
+
+  false
 }
 
 // The antlers are free once a straight line can be drawn between them.

@@ -56,7 +56,8 @@ pub fn Tangle.of(draft: Draft) -> Tangle? {
 
 fn is_in_reach(disc: Disc) -> Bool { disc.x * disc.x + disc.y * disc.y <= most_reach * most_reach }
 
-// It's none unless the draft is also these same antlers a season on, and is harder.
+// It's none unless the draft is also these same antlers a season on, and is harder: its figure is
+// higher, and its tines are in the way of this one's escape.
 pub fn Tangle.followed_by(self, draft: Draft) -> Tangle? {
   claim if result is some(next) { next.draft == draft and next.follows(self) }
 
@@ -66,6 +67,7 @@ pub fn Tangle.followed_by(self, draft: Draft) -> Tangle? {
     return none
   }
 
+  if not draft.pair().blocks(@escape.poses) { return none }
   Tangle.of(draft)
 }
 
