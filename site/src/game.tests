@@ -1,29 +1,12 @@
-import test_tabs { BrowserTab, css, open_tab, role, wait }
-import ./player { drag_by, free_the_bar, open_box, open_with, pose_of, saved_draft }
+import test_tabs { css, open_tab, role, wait }
+import ./player {
+  BoxSearches, drag_by, free_the_bar, is_playing, open_box, open_with, pose_of, saved_draft,
+}
 import ./rules/helpers { box_draft, season_after }
 
 with test_tabs, Searches = BoxSearches {}
 
-// Grows the bar in its box. While `is_slow`, a later season's search doesn't end. That's costly to
-// simulate, so keep it brief.
-type BoxSearches { is_slow: Bool = false }
-
-BoxSearches is Searches {
-  fn first_season(self) -> Searches.first_season { :found(box_draft()) }
-
-  fn next_season(self, last: Draft) -> Searches.next_season {
-    if @is_slow { :timed_out } else { :found(season_after(last)) }
-  }
-}
-
 const failure = "The search for a tangle couldn't be loaded. Check your connection."
-
-fn is_playing(tab: BrowserTab, season: Int) -> Bool {
-  tab.count(css(".knob")) == 1
-    and tab.count(role(:alert)) == 0
-    and tab.texts(css(".season"))[0].starts_with("Season {season} ")
-    and saved_draft(tab).season == season
-}
 
 test "a first search that fails says so, until another try works" {
   Searches.first_season.answer_next(:unavailable)

@@ -1,9 +1,21 @@
 import json { Json }
-import test_tabs { BrowserTab, css, open_blank_tab, wait }
-import ./rules/helpers { box_draft }
+import test_tabs { BrowserTab, css, open_blank_tab, role, wait }
+import ./rules/helpers { box_draft, season_after }
 import ./rules/pose { Pose }
 import ./rules/tangle { Draft }
 import ./searches { Searches }
+
+// Grows the bar in its box. While `is_slow`, a later season's search doesn't end. That's costly to
+// simulate, so keep it brief.
+pub data BoxSearches { is_slow: Bool = false }
+
+pub BoxSearches is Searches {
+  fn first_season(self) -> Searches.first_season { :found(box_draft()) }
+
+  fn next_season(self, last: Draft) -> Searches.next_season {
+    if @is_slow { :timed_out } else { :found(season_after(last)) }
+  }
+}
 
 // For tests that don't go on to another season, which a real search would only hold up.
 pub data NoMoreSeasons {}
@@ -24,6 +36,12 @@ pub fn open_with(draft: Draft, is_solved: Bool = false) -> BrowserTab {
 
 // The bar in its box is small enough to work out by hand.
 pub fn open_box() -> BrowserTab { open_with(box_draft()) }
+
+// It looks before a replay has begun to play by itself.
+pub fn reload(tab: BrowserTab) {
+  tab.reload()
+  wait(500ms)
+}
 
 pub fn numbers_in(text: Str) -> List<F64> {
   text.replace("(", " ").replace(")", " ").words().list().filter_map(word => word.to_float())
@@ -76,6 +94,13 @@ pub fn saved_draft(tab: BrowserTab) -> Draft {
   saved =
     json.try_decode<Saved>(tab.stored(:local, "antlers") else "") else panic("no tangle is saved")
   saved.draft
+}
+
+pub fn is_playing(tab: BrowserTab, season: Int) -> Bool {
+  tab.count(css(".knob")) == 1
+    and tab.count(role(:alert)) == 0
+    and tab.texts(css(".season"))[0].starts_with("Season {season} ")
+    and saved_draft(tab).season == season
 }
 
 // Steers through these poses as a person with a mouse would, by dragging and turning the wheel.
