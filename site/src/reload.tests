@@ -1,6 +1,8 @@
 // What the page keeps of a player's tries when it's reloaded.
 import test_tabs { BrowserTab, css, role, wait }
-import ./player { BoxSearches, drag_by, free_the_bar, is_playing, open_box, pose_of, reload }
+import ./player {
+  BoxSearches, drag_by, free_the_bar, hold_key, is_playing, open_box, pose_of, reload,
+}
 import ./rules/pose { at_rest }
 import ./searches { Searches }
 
@@ -61,4 +63,39 @@ test "a reload after a success shows the same map, and waits for Grow the next s
   expect is_playing(tab, 2) and pose_of(tab) == at_rest and tab.is_disabled("Start over")
   free_the_bar(tab)
   expect tab.count(css(".map .visited")) == 1 and tab.count(css(".map .marker")) == 0
+}
+
+type Play = slide | twist | start_over
+
+test "whatever has been played, a reload shows just what was there before it" {
+  set_time_limit(5m)
+  plays = [
+    each(Play.slide, Play.twist),
+    each(Play.slide, Play.twist, Play.start_over),
+    Play.start_over,
+  ]
+  tab = open_box()
+  var tries = 1
+  for play in plays {
+    match play {
+      :slide => drag_by(tab, -100.0, 500.0)
+      :twist => hold_key(tab, "q", 200ms)
+      :start_over => if tab.is_enabled("Start over") {
+        tab.click("Start over")
+        tries += 1
+      }
+    }
+
+    wait(500ms)
+    before = (tab.screen(), pose_of(tab))
+    reload(tab)
+    expect (tab.screen(), pose_of(tab)) == before
+  }
+
+  free_the_bar(tab)
+  (screen, pose) = (tab.screen(), pose_of(tab))
+  reload(tab)
+  expect tab.screen() == screen
+    and pose_of(tab) == pose
+    and tab.count(css(".map .visited")) == tries
 }
