@@ -3,6 +3,7 @@ import random
 import ./hand { Hand }
 import ./puzzle { Puzzle }
 import ./push { Push, contacts }
+import ./saved { Tries }
 import ../growing/sprouts { hinge }
 import ../rules/helpers { full_grown_draft, measured_room, measured_room_between }
 import ../rules/pair { skin }
@@ -141,4 +142,20 @@ test "twisting the wrong way until it jams is the one dead end of an otherwise c
     expect puzzle.shown_pose(review, 1.0, i).distance_to(pose) < 20.0
     expect not contacts(puzzle.trail.pair, pose).is_empty()
   }
+}
+
+test "a try on real antlers is resumed, unless one of its steps jumps a tine" {
+  set_time_limit(2m)
+  (draft, puzzle) = (full_grown_draft(), lost(1))
+  tries = puzzle.tries()
+  expect Puzzle.resumed(draft, tries: tries) == puzzle
+
+  pair = draft.pair()
+  at = draft.escape.find_where(from => {
+    to = Pose { ..from, y: from.y + 200 }
+    pair.allows(to, to, skin) and measured_room_between(pair, from, to) < 0.0
+  }) else panic("there's a tine to jump")
+
+  jump = draft.escape[..=at] + [Pose { ..draft.escape[at], y: draft.escape[at].y + 200 }]
+  expect Puzzle.resumed(draft, tries: Tries { ..tries, trail: jump }) == full_grown()
 }

@@ -3,6 +3,7 @@
 import ./guide
 import ./push { Push }
 import ./review { Review }
+import ./saved { Tries }
 import ../rules/pair { is_blocked, skin }
 import ../rules/pose { Pose }
 import ../rules/route { Route, is_never_blocked }
@@ -31,17 +32,68 @@ pub fn Puzzle.young(draft: Draft) -> Puzzle? {
   unplayed(try Tangle.of(draft))
 }
 
-// What was saved is checked like any other draft, since anything may have written it.
-pub fn Puzzle.resumed(draft: Draft) -> Puzzle? {
-  claim if result is some(puzzle) { puzzle.tangle.draft == draft }
+// What was saved is checked like any other draft, since anything may have written it. The tries are
+// dropped unless they're all clear movements of these antlers, and agree about the success.
+pub fn Puzzle.resumed(draft: Draft, is_solved: Bool = false, tries: Tries? = none) -> Puzzle? {
+  // Nothing about the tries can cost the season.
+  claim (result is none) == (Tangle.of(draft) is none)
+  claim if result is some(puzzle) {
+    puzzle.tangle.draft == draft
+      and (is_unplayed(puzzle) or (tries is some(saved) and has_tries(puzzle, saved)))
+      and (is_unplayed(puzzle) or puzzle.is_free() == is_solved)
+  }
 
-  unplayed(try Tangle.of(draft))
+  tangle = try Tangle.of(draft)
+  if tries is some(saved)
+      and played(tangle, saved) is some(puzzle)
+      and puzzle.is_free() == is_solved {
+    return puzzle
+  }
+
+  unplayed(tangle)
+}
+
+spec fn is_unplayed(puzzle: Puzzle) -> Bool {
+  puzzle.trail.poses == [puzzle.tangle.escape.start()] and puzzle.abandoned.is_empty()
+}
+
+spec fn has_tries(puzzle: Puzzle, tries: Tries) -> Bool {
+  puzzle.tangle.draft == tries.draft
+    and puzzle.trail.poses == tries.trail
+    and puzzle.abandoned.size == tries.abandoned.size
+    and every i, route in puzzle.abandoned { route.poses == tries.abandoned[i] }
+}
+
+fn played(tangle: Tangle, tries: Tries) -> Puzzle? {
+  claim if result is some(puzzle) { puzzle.tangle == tangle and has_tries(puzzle, tries) }
+
+  if tries.draft != tangle.draft { return none }
+  var abandoned = List<Route>()
+  for poses in tries.abandoned { abandoned.push(try retraced(tangle, poses)) }
+  Puzzle { tangle, trail: try retraced(tangle, tries.trail), abandoned }
+}
+
+fn retraced(tangle: Tangle, poses: [Pose]) -> Route? {
+  claim if result is some(route) { route.sets_out_like(tangle.escape) and route.poses == poses }
+
+  if poses.first() != tangle.escape.start() { return none }
+  Route.through(tangle.escape.pair, poses, skin)
 }
 
 fn unplayed(tangle: Tangle) -> Puzzle {
   trail = Route.starting_at(tangle.escape.pair, tangle.escape.start(), skin)
     else panic("the escape starts here, with more room")
   Puzzle { tangle, trail }
+}
+
+pub fn Puzzle.tries(self) -> Tries {
+  claim has_tries(self, result)
+
+  Tries {
+    draft: @tangle.draft,
+    abandoned: @abandoned.map(route => route.poses),
+    trail: @trail.poses,
+  }
 }
 
 pub fn Puzzle.is_free(self) -> Bool { @trail.pair.is_free(@trail.end()) }

@@ -46,3 +46,53 @@ test "last season's replay and hint aren't shown on this season's antlers" {
   expect puzzle.shown_pose(review, 1.0, none) == in_the_box
   expect puzzle.ghost_pose(hint, 1.0) is none
 }
+
+const on_the_floor = Pose { x: 0, y: 900, turn: 0 }
+
+// One try has been given up on the floor, and the bar is now upright.
+fn halfway() -> Puzzle {
+  var puzzle = boxed()
+  expect puzzle.glide_to(on_the_floor)
+  puzzle.start_over()
+  expect puzzle.glide_to(upright)
+  puzzle
+}
+
+test "any play is resumed just as it was" (pushes: List<(i8, i8, i8, Bool)>) {
+  var puzzle = boxed()
+  for (x, y, twist, starts_over) in pushes[..min(pushes.size, 6)] {
+    if starts_over { puzzle.start_over() }
+    wanted = Push { slide: Vector { x: F64(x), y: F64(y) }, twist: F64(twist) / 5000.0 }
+    for _ in 0..20 { _ = puzzle.step(wanted) }
+  }
+
+  expect Puzzle.resumed(box_draft(), is_solved: puzzle.is_free(), tries: puzzle.tries()) == puzzle
+}
+
+test "all the tries are dropped if any isn't a clear movement from where the antlers lock" {
+  poses: List<Pose> = each(
+    [in_the_box, Pose { x: 0, y: 1200, turn: 0 }],
+    [in_the_box, Pose { x: 0, y: 1000, turn: 0 }],
+    [in_the_box, upright],
+    [on_the_floor, in_the_box],
+    [],
+  )
+  var tries = halfway().tries()
+  if each(false, true) { tries.trail = poses } else { tries.abandoned.push(poses) }
+  expect Puzzle.resumed(box_draft(), tries: tries) == boxed()
+}
+
+test "tries at another season are dropped, though they'd be clear in this one" {
+  second = season_after(box_draft())
+  tries = halfway().tries()
+  expect Puzzle.resumed(second, tries: Tries { ..tries, draft: second })?.trail.end() == upright
+  expect Puzzle.resumed(second, tries: tries) == Puzzle.resumed(second)
+}
+
+test "tries are dropped unless they end free just when a success was saved" {
+  (is_free, is_solved) = (each(false, true), each(false, true))
+  var puzzle = halfway()
+  if is_free { expect puzzle.glide_to(outside) }
+  expect Puzzle.resumed(box_draft(), is_solved: is_solved, tries: puzzle.tries())
+    == if is_free == is_solved { puzzle } else { boxed() }
+}

@@ -1,5 +1,6 @@
 // What the browser keeps between visits. Every tab shares it, and any of them may be out of date.
 import json { Json }
+import ../rules/pose { Pose }
 import ../rules/tangle { Draft }
 
 pub data Saved { draft: Draft? = none, is_solved: Bool = false }
@@ -26,3 +27,8 @@ pub fn Saved.update(edit self, newer: Saved, given_up: Saved) {
 
   if self == given_up or not @is_ahead_of(newer) { self = newer }
 }
+
+// The poses of each try at a draft. They're kept apart from the season, since they may be long, and
+// nothing that goes wrong with them should cost that.
+pub data Tries { draft: Draft, abandoned: List<List<Pose>>, trail: List<Pose> }
+pub Tries is Json { is_saved = true }
