@@ -19,8 +19,8 @@ with Searches = InAWorker {}
 claim never uses Puzzle.resumed except [game.resume]
 claim never uses Puzzle.young except [game.start_new_pair]
 
-// There's one way to save, and it goes by the rules of Saved.update.
-claim never uses Storage.set except [game.save]
+// There's one way to save a season, and it goes by the rules of Saved.update.
+claim never uses Storage.set except [game.save, game.store_tries]
 
 table status(phase: game.Phase, season: Int) -> Str {
   :growing          | _ => "The antlers are growing…"

@@ -68,6 +68,7 @@ test "antlers that can't get harder are shed, and a reload doesn't forget the su
   for _ in 0..2 {
     tab.reload()
     wait(1s)
+    tab.click("Grow the next season")
     expect tab.has_text(role(:status), "full growth") and tab.count(css(".knob")) == 0
   }
 

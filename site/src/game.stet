@@ -1,17 +1,22 @@
 // Which tangle is being played, and how far the player has got with it.
+import json
 import storage
 import widgets/dialog
 import ./animation { ease, next_frame }
 import ./play/push { Push }
 import ./play/puzzle { Puzzle }
-import ./play/saved { Saved }
+import ./play/saved { Saved, Tries }
 import ./rules/pose { Pose, at_rest }
-import ./rules/tangle { Draft }
 import ./rules/vector { Vector }
 import ./searches { Searches }
 
 const parting_distance = 1300.0
 const parting_seconds = 0.7
+
+const tries_key = "tries"
+
+// The antler has come to rest once it has been still for this long.
+const rest_time = 300ms
 
 pub type Phase = growing | locked | parting | free | full_grown
 
@@ -44,26 +49,70 @@ live saved = storage.slot("antlers", Saved {})
 // The one save that younger antlers may replace.
 var given_up = Saved {}
 
+// What this tab last loaded or tried to save.
+var own = Saved {}
+
 fn save(is_solved: Bool) {
-  (newer, replaceable) = (Saved { draft: @puzzle?.tangle.draft, is_solved }, @given_up)
+  @own = Saved { draft: @puzzle?.tangle.draft, is_solved }
+  (newer, replaceable) = (@own, @given_up)
   @saved.change(it => it.update(newer, replaceable))
+
+  // Last season's tries may be taking up the room that this one needs.
+  if @saved.has_failed and @saved.value == newer {
+    store_tries(none)
+    @saved.change(it => it.update(newer, replaceable))
+  }
+
+  save_tries()
+}
+
+// A tab only saves tries at the season that's saved. If there's no room, the earlier ones stay.
+fn save_tries() {
+  @saved.read_again()
+  if @saved.value == @own and @puzzle is some(puzzle) { store_tries(json.encode(puzzle.tries())) }
+}
+
+fn store_tries(text: Str?) {
+  claim before Storage.set(_, key, _) { key == "tries" }
+
+  _ = Storage.set(:local, tries_key, text)
+}
+
+// All of the tries are written each time, which is too slow to do at every step.
+action save_at_rest() {
+  restart if running
+
+  await sleep(rest_time)
+  save_tries()
+}
+
+// A tab that's left may be closed, or have its timers put off until after another tab has moved.
+task save_on_leaving {
+  loop {
+    await Window.wait_for(["blur", "pagehide"])
+    if save_at_rest.running {
+      save_at_rest.stop()
+      save_tries()
+    }
+  }
 }
 
 task resume {
   last_visit = @saved.value
-  if last_visit.draft is some(draft) and resume_from(draft) {
-    if last_visit.is_solved { grow() }
+  tries = json.try_decode<Tries>(Storage.get(:local, tries_key) else "")
+  if last_visit.draft is some(draft)
+      and Puzzle.resumed(draft, is_solved: last_visit.is_solved, tries: tries) is some(puzzle) {
+    is_free = puzzle.is_free()
+    (@puzzle, @own) = (puzzle, last_visit)
+    offer()
+
+    // Without its tries, a success has no map to show.
+    if is_free { @phase = :free } else if last_visit.is_solved { grow() }
   } else {
     // A save that can't be played mustn't keep new stags from being saved.
     @given_up = last_visit
     start_new_pair()
   }
-}
-
-fn resume_from(draft: Draft) -> Bool {
-  @puzzle = some(Puzzle.resumed(draft) else return false)
-  offer()
-  true
 }
 
 // It asks first if there's progress to lose, whether that was made in this tab or in another.
@@ -154,7 +203,10 @@ fn offer() {
 }
 
 pub fn start_over() {
-  if @phase == :locked and @has_moved and edit @puzzle is some(puzzle) { puzzle.start_over() }
+  if @phase == :locked and @has_moved and edit @puzzle is some(puzzle) {
+    puzzle.start_over()
+    save_at_rest()
+  }
 }
 
 // Takes one short step. Returns false if the antler didn't move.
@@ -162,7 +214,7 @@ pub fn step(wanted: Push) -> Bool {
   if @phase != :locked { return false }
   if edit @puzzle is some(puzzle) {
     if not puzzle.step(wanted) { return false }
-    if puzzle.is_free() { celebrate() }
+    if puzzle.is_free() { celebrate() } else { save_at_rest() }
   }
 
   true
@@ -184,5 +236,6 @@ action celebrate() {
     if edit @puzzle is some(puzzle) { _ = puzzle.glide_to(Pose.at(place, from.radians())) }
   }
 
+  save_tries()
   @phase = :free
 }

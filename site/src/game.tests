@@ -1,8 +1,10 @@
 import test_tabs { css, open_tab, role, wait }
 import ./player {
-  BoxSearches, drag_by, free_the_bar, is_playing, open_box, open_with, pose_of, saved_draft,
+  BoxSearches, drag_by, free_the_bar, is_playing, open_box, open_with, pose_of,
+  reload_without_tries, saved_draft,
 }
 import ./rules/helpers { box_draft, season_after }
+import ./rules/tangle { Draft }
 
 with test_tabs, Searches = BoxSearches {}
 
@@ -43,7 +45,7 @@ test "trying a later season again grows the same antlers, even after a reload" {
   tab = open_with(fifth)
   free_the_bar(tab)
   Searches.next_season.answer_next(:unavailable)
-  if is_reloaded { tab.reload() } else { tab.click("Grow the next season") }
+  if is_reloaded { reload_without_tries(tab) } else { tab.click("Grow the next season") }
   wait(1s)
   expect tab.texts(role(:alert)) == [failure] and saved_draft(tab) == fifth
 
@@ -91,7 +93,7 @@ test "a season that's still being searched for never reaches new stags" {
   tab = open_with(Draft { ..box_draft(), season: 5 })
   if is_awaited { free_the_bar(tab) }
   Searches.is_slow = true
-  tab.reload()
+  reload_without_tries(tab)
   wait(50ms)
   expect tab.count(css(".searching")) == if is_awaited { 1 } else { 0 }
 
@@ -210,7 +212,7 @@ test "however searches come to nothing, the same antlers can be searched again" 
   expect is_playing(tab, 10) and saved_draft(tab) == season_after(ninth_season())
 }
 
-// A reload forgets where the antler was, so it's drawn where it locks.
+// Without its tries, the antler is drawn where it locks.
 test "between seasons, the picture's description agrees with what's drawn" {
   set_time_limit(2m)
   is_reloaded = each(true, false)
@@ -219,7 +221,7 @@ test "between seasons, the picture's description agrees with what's drawn" {
   tab = open_box()
   free_the_bar(tab)
   Searches.next_season.answer_next(answer)
-  if is_reloaded { tab.reload() } else { tab.click("Grow the next season") }
+  if is_reloaded { reload_without_tries(tab) } else { tab.click("Grow the next season") }
   wait(1s)
   expect tab.count(css(".knob")) == 0 and (pose_of(tab) == at_rest) == is_reloaded
   expect tab.attribute(css(".stage"), "aria-label")

@@ -43,6 +43,12 @@ pub fn reload(tab: BrowserTab) {
   wait(500ms)
 }
 
+// A success that's saved without its tries goes straight on to the next season.
+pub fn reload_without_tries(tab: BrowserTab) {
+  tab.store(:local, "tries", none)
+  tab.reload()
+}
+
 pub fn numbers_in(text: Str) -> List<F64> {
   text.replace("(", " ").replace(")", " ").words().list().filter_map(word => word.to_float())
 }

@@ -1,9 +1,14 @@
 // What the page keeps of a player's tries when it's reloaded.
+import json
 import test_tabs { BrowserTab, css, role, wait }
 import ./player {
-  BoxSearches, drag_by, free_the_bar, hold_key, is_playing, open_box, pose_of, reload,
+  BoxSearches, drag_by, free_the_bar, hold_key, is_playing, open_box, open_with, saved_draft,
+  pose_of, reload,
 }
-import ./rules/pose { at_rest }
+import ./play/saved { Tries }
+import ./rules/helpers { box_draft, season_after }
+import ./rules/pose { Pose, at_rest }
+import ./rules/tangle { Draft }
 import ./searches { Searches }
 
 with test_tabs, Searches = BoxSearches {}
@@ -98,4 +103,87 @@ test "whatever has been played, a reload shows just what was there before it" {
   expect tab.screen() == screen
     and pose_of(tab) == pose
     and tab.count(css(".map .visited")) == tries
+}
+
+fn third_season() -> Draft { Draft { ..box_draft(), season: 3 } }
+
+fn saved_tries(tab: BrowserTab) -> Tries {
+  json.try_decode<Tries>(tab.stored(:local, "tries") else "") else panic("no tries are saved")
+}
+
+test "a reload just as the antler stops doesn't lose the move" {
+  tab = open_box()
+  tab.key_down("down")
+  wait(500ms)
+  tab.key_up("down")
+  wait(50ms)
+  resting = pose_of(tab)
+  reload(tab)
+  expect resting.y > 300 and pose_of(tab) == resting
+}
+
+// The floor is at 1000, so the bar is clear of it at 1200.
+test "a try that jumps a wall, or can't be read, is dropped without the season" {
+  set_time_limit(2m)
+  tab = open_with(third_season())
+  drag_by(tab, 0.0, 500.0)
+  wait(1s)
+  var tries = saved_tries(tab)
+  tries.trail.push(Pose { x: 0, y: 1200, turn: 0 })
+  text = json.encode(tries)
+  tab.store(:local, "tries", each(text, text.replace("1200", "1e99"), text[..text.size - 9], "[]"))
+  reload(tab)
+  expect is_playing(tab, 3) and pose_of(tab) == at_rest and tab.is_disabled("Start over")
+}
+
+test "a save that has no tries opens at the start, or goes on if it was solved" {
+  is_solved = each(false, true)
+  tab = open_with(third_season(), is_solved: is_solved)
+  expect is_playing(tab, if is_solved { 4 } else { 3 }) and pose_of(tab) == at_rest
+}
+
+test "a success is kept when there's no room for its try" {
+  set_time_limit(2m)
+  tab = open_with(third_season())
+  drag_by(tab, 0.0, 100.0)
+  wait(1s)
+  fill_storage(tab)
+  free_the_bar(tab)
+  expect tab.count(css(".map")) == 1 and saved_tries(tab).trail.size < 10
+  reload(tab)
+  expect is_playing(tab, 4) and pose_of(tab) == at_rest
+}
+
+test "a new season is saved though last season's tries have taken the room" {
+  set_time_limit(2m)
+
+  // This escape waits at the start, which makes it some 2,000 characters longer.
+  fourth = season_after(third_season())
+  Searches.next_season.answer_next(:found(Draft {
+    ..fourth,
+    escape: List.filled(100, at_rest) + fourth.escape,
+  }))
+
+  tab = open_with(third_season())
+  free_the_bar(tab)
+  fill_storage(tab)
+  tab.click("Grow the next season")
+  wait(1s)
+  expect is_playing(tab, 4) and not tab.screen().contains("couldn't be saved")
+}
+
+test "a season that can't be saved at all says so" {
+  set_time_limit(2m)
+  tab = open_with(third_season())
+  free_the_bar(tab)
+  tab.set_storage_full(true)
+  tab.click("Grow the next season")
+  wait(1s)
+  expect saved_draft(tab).season == 3 and tab.screen().contains("couldn't be saved")
+}
+
+// Leaves room for 1,000 characters at the most, of the five million that Chromium allows.
+fn fill_storage(tab: BrowserTab) {
+  used = tab.stored_keys(:local).sum(key => tab.stored(:local, key)?.size else 0)
+  tab.store(:local, "filler", "x".repeat(5 * 1024 * 1024 - used - 1000))
 }
