@@ -1,5 +1,7 @@
 // Plays in two tabs, which share one save.
+import json
 import test_tabs { BrowserTab, css, open_tab, role, wait }
+import ./play/saved { Saved }
 import ./player {
   BoxSearches, drag_by, is_playing, open_box, open_with, pose_of, reload, saved_draft,
 }
@@ -58,4 +60,32 @@ test "between tabs on the same unsolved tangle, the last to move is saved" {
     expect pose_of(visitor) == pose_of(mover) and pose_of(mover) != at_rest
     visitor.close()
   }
+}
+
+// Which antlers are on show, and whether they've been freed.
+fn standing(tab: BrowserTab) -> (List<Text>, List<Text>, Bool) {
+  (tab.texts(css(".season")), tab.texts(css("footer p")), tab.count(css(".knob")) == 0)
+}
+
+// Another tab may be ahead, have solved these antlers, have grown others, or have begun again. A
+// tab that's frozen doesn't hear of that.
+test "whatever another tab has saved, a tab is warned just when a reload would take it elsewhere" {
+  set_time_limit(5m)
+  draft = each(season(3), Draft { ..season(3), easing: 50 }, season(9), season(1))
+  (is_solved, is_heard) = (each(false, true), each(false, true))
+  tab = open_with(season(3))
+  text = json.encode(Saved { draft, is_solved })
+  tab.store(:local, "antlers", text, is_heard: is_heard)
+  tab.key_down("down")
+  wait(100ms)
+  was_warned = is_warned(tab, draft.season)
+  tab.key_up("down")
+  wait(1s)
+  expect tab.stored(:local, "antlers") == text and is_warned(tab, draft.season) == was_warned
+  has_saved_tries = tab.stored(:local, "tries") is not none
+
+  before = standing(tab)
+  reload(tab)
+  expect was_warned == (standing(tab) != before) and tab.count(role(:alert)) == 0
+  expect has_saved_tries != was_warned
 }
