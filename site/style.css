@@ -102,6 +102,7 @@ aside .season { margin-top: 0.3rem; color: var(--gold); font: italic 1.15rem var
 .faint, figcaption, aside dt { color: var(--faint) }
 
 .next { min-height: 2.75rem; flex: none }
+.unsaved { display: grid; gap: 0.6rem; flex: none }
 .searching { display: flex; align-items: center; gap: 0.6rem }
 
 aside footer { display: grid; grid-template-columns: 1fr auto; align-items: center; gap: 0.8rem 1rem; margin-top: auto; font-size: 0.8rem }

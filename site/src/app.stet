@@ -6,7 +6,7 @@ import ./play/puzzle { Puzzle }
 import ./searches { InAWorker, Searches }
 import ./steering
 import ./views/playing { Playing }
-import ./views/seasons { Footer, FullGrown, Growing, title }
+import ./views/seasons { Footer, FullGrown, Growing, Unsaved, title }
 import ./views/solved { Solved }
 import ./views/stage { Stage }
 
@@ -23,6 +23,7 @@ claim never uses Puzzle.young except [game.start_new_pair]
 claim never uses Storage.set except [game.save, game.store_tries]
 
 table status(phase: game.Phase, season: Int) -> Str {
+  :resuming         | _ => "Finding your place…"
   :growing          | _ => "The antlers are growing…"
   :locked           | 1 => "Two stags are stuck, and would like some help. Slide and twist the pale antler until it comes free."
   :locked           | _ => "A year older and no wiser, they've done it again. The green tines are new."
@@ -42,12 +43,13 @@ view Page() {
         <h1>"Locked Antlers"</h1>
         <p class="season">{title(game.season)}</p>
       </header>
+      if game.is_unsaved { <Unsaved/> }
       <p role="status">{status(game.phase, game.season)}</p>
       match game.phase {
         :growing => <Growing/>
         :locked => <Playing/>
         :free => if game.tangle is some(tangle) { <Solved tangle={tangle}/> }
-        :parting => {}
+        :resuming | :parting => {}
         :full_grown => <FullGrown/>
       }
       if game.tangle is some(tangle) {

@@ -1,6 +1,7 @@
 // Which tangle is being played, and how far the player has got with it.
 import json
 import storage
+import worker
 import widgets/dialog
 import ./animation { ease, next_frame }
 import ./play/push { Push }
@@ -18,7 +19,7 @@ const tries_key = "tries"
 // The antler has come to rest once it has been still for this long.
 const rest_time = 300ms
 
-pub type Phase = growing | locked | parting | free | full_grown
+pub type Phase = resuming | growing | locked | parting | free | full_grown
 
 // The next season is searched for while this one is being played.
 type Upcoming = searching | ready | full_grown | unavailable
@@ -52,6 +53,10 @@ var given_up = Saved {}
 // What this tab last loaded or tried to save.
 var own = Saved {}
 
+// True if another tab's game is saved in place of this one's, so that a reload would go to that.
+pub live is_unsaved = @own.draft is not none and @saved.value != @own
+pub live season_in_save = @saved.value.draft?.season
+
 fn save(is_solved: Bool) {
   @own = Saved { draft: @puzzle?.tangle.draft, is_solved }
   (newer, replaceable) = (@own, @given_up)
@@ -78,6 +83,12 @@ fn store_tries(text: Str?) {
   _ = Storage.set(:local, tries_key, text)
 }
 
+fn note_move() {
+  // A tab that was frozen hasn't heard what the others have saved.
+  if not save_at_rest.running { @saved.read_again() }
+  save_at_rest()
+}
+
 // All of the tries are written each time, which is too slow to do at every step.
 action save_at_rest() {
   restart if running
@@ -97,11 +108,27 @@ task save_on_leaving {
   }
 }
 
-task resume {
-  last_visit = @saved.value
-  tries = json.try_decode<Tries>(Storage.get(:local, tries_key) else "")
-  if last_visit.draft is some(draft)
-      and Puzzle.resumed(draft, is_solved: last_visit.is_solved, tries: tries) is some(puzzle) {
+task resume_on_loading { resume() }
+
+// Goes to what's saved.
+pub action resume() {
+  restart if running
+
+  start_new_pair.stop()
+  save_at_rest.stop()
+  leave_puzzle()
+  (@phase, @has_failed) = (:resuming, false)
+  @saved.read_again()
+  (last_visit, tries) = (@saved.value, Storage.get(:local, tries_key) else "")
+
+  // After long play, checking every step of the tries takes seconds.
+  found = if last_visit.draft is none {
+    none
+  } else {
+    await worker.run(() => reopened(last_visit, tries)) else reopened(last_visit, tries)
+  }
+
+  if found is some(puzzle) {
     is_free = puzzle.is_free()
     (@puzzle, @own) = (puzzle, last_visit)
     offer()
@@ -113,6 +140,21 @@ task resume {
     @given_up = last_visit
     start_new_pair()
   }
+}
+
+fn reopened(last_visit: Saved, tries: Str) -> Puzzle? {
+  Puzzle.resumed(
+    try last_visit.draft,
+    is_solved: last_visit.is_solved,
+    tries: json.try_decode<Tries>(tries),
+  )
+}
+
+fn leave_puzzle() {
+  celebrate.stop()
+  grow.stop()
+  search_ahead.stop()
+  @upcoming = :searching
 }
 
 // It asks first if there's progress to lose, whether that was made in this tab or in another.
@@ -141,10 +183,8 @@ pub fn ask_for_new_pair() {
 action start_new_pair() {
   restart if running
 
-  celebrate.stop()
-  grow.stop()
-  search_ahead.stop()
-  @upcoming = :searching
+  resume.stop()
+  leave_puzzle()
   (@phase, @has_failed) = (:growing, false)
   :found(draft) = await Searches.first_season() else {
     @has_failed = true
@@ -205,7 +245,7 @@ fn offer() {
 pub fn start_over() {
   if @phase == :locked and @has_moved and edit @puzzle is some(puzzle) {
     puzzle.start_over()
-    save_at_rest()
+    note_move()
   }
 }
 
@@ -214,7 +254,7 @@ pub fn step(wanted: Push) -> Bool {
   if @phase != :locked { return false }
   if edit @puzzle is some(puzzle) {
     if not puzzle.step(wanted) { return false }
-    if puzzle.is_free() { celebrate() } else { save_at_rest() }
+    if puzzle.is_free() { celebrate() } else { note_move() }
   }
 
   true

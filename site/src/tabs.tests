@@ -1,9 +1,9 @@
 // Plays in two tabs, which share one save.
 import json
-import test_tabs { BrowserTab, css, open_tab, role, wait }
+import test_tabs { BrowserTab, css, open_blank_tab, open_tab, role, wait }
 import ./play/saved { Saved }
 import ./player {
-  BoxSearches, drag_by, is_playing, open_box, open_with, pose_of, reload, saved_draft,
+  BoxSearches, drag_by, free_the_bar, is_playing, open_box, open_with, pose_of, reload, saved_draft,
 }
 import ./rules/helpers { box_draft }
 import ./rules/pose { at_rest }
@@ -88,4 +88,47 @@ test "whatever another tab has saved, a tab is warned just when a reload would t
   reload(tab)
   expect was_warned == (standing(tab) != before) and tab.count(role(:alert)) == 0
   expect has_saved_tries != was_warned
+}
+
+test "a tab on its own map can go to the map of a later season" {
+  set_time_limit(2m)
+  behind = open_box()
+  free_the_bar(behind)
+  ahead = open_with(season(9))
+  move(ahead, 2000.0)
+  ahead.click("Start over")
+  free_the_bar(ahead)
+  figures = ahead.texts(css(".figures dd"))
+  expect is_warned(behind, 9) and behind.texts(css(".figures dd")) != figures
+
+  behind.click("Go to season 9")
+  wait(1s)
+  expect behind.texts(css(".figures dd")) == figures and behind.count(role(:alert)) == 0
+  behind.click("Grow the next season")
+  wait(1s)
+  expect is_playing(behind, 10) and is_warned(ahead, 10)
+}
+
+test "going to the save stops a search for this tab's next season" {
+  set_time_limit(2m)
+  Searches.is_slow = true
+  behind = open_blank_tab()
+  behind.store(:local, "antlers", json.encode(Saved { draft: season(1), is_solved: true }))
+  behind.visit("/")
+  wait(100ms)
+  behind.store(:local, "antlers", json.encode(Saved { draft: season(9) }))
+  expect behind.count(css(".searching")) == 1
+  behind.click("Go to season 9")
+  Searches.is_slow = false
+  wait(1s)
+  expect is_playing(behind, 9)
+}
+
+test "a tab whose save has been cleared says so, until it's solved" {
+  set_time_limit(2m)
+  tab = open_with(season(3))
+  tab.store(:local, "antlers", none)
+  expect tab.texts(role(:alert)) == ["Your play in this tab isn't being saved."]
+  free_the_bar(tab)
+  expect tab.count(role(:alert)) == 0 and saved_draft(tab) == season(3)
 }

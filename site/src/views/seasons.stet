@@ -40,6 +40,18 @@ pub view Growing() {
   }
 }
 
+pub view Unsaved() {
+  <div class="alert warning unsaved" role="alert">
+    <p>
+      "Your play in this tab isn't being saved."
+      if game.season_in_save is some(season) { " Another tab has saved season {season}." }
+    </p>
+    if game.season_in_save is some(season) {
+      <button on.click={game.resume()}>"Go to season {season}"</button>
+    }
+  </div>
+}
+
 pub view Footer(draft: Draft) {
   <footer>
     if draft.season > 1 and game.phase is not :parting | :free { <GrowthRecord draft={draft}/> }
