@@ -1,0 +1,67 @@
+import json
+import random
+import test_tabs { BrowserTab, css, open_blank_tab, wait }
+import ../growing/sprouts { hinge }
+import ../play/push { Push }
+import ../play/puzzle { Puzzle }
+import ../play/saved { Saved }
+import ../player { NoMoreSeasons, numbers_in, pose_of }
+import ../rules/helpers { full_grown_draft }
+import ../searches { Searches }
+
+with test_tabs, Searches = NoMoreSeasons {}
+
+// Each try goes some of the way out, and then strays. Every third one strays from the very start.
+fn solved_after_straying(tries: Int) -> Puzzle {
+  draft = full_grown_draft()
+  var puzzle = Puzzle.resumed(draft) else panic("the search checked its escape")
+  var rng = random.new(1)
+  for i in 0..tries {
+    for pose in draft.escape[1..if i % 3 == 0 { 1 } else { 1 + rng.below(60) }] {
+      expect puzzle.glide_to(pose)
+    }
+
+    for _ in 0..3 {
+      (slide, twist) = (Vector.toward(rng.float() * 6.3) * 60.0, (rng.float() - 0.4) * 0.02)
+      for _ in 0..12 {
+        _ = puzzle.step(Push { slide, twist, pivot: puzzle.trail.end().locate(hinge) })
+      }
+    }
+
+    puzzle.start_over()
+  }
+
+  for pose in draft.escape[1..] { expect puzzle.glide_to(pose) }
+  puzzle
+}
+
+fn open_map(puzzle: Puzzle, width: Int) -> BrowserTab {
+  tab = open_blank_tab()
+  tab.resize(width, 800)
+  tab.set_reduced_motion(true)
+  tab.store(:local, "antlers", json.encode(Saved { draft: puzzle.tangle.draft, is_solved: true }))
+  tab.store(:local, "tries", json.encode(puzzle.tries()))
+  tab.visit("/")
+  wait(1s)
+  tab
+}
+
+test "among many dead ends, no marker covers another or a label, and each can be picked" {
+  set_time_limit(5m)
+  puzzle = solved_after_straying(70)
+  dead_ends = puzzle.review().dead_ends
+  expect dead_ends.size >= 20
+  expect dead_ends.count(dead_end => dead_end.furthest.distance_to(puzzle.trail.start()) < 400.0)
+    >= 3
+
+  tab = open_map(puzzle, each(1280, 390))
+  expect tab.texts(css(".map .landmark text")) == ["Locked", "Free"]
+  boxes = tab.bounding_boxes(css(".map .marker, .map .landmark text"))
+  expect boxes.size == dead_ends.size + 2
+  for i, box in boxes { expect not boxes[..i].any(other => other.overlaps(box)) }
+
+  for i, dead_end in dead_ends {
+    tab.click(css(".map .marker", text: "{i + 1}"))
+    expect pose_of(tab) == dead_end.furthest
+  }
+}
