@@ -147,6 +147,11 @@ aside button:not(.primary, [aria-pressed=true], :disabled):hover { background: #
 .marker { cursor: pointer; fill: var(--rust) }
 .marker.chosen circle { stroke: #fff; stroke-width: 2 }
 .marker text { fill: #2a0f08 }
+.marker.long text { font-size: 7px; translate: 0 -1px }
+.leader { stroke: var(--ink); stroke-width: 0.8px; stroke-opacity: 0.55 }
+.leader.to-label { stroke: var(--gold); stroke-opacity: 1 }
+.pin { fill: var(--ink) }
+.pin.chosen .leader { stroke: #fff; stroke-width: 2px; stroke-opacity: 1 }
 
 figcaption { margin-top: 0.4rem; font-size: 0.8rem }
 .key-escape { color: var(--gold) }

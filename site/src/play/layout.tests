@@ -1,6 +1,6 @@
 const map = Patch { x: 0, y: 0, across: 150, down: 100 }
 
-fn marker_at(x: Int, y: Int) -> Tag {
+fn marker_at(x: Length, y: Length) -> Tag {
   Tag { wanted: Patch { x, y, across: 9, down: 9 }, dot: Patch { x, y, across: 2, down: 2 } }
 }
 

@@ -1,6 +1,7 @@
 // A map of where the loose antler has been, drawn by following one of its points.
 import ./outline { coordinates, outline }
 import ../play/frame { Frame }
+import ../play/layout { Patch, Tag, set_apart }
 import ../play/review { Review }
 import ../replay
 import ../rules/pose { Pose }
@@ -23,12 +24,60 @@ fn frame_for(review: Review, point: Vector) -> Frame {
   frame.padded(max(frame.size().x, frame.size().y) * 0.09 + 60.0)
 }
 
+// The map is about this many pixels, and its marks reach this many from their centers.
+const map_size = Vector { x: 300.0, y: 200.0 }
+const label_reach = Vector { x: 24.0, y: 9.0 }
+const marker_reach = Vector { x: 9.0, y: 9.0 }
+const landmark_reach = Vector { x: 4.0, y: 4.0 }
+const pin_reach = Vector { x: 2.5, y: 2.5 }
+
+// A label or a marker that's drawn at `place`, and is about `spot`.
+data Mark { spot: Vector, place: Vector, is_moved: Bool }
+
+// Marks are drawn in units of `scale`, which come to about a pixel, whatever the map's own scale.
+data Marks { scale: F64, labels: List<Mark>, markers: List<Mark> }
+
+// If there are more markers than fit, everything is drawn smaller until they do.
+fn marks_for(ends: [Vector], dead_ends: [Vector], frame: Frame) -> Marks {
+  var scale = max(frame.size().x / map_size.x, frame.size().y / map_size.y)
+  room = Patch.around((frame.from + frame.to) / 2.0, map_size * scale / 2.0)
+  loop {
+    below = Vector { y: 13.5 * scale }
+    tags = ends.map(spot => Tag {
+      wanted: Patch.around(spot + below, label_reach * scale),
+      dot: Patch.around(spot, landmark_reach * scale),
+    })
+      + dead_ends.map(spot => Tag {
+        wanted: Patch.around(spot, marker_reach * scale),
+        dot: Patch.around(spot, pin_reach * scale),
+      })
+
+    if set_apart(tags, room) is some(places) {
+      marks = List.filled_by(tags.size, i => Mark {
+        spot: tags[i].dot.center(),
+        place: places[i].center(),
+        is_moved: places[i] != tags[i].wanted,
+      })
+
+      return Marks { scale, labels: marks[..ends.size], markers: marks[ends.size..] }
+    }
+
+    scale *= 0.8
+  }
+}
+
 pub view TrailMap(tangle: Tangle, review: Review) {
   live point = traced_point(tangle)
   live frame = frame_for(review, @point)
+  live marks = marks_for(
+    [review.escape.start(), review.escape.end()].map(pose => pose.locate(@point)),
+    review.dead_ends.map(dead_end => dead_end.furthest.locate(@point)),
+    @frame,
+  )
 
-  // Markers are drawn in units that come to about a pixel, whatever the map's scale.
-  live scale = max(@frame.size().x / 300.0, @frame.size().y / 200.0).to_fixed(2)
+  fn at(place: Vector) -> Text {
+    "translate({coordinates(place)}) scale({@marks.scale.to_fixed(2)})"
+  }
 
   <svg
     class="map"
@@ -44,29 +93,34 @@ pub view TrailMap(tangle: Tangle, review: Review) {
       <polyline class="dead-end" points={trace(dead_end.path, @point)}/>
     }
     <polyline class="escape" points={trace(review.escape.poses, @point)}/>
-    for (label, pose) in [("Locked", review.escape.start()), ("Free", review.escape.end())]
-        key label {
-      <g class="landmark" transform="translate({coordinates(pose.locate(@point))}) scale({@scale})">
-        <circle r="3.5"/>
-        <text y="16">{label}</text>
+    for i, mark in @marks.markers key i {
+      <g class="pin" class.chosen={replay.inspected == i}>
+        <polyline class="leader" points={leader(mark)}/>
+        <circle r="2" transform={at(mark.spot)}/>
       </g>
     }
-    for i, dead_end in review.dead_ends key i {
+    for i, mark in @marks.labels key i {
+      if mark.is_moved { <polyline class="leader to-label" points={leader(mark)}/> }
+      <circle class="landmark" r="3.5" transform={at(mark.spot)}/>
+    }
+    <circle class="here" r="4.5" transform={at(replay.pose.locate(@point))}/>
+    for i, label in ["Locked", "Free"] key i {
+      <g class="landmark" transform={at(@marks.labels[i].place)}><text y="3.4">{label}</text></g>
+    }
+    for i, mark in @marks.markers key i {
       <g
         class="marker"
         role="presentation"
         class.chosen={replay.inspected == i}
-        transform="translate({coordinates(dead_end.furthest.locate(@point))}) scale({@scale})"
+        class.long={i + 1 >= 100}
+        transform={at(mark.place)}
         on.click={replay.inspect(i)}
       >
         <circle r="7.5"/>
         <text y="3.4">"{i + 1}"</text>
       </g>
     }
-    <circle
-      class="here"
-      r="4.5"
-      transform="translate({coordinates(replay.pose.locate(@point))}) scale({@scale})"
-    />
   </svg>
 }
+
+fn leader(mark: Mark) -> Text { "{coordinates(mark.spot)} {coordinates(mark.place)}" }

@@ -63,5 +63,24 @@ test "among many dead ends, no marker covers another or a label, and each can be
   for i, dead_end in dead_ends {
     tab.click(css(".map .marker", text: "{i + 1}"))
     expect pose_of(tab) == dead_end.furthest
+
+    // Its line leads from the dead end's own place to its marker.
+    line = numbers_in(tab.attribute(css(".pin.chosen .leader"), "points") else "")
+    marker = numbers_in(tab.attribute(css(".marker.chosen"), "transform") else "")
+    spot = dead_end.furthest.locate(traced_point(puzzle.tangle))
+    expect line == [spot.x.round(), spot.y.round(), marker[0], marker[1]]
+  }
+}
+
+test "more markers than fit are all drawn smaller, and still apart" {
+  set_time_limit(2m)
+  frame = Frame { from: Vector {}, to: Vector { x: 3000.0, y: 2000.0 } }
+  ends = [Vector { x: 2700.0, y: 1000.0 }, Vector { x: 300.0, y: 1000.0 }]
+  expect marks_for(ends, [], frame).scale == 10.0
+
+  marks = marks_for(ends, List.filled(200, ends[0]), frame)
+  expect marks.markers.size == 200 and 6.0 < marks.scale < 10.0
+  for i, mark in marks.markers {
+    expect marks.markers[..i].all(other => (other.place - mark.place).length() > 17.0 * marks.scale)
   }
 }
