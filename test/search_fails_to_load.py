@@ -4,18 +4,14 @@
 A page test has no real workers, so only this shows that the page notices, and that Try again
 fetches the file afresh.
 """
-import contextlib
 import functools
 import http.server
-import json
 import os
-import shutil
-import subprocess
-import tempfile
+import sys
 import threading
-import time
 
-PATIENCE_SECONDS = 90
+sys.dont_write_bytecode = True
+from chromium import fresh_browser
 
 
 class Site(http.server.SimpleHTTPRequestHandler):
@@ -29,68 +25,6 @@ class Site(http.server.SimpleHTTPRequestHandler):
 
     def log_message(self, *_):
         pass
-
-
-class Tab:
-    """Talks to Chromium by its DevTools protocol, over a pair of pipes."""
-
-    def __init__(self, requests, replies):
-        self.requests, self.replies = requests, replies
-        self.calls, self.session = 0, {}
-        target = self.call("Target.createTarget", url="about:blank")
-        self.session = self.call("Target.attachToTarget", flatten=True, **target)
-
-    def call(self, method, **params):
-        self.calls += 1
-        request = {"id": self.calls, "method": method, "params": params, **self.session}
-        self.requests.write(json.dumps(request).encode() + b"\0")
-        self.requests.flush()
-        while True:
-            reply = json.loads(b"".join(iter(self.next_byte, b"\0")))
-            if reply.get("id") == self.calls:
-                assert "error" not in reply, reply
-                return reply["result"]
-
-    def next_byte(self):
-        byte = self.replies.read(1)
-        assert byte, "Chromium has stopped"
-        return byte
-
-    def evaluate(self, expression):
-        reply = self.call("Runtime.evaluate", expression=expression, returnByValue=True)
-        assert "exceptionDetails" not in reply, reply
-        return reply["result"].get("value")
-
-    def screen(self):
-        return self.evaluate("document.body?.innerText ?? ''")
-
-    def wait_for(self, text):
-        deadline = time.monotonic() + PATIENCE_SECONDS
-        while text not in self.screen():
-            assert time.monotonic() < deadline, f"{text!r} never came. It shows:\n{self.screen()}"
-            time.sleep(0.1)
-
-    def click(self, label):
-        buttons = "[...document.querySelectorAll('button')]"
-        self.evaluate(f"{buttons}.find(it => it.innerText.trim() == {label!r}).click()")
-
-
-@contextlib.contextmanager
-def fresh_browser():
-    with tempfile.TemporaryDirectory(ignore_cleanup_errors=True) as profile:
-        program = os.environ.get("CHROME_PATH") or shutil.which("chromium") or "google-chrome"
-        flags = ["--headless", "--remote-debugging-pipe", f"--user-data-dir={profile}"]
-        flags += ["--disable-background-networking", "--no-first-run"]
-        if os.geteuid() == 0:
-            flags.append("--no-sandbox")  # Chromium won't start as root without this.
-
-        # It reads requests from descriptor 3, and writes replies to 4.
-        command = ["sh", "-c", 'exec "$@" 3<&0 4>&1 </dev/null >/dev/null 2>&1', "sh", program]
-        with subprocess.Popen(command + flags, stdin=subprocess.PIPE, stdout=subprocess.PIPE) as it:
-            try:
-                yield Tab(it.stdin, it.stdout)
-            finally:
-                it.terminate()
 
 
 def main():
