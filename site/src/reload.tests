@@ -6,7 +6,7 @@ import ./player {
   pose_of, reload,
 }
 import ./play/saved { Tries }
-import ./rules/helpers { box_draft, season_after }
+import ./rules/helpers { box_draft, season_after, with_idle_tines }
 import ./rules/pose { Pose, at_rest }
 import ./rules/tangle { Draft }
 import ./searches { Searches }
@@ -186,4 +186,13 @@ test "a season that can't be saved at all says so" {
 fn fill_storage(tab: BrowserTab) {
   used = tab.stored_keys(:local).sum(key => tab.stored(:local, key)?.size else 0)
   tab.store(:local, "filler", "x".repeat(5 * 1024 * 1024 - used - 1000))
+}
+
+// These would be passed over if they were grown now. One is no harder than the season before, and
+// the other is a bar that can be slid straight out of its box.
+test "a saved tangle still opens, though it's one that wouldn't be offered" {
+  upright = Draft { ..box_draft(), season: 2, escape: box_draft().escape[45..] }
+  draft = each(with_idle_tines(box_draft()), upright)
+  tab = open_with(draft)
+  expect is_playing(tab, 2) and saved_draft(tab) == draft
 }

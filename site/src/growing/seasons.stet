@@ -4,6 +4,7 @@ import ./shortcuts
 import ./sprouts { Side }
 import ./thicket { Growth, Thicket }
 import ../rules/antler { Antler, Tine }
+import ../rules/pair { is_blocked }
 import ../rules/pose { Pose, at_rest }
 import ../rules/tangle { Draft }
 
@@ -40,7 +41,9 @@ fn try_first_season(edit rng: Rng) -> Draft? {
 
 // It's none if no way was found to make the tangle harder, so that the antlers are full grown.
 export fn next_season(last: Draft, seed: Int) -> Draft? {
-  claim if result is some(draft) { resists_each_key(draft) }
+  claim if result is some(draft) {
+    resists_each_key(draft) and is_blocked(draft.pair(), last.escape)
+  }
 
   var rng = random.new(seed)
   season = last.season + 1
@@ -92,10 +95,19 @@ data Candidate { thicket: Thicket, merit: F64 }
 
 // Tries a round of barbs that get in the way of the easiest escape, and keeps the best.
 fn with_barbs(edit rng: Rng, thicket: Thicket, season: Int, last: read Draft?) -> Draft? {
+  claim if result is some(draft) { resists_each_key(draft) }
+  claim if result is some(draft) and last is some(before) {
+    is_blocked(draft.pair(), before.escape)
+  }
+
   way = try thicket.easiest_way()
   room_before = thicket.room()
   var candidates = List<Candidate>()
   for _ in 0..if season == 1 { first_round_size } else { round_size } {
+    invariant if last is some(before) {
+      every candidate in candidates { is_blocked(candidate.thicket.pair(), before.escape) }
+    }
+
     grown = thicket.with_growth(try barbs_across(edit rng, thicket, way, season)) else continue
     rise = (grown.easing() else continue) - (last?.easing else 0)
     if rise < least_rise or not both_grew(grown, season) { continue }
@@ -133,7 +145,10 @@ fn barbs_across(edit rng: Rng, thicket: Thicket, way: [Pose], season: Int) -> Gr
 
 // The best candidate whose escape holds, and whose barbs really catch.
 fn best_draft(take candidates: List<Candidate>, season: Int) -> Draft? {
-  claim if result is some(draft) { resists_each_key(draft) }
+  claim if result is some(draft) {
+    resists_each_key(draft)
+      and any candidate in candidates { candidate.thicket.pair() == draft.pair() }
+  }
 
   candidates.sort_with((one, other) => one.merit > other.merit)
   for candidate in candidates {

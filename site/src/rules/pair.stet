@@ -52,6 +52,8 @@ pub spec fn overlaps_at(pair: Pair, pose: Pose) -> Bool {
 
 // Going through these poses would put one antler into the other, before they had come free.
 pub spec fn is_blocked(pair: Pair, way: [Pose]) -> Bool {
+  opaque
+
   any at, pose in way {
     overlaps_at(pair, pose) and every before in 0..at { not pair.is_free(way[before]) }
   }
