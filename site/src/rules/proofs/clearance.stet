@@ -50,6 +50,8 @@ proof fn outreaches_shadow(x: Int, y: Int, across: Int, down: Int, reach: Int) {
   // The shadow and what's left over are the two sides of a right triangle.
   prove shadow * shadow + sideways * sideways == (x * x + y * y) * length_squared
   prove sideways * sideways >= 0
+
+  // So the shadow is no longer than the vector, and no shorter than the reach.
   mul_monotonic(x * x + y * y, unit * unit, length_squared)
   mul_monotonic(reach * unit, shadow, shadow)
 }
@@ -144,10 +146,7 @@ proof fn discs_end_apart(
 
   one = disc_in_step(fixed, fixed, here, sections, sections)
   other = disc_in_step(from, to, there, sections, sections)
-  prove are_apart(one, other, gap * sections * sections) by {
-    unfold never_closer(fixed, from, to, gap) 1
-  }
-
+  prove are_apart(one, other, gap * sections * sections)
   prove are_apart(one, other, 0)
 }
 
