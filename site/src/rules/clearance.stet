@@ -3,7 +3,6 @@
 // It looks for a straight wall with the fixed limb on one side, and the moving limb on the other
 // both before and after the step. Everything in between is then on that side too. Floats suggest
 // which way the wall should face, and whole numbers decide, so rounding can't let a limb through.
-import hint
 import ./limb { Disc, Limb, Thickness }
 import ./vector { Vector }
 
@@ -112,9 +111,6 @@ fn Direction.shields(self, fixed: Limb, from: Limb, to: Limb, gap: Thickness) ->
 // It may refuse a step that would have been clear, if the step is long and goes round a corner.
 pub fn stays_clear(fixed: Limb, from: Limb, to: Limb, gap: Thickness) -> Bool {
   claim if result { never_closer(fixed, from, to, gap) }
-
-  // Inlined into a loop, all of this would be worked out for every pair, however far apart.
-  hint.no_inline()
 
   // This settles many pairs cheaply.
   if rough_direction(fixed, from).shields(fixed, from, to, gap) { return true }

@@ -31,17 +31,33 @@ pub fn Pair.allows(self, from: Pose, to: Pose, gap: Thickness) -> Bool {
   bounds = @fixed.map(Bounds.of)
   for loose in @loose {
     (before, after) = (from.place(loose), to.place(loose))
-    swept = Bounds.of(before).joined(Bounds.of(after))
-    for i, fixed in @fixed {
-      if bounds[i].misses(swept, gap) {
-        proof bounds_keep_apart(fixed, before, after, gap)
-      } else if not stays_clear(fixed, before, after, gap) {
-        return false
-      }
-    }
+    if not is_clear_of_all(@fixed, bounds, before, after, gap) { return false }
   }
 
   true
+}
+
+fn is_clear_of_all(limbs: [Limb], bounds: [Bounds], from: Limb, to: Limb, gap: Thickness) -> Bool {
+  proved require bounds.size == limbs.size
+    and every i, limb in limbs { bounds[i] == Bounds.of(limb) }
+  claim if result {
+    every fixed in limbs { never_closer(fixed, from, to, gap) }
+  }
+
+  // The near ones are picked out first, or the compiler works out the exact test for every limb.
+  swept = Bounds.of(from).joined(Bounds.of(to))
+  var near = List<Limb>()
+  for i, fixed in limbs {
+    invariant every seen in limbs[..i] { near.has(seen) or never_closer(seen, from, to, gap) }
+
+    if bounds[i].misses(swept, gap) {
+      proof bounds_keep_apart(fixed, from, to, gap)
+    } else {
+      near.push(fixed)
+    }
+  }
+
+  near.all(fixed => stays_clear(fixed, from, to, gap))
 }
 
 pub spec fn overlaps_at(pair: Pair, pose: Pose) -> Bool {
