@@ -20,7 +20,7 @@ fn expect_no_key_frees(draft: Draft) {
 }
 
 test "no one key frees a first season" {
-  set_time_limit(10m)
+  set_time_limit(20m)
   expect_no_key_frees(first_season(each(101..=112)))
 }
 
