@@ -105,6 +105,18 @@ pub fn Pair.is_free(self, pose: Pose) -> Bool {
     }
   }
 
+  not @is_plainly_locked(pose) and @is_line_found(pose)
+}
+
+// A few limbs of each antler are usually enough to show that no line fits, which is much quicker.
+fn Pair.is_plainly_locked(self, pose: Pose) -> Bool {
+  (fixed, loose) = (sample_of(@fixed), sample_of(@loose).map(limb => pose.place(limb)))
+  partings.all(direction => room_between(fixed, loose, direction) < 0.0)
+}
+
+fn sample_of(limbs: [Limb]) -> List<Limb> { limbs.chunks(16).map(chunk => chunk[0]) }
+
+fn Pair.is_line_found(self, pose: Pose) -> Bool {
   direction = Direction.along(@widest_parting(pose))
   for loose in @loose {
     placed = pose.place(loose)
@@ -114,19 +126,22 @@ pub fn Pair.is_free(self, pose: Pose) -> Bool {
   true
 }
 
-const partings_tried = 72
+const partings: List<Vector> = List.filled_by(72, i => Vector.toward(tau * F64(i) / 72.0))
 
 // The direction in which the loose antler is furthest ahead of the fixed one.
 pub fn Pair.widest_parting(self, pose: Pose) -> Vector {
   placed = @loose.map(limb => pose.place(limb))
   var widest = Vector {}, most_room = -F64.infinity()
-  for i in 0..partings_tried {
-    direction = Vector.toward(tau * F64(i) / F64(partings_tried))
-    room = -extent(placed, -direction) - extent(@fixed, direction)
+  for direction in partings {
+    room = room_between(@fixed, placed, direction)
     if room > most_room { (widest, most_room) = (direction, room) }
   }
 
   widest
+}
+
+fn room_between(behind: [Limb], ahead: [Limb], direction: Vector) -> F64 {
+  -extent(ahead, -direction) - extent(behind, direction)
 }
 
 // How far some limbs reach from the origin in a direction.
