@@ -127,6 +127,10 @@ aside button:not(.primary, [aria-pressed=true], :disabled):hover { background: #
 .figures dt { font-size: 0.8rem }
 .figures dd { font: 1.6rem var(--font-heading) }
 
+.travel { display: flex; justify-content: space-between; gap: 0.5rem }
+.travel div { display: flex; align-items: baseline; gap: 0.5rem }
+.travel dd { font: 1.3rem var(--font-heading); font-variant-numeric: lining-nums tabular-nums; white-space: nowrap }
+
 .replay, .dead-ends { display: flex; align-items: center; gap: 0.75rem }
 .replay input { flex: 1; min-width: 0 }
 .dead-ends { flex-wrap: wrap; gap: 0.35rem }

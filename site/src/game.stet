@@ -39,6 +39,8 @@ pub live tangle = @puzzle?.tangle
 pub live season = @tangle?.draft.season else 1
 
 pub live pose = @puzzle?.trail.end() else at_rest
+pub live travel = @puzzle?.travel() else 0
+pub live par = @tangle?.par() else 0
 pub live has_moved = (@puzzle?.trail.poses.size else 0) > 1
 
 // Play ends when the antlers are free, and not before.

@@ -124,3 +124,6 @@ pub fn follow(tab: BrowserTab, poses: [Pose]) {
   tab.pointer_up()
   wait(1s)
 }
+
+// The travel and par that are on show.
+pub fn travel_of(tab: BrowserTab) -> List<Text> { tab.texts(css(".travel dd")) }

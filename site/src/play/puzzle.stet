@@ -8,16 +8,20 @@ import ../rules/pair { is_blocked, skin }
 import ../rules/pose { Pose }
 import ../rules/route { Route, is_never_blocked }
 import ../rules/tangle { Draft, Tangle }
+import ../rules/travel { Odometer }
 
 pub type Puzzle {
   pub readonly tangle: Tangle,
   pub readonly trail: Route,                 // Every pose of the loose antler in this try.
   pub readonly abandoned: List<Route> = [],  // The earlier tries.
   next: Tangle? = none,                      // The next season, once it has been found.
+  odometer: Odometer,
 }
   // Every try is among the tangle's own antlers, and starts where they lock.
   claim @trail.sets_out_like(@tangle.escape)
   claim every route in @abandoned { route.sets_out_like(@tangle.escape) }
+  // The travel is this try's own.
+  claim @odometer.has_measured(@trail) and @odometer.tip == @tangle.marked_tip()
   // The antler never jumps. It only moves by adding clear steps to its trail.
   claim every method except [start_over, grow] { @trail.continues(old @trail) }
   // The antlers only ever change by growing a season.
@@ -70,7 +74,8 @@ fn played(tangle: Tangle, tries: Tries) -> Puzzle? {
   if tries.draft != tangle.draft { return none }
   var abandoned = List<Route>()
   for poses in tries.abandoned { abandoned.push(try retraced(tangle, poses)) }
-  Puzzle { tangle, trail: try retraced(tangle, tries.trail), abandoned }
+  trail = try retraced(tangle, tries.trail)
+  Puzzle { odometer: Odometer.along(trail, tangle.marked_tip()), tangle, trail, abandoned }
 }
 
 fn retraced(tangle: Tangle, poses: [Pose]) -> Route? {
@@ -83,7 +88,7 @@ fn retraced(tangle: Tangle, poses: [Pose]) -> Route? {
 fn unplayed(tangle: Tangle) -> Puzzle {
   trail = Route.starting_at(tangle.escape.pair, tangle.escape.start(), skin)
     else panic("the escape starts here, with more room")
-  Puzzle { tangle, trail }
+  Puzzle { odometer: Odometer(tangle.marked_tip()), tangle, trail }
 }
 
 pub fn Puzzle.tries(self) -> Tries {
@@ -98,16 +103,28 @@ pub fn Puzzle.tries(self) -> Tries {
 
 pub fn Puzzle.is_free(self) -> Bool { @trail.pair.is_free(@trail.end()) }
 
+// How far the marked tip has gone in this try, in millimeters.
+pub fn Puzzle.travel(self) -> Int { @odometer.millimeters() }
+
 // Takes one short step. Returns false if the antler didn't move.
-pub fn Puzzle.step(edit self, wanted: Push) -> Bool { push.step(edit @trail, wanted) }
+pub fn Puzzle.step(edit self, wanted: Push) -> Bool {
+  has_moved = push.step(edit @trail, wanted)
+  @odometer.catch_up(@trail)
+  has_moved
+}
 
 // Returns false, and stays where it is, if the way isn't clear.
-pub fn Puzzle.glide_to(edit self, pose: Pose) -> Bool { @trail.glide_to(pose) }
+pub fn Puzzle.glide_to(edit self, pose: Pose) -> Bool {
+  has_moved = @trail.glide_to(pose)
+  @odometer.catch_up(@trail)
+  has_moved
+}
 
 pub fn Puzzle.start_over(edit self) {
   claim @trail.poses == [@tangle.escape.start()] and @abandoned == old @abandoned + [old @trail]
 
   @abandoned.push(replace(edit @trail, unplayed(@tangle).trail))
+  @odometer = Odometer(@odometer.tip)
 }
 
 // Keeps a draft for the next season. Returns false if it doesn't follow from this one.

@@ -6,6 +6,7 @@ import ./limb { Disc, Limb, millimeter }
 import ./pair { Pair, is_blocked, most_reach }
 import ./pose { Pose }
 import ./route { Route }
+import ./travel { Odometer }
 
 // An escape keeps the antlers this far apart, all the way.
 pub const comfortable_gap = 4 * millimeter
@@ -55,6 +56,16 @@ pub fn Tangle.of(draft: Draft) -> Tangle? {
 }
 
 fn is_in_reach(disc: Disc) -> Bool { disc.x * disc.x + disc.y * disc.y <= most_reach * most_reach }
+
+// Travel and the map follow the same point in every season, which is the one that first reached
+// deepest into the other antler.
+pub fn Tangle.marked_tip(self) -> Disc {
+  points = @draft.loose.tines.filter(tine => tine.season <= 1).map(tine => tine.point())
+  points.max_by(point => point.x) else @draft.loose.tines[0].point()
+}
+
+// The travel of the page's own escape, in millimeters.
+pub fn Tangle.par(self) -> Int { Odometer.along(@escape, @marked_tip()).millimeters() }
 
 // It's none unless the draft is also these same antlers a season on, and is harder: its figure is
 // higher, and its tines are in the way of this one's escape.

@@ -8,13 +8,6 @@ import ../rules/pose { Pose }
 import ../rules/tangle { Tangle }
 import ../rules/vector { Vector }
 
-// The map follows the same point in every season, which is the one that first reached deepest into
-// the other antler.
-pub fn traced_point(tangle: Tangle) -> Vector {
-  points = tangle.draft.loose.tines.filter(tine => tine.season <= 1).map(tine => tine.point())
-  (points.max_by(point => point.x) else tangle.draft.loose.tines[0].point()).center()
-}
-
 pub fn trace(poses: [Pose], point: Vector) -> Text {
   poses.map(pose => coordinates(pose.locate(point))).join(" ")
 }
@@ -67,7 +60,7 @@ fn marks_for(ends: [Vector], dead_ends: [Vector], frame: Frame) -> Marks {
 }
 
 pub view TrailMap(tangle: Tangle, review: Review) {
-  live point = traced_point(tangle)
+  live point = tangle.marked_tip().center()
   live frame = frame_for(review, @point)
   live marks = marks_for(
     [review.escape.start(), review.escape.end()].map(pose => pose.locate(@point)),

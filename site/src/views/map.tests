@@ -67,7 +67,7 @@ test "among many dead ends, no marker covers another or a label, and each can be
     // Its line leads from the dead end's own place to its marker.
     line = numbers_in(tab.attribute(css(".pin.chosen .leader"), "points") else "")
     marker = numbers_in(tab.attribute(css(".marker.chosen"), "transform") else "")
-    spot = dead_end.furthest.locate(traced_point(puzzle.tangle))
+    spot = dead_end.furthest.locate(puzzle.tangle.marked_tip().center())
     expect line == [spot.x.round(), spot.y.round(), marker[0], marker[1]]
   }
 }

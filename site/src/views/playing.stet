@@ -7,6 +7,10 @@ import ../steering
 const button_twist = F64(4).to_radians()
 
 pub view Playing() {
+  <dl class="travel">
+    <div><dt>"Travel"</dt><dd>"{game.travel} mm"</dd></div>
+    <div><dt>"Par"</dt><dd>"{game.par} mm"</dd></div>
+  </dl>
   <div class="controls">
     <button on.click={steering.twist_by(-button_twist)}>
       <Icon name={icons.rotate_ccw}/>"Twist left"

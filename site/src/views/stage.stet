@@ -1,5 +1,5 @@
 import ./antlers { AntlerShape }
-import ./map { trace, traced_point }
+import ./map { trace }
 import ./outline { coordinates, outline, placement }
 import ./scenery { Mist, Scenery }
 import ./stags { Stag }
@@ -73,9 +73,7 @@ pub view Stage() {
         if game.phase == :locked { <Knob/> }
       </g>
       if game.phase == :locked or replay.inspected is not none { <Contacts tangle={tangle}/> }
-      if replay.review is some(review) {
-        <Trace escape={review.escape} point={traced_point(tangle)}/>
-      }
+      <MarkedTip point={tangle.marked_tip().center()}/>
     }
   </svg>
 }
@@ -95,8 +93,10 @@ view Contacts(tangle: Tangle) {
   }
 }
 
-// Marks the tip that the map follows, and its way out.
-view Trace(escape: Route, point: Vector) {
-  <polyline class="trace" points={trace(escape.poses, point)}/>
+// Marks the tip that travel and the map follow, and afterward its way out.
+view MarkedTip(point: Vector) {
+  if replay.review is some(review) {
+    <polyline class="trace" points={trace(review.escape.poses, point)}/>
+  }
   <circle class="here" r="70" transform="translate({coordinates(replay.pose.locate(point))})"/>
 }
