@@ -131,6 +131,14 @@ aside button:not(.primary, [aria-pressed=true], :disabled):hover { background: #
 .travel div { display: flex; align-items: baseline; gap: 0.5rem }
 .travel dd { font: 1.3rem var(--font-heading); font-variant-numeric: lining-nums tabular-nums; white-space: nowrap }
 
+.outcome { align-items: end }
+.outcome div { display: block }
+.outcome dt { font-size: 0.8rem }
+.outcome .star-row { font-size: 1.9rem; line-height: 1 }
+
+.star-row { color: var(--gold); font-family: var(--font-sans); white-space: nowrap }
+.unearned { color: #7b7f9f }
+
 .replay, .dead-ends { display: flex; align-items: center; gap: 0.75rem }
 .replay input { flex: 1; min-width: 0 }
 .dead-ends { flex-wrap: wrap; gap: 0.35rem }

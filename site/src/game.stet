@@ -8,6 +8,7 @@ import ./play/push { Push }
 import ./play/puzzle { Puzzle }
 import ./play/saved { Saved, Tries }
 import ./rules/pose { Pose, at_rest }
+import ./rules/route { Route }
 import ./rules/vector { Vector }
 import ./searches { Searches }
 
@@ -41,7 +42,8 @@ pub live season = @tangle?.draft.season else 1
 pub live pose = @puzzle?.trail.end() else at_rest
 pub live travel = @puzzle?.travel() else 0
 pub live par = @tangle?.par() else 0
-pub live has_moved = (@puzzle?.trail.poses.size else 0) > 1
+pub live score = @puzzle?.score()
+pub live has_begun = (@puzzle?.trail.poses.size else 0) > 1 or @puzzle?.is_hinted == true
 
 // Play ends when the antlers are free, and not before.
 tested claim if @phase == :locked { @puzzle?.is_free() == false }
@@ -245,10 +247,20 @@ fn offer() {
 }
 
 pub fn start_over() {
-  if @phase == :locked and @has_moved and edit @puzzle is some(puzzle) {
+  if @phase == :locked and @has_begun and edit @puzzle is some(puzzle) {
     puzzle.start_over()
     note_move()
   }
+}
+
+pub fn take_hint() -> Route? {
+  if @phase == :locked and edit @puzzle is some(puzzle) {
+    hint = puzzle.take_hint()
+    note_move()
+    return hint
+  }
+
+  none
 }
 
 // Takes one short step. Returns false if the antler didn't move.

@@ -19,7 +19,7 @@ pub live ghost = if @moves is some(moves) {
 pub action show() {
   restart if running
 
-  hint = game.puzzle?.hint() else return
+  hint = game.take_hint() else return
   seconds = (hint.length() / speed).clamp(1.0, 6.0)
   @moves = hint
   var last_frame: F64? = none, elapsed = 0.0

@@ -125,5 +125,5 @@ pub fn follow(tab: BrowserTab, poses: [Pose]) {
   wait(1s)
 }
 
-// The travel and par that are on show.
+// The travel and par that are on show, after the stars if there are any.
 pub fn travel_of(tab: BrowserTab) -> List<Text> { tab.texts(css(".travel dd")) }

@@ -1,6 +1,8 @@
 import test_tabs { css, wait }
 import ./growing/seasons { first_season, next_season }
-import ./player { NoMoreSeasons, drag_by, numbers_in, open_box, open_with, reload, travel_of }
+import ./player {
+  NoMoreSeasons, drag_by, free_the_bar, numbers_in, open_box, open_with, reload, travel_of,
+}
 import ./rules/tangle { Tangle }
 import ./searches { Searches }
 
@@ -30,4 +32,41 @@ test "the tip is marked during play" {
   [x, y] = numbers_in(tab.attribute(css(".stage .here"), "transform") else "")[..]
     else panic("it's at a point")
   expect x.is_near(700.0, 10.0) and y.is_near(300.0, 10.0)
+}
+
+// The bar's end goes round 110 mm and up 177, and the last step may take it up to 6 further. The
+// stag then steps back 130.
+fn is_direct_travel(text: Str) -> Bool { (numbers_in(text).first() else 0.0).is_near(293.0, 7.0) }
+
+test "an escape shows its stars and travel, to which the stag's stepping back adds nothing" {
+  set_time_limit(2m)
+  tab = open_box()
+  free_the_bar(tab)
+  [stars, travel, par] = travel_of(tab)[..] else panic("there are three figures")
+  expect stars == "★★★" and is_direct_travel(travel) and par == "290 mm"
+}
+
+test "a hint costs this try its stars, even after a reload, and no other try" {
+  set_time_limit(2m)
+  starts_over = each(false, true)
+  tab = open_box()
+  tab.click("Hint")
+  reload(tab)
+  if starts_over { tab.click("Start over") }
+  free_the_bar(tab)
+  expect travel_of(tab)[0] == if starts_over { "★★★" } else { "★☆☆" }
+}
+
+test "a try that was saved before hints were counted has had none" {
+  set_time_limit(2m)
+  tab = open_box()
+  drag_by(tab, 0.0, 900.0)
+  wait(1s)
+  tries = tab.stored(:local, "tries") else ""
+  expect tries.contains(`,"is_hinted":false`)
+  tab.store(:local, "tries", tries.replace(`,"is_hinted":false`, ""))
+  reload(tab)
+  drag_by(tab, 0.0, -900.0)
+  free_the_bar(tab)
+  expect travel_of(tab)[0] == "★★☆"
 }

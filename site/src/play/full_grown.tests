@@ -39,7 +39,7 @@ fn lost(seed: Int) -> Puzzle {
 
 fn follow_hints_out(edit puzzle: Puzzle) {
   for _ in 0..12 {
-    hint = puzzle.hint()
+    hint = puzzle.take_hint()
     expect hint.start() == puzzle.trail.end()
     follow(edit puzzle, hint.poses[1..])
     if puzzle.is_free() { return }
@@ -86,7 +86,7 @@ test "a long step is refused if it jumps a tine, though it lands in the clear" {
 test "hints lead out from wherever a player gets lost, and their ghost touches nothing" {
   set_time_limit(2m)
   var puzzle = lost(each(1, 2, 3, 4))
-  hint = puzzle.hint()
+  hint = puzzle.take_hint()
   for i in 0..=40 {
     ghost = puzzle.ghost_pose(hint, F64(i) / 40.0) else panic("the hint is for these antlers")
     expect measured_room(puzzle.trail.pair, ghost) > 0.0
@@ -103,7 +103,7 @@ test "a hint doesn't act out the player's rattling about in a dead end" {
     follow(edit puzzle, [poses[poses.size - 2], poses[poses.size - 1]])
   }
 
-  expect puzzle.hint().length() < 2500.0
+  expect puzzle.take_hint().length() < 2500.0
 }
 
 test "the replay of a messy escape is direct and even, and touches nothing" {

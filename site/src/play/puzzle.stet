@@ -4,6 +4,7 @@ import ./guide
 import ./push { Push }
 import ./review { Review }
 import ./saved { Tries }
+import ./score { Score }
 import ../rules/pair { is_blocked, skin }
 import ../rules/pose { Pose }
 import ../rules/route { Route, is_never_blocked }
@@ -14,6 +15,7 @@ pub type Puzzle {
   pub readonly tangle: Tangle,
   pub readonly trail: Route,                 // Every pose of the loose antler in this try.
   pub readonly abandoned: List<Route> = [],  // The earlier tries.
+  pub readonly is_hinted: Bool = false,      // Whether a hint has been taken in this try.
   next: Tangle? = none,                      // The next season, once it has been found.
   odometer: Odometer,
 }
@@ -24,6 +26,8 @@ pub type Puzzle {
   claim @odometer.has_measured(@trail) and @odometer.tip == @tangle.marked_tip()
   // The antler never jumps. It only moves by adding clear steps to its trail.
   claim every method except [start_over, grow] { @trail.continues(old @trail) }
+  // A hint counts until the try is over.
+  claim every method except [start_over, grow] { @is_hinted or not old @is_hinted }
   // The antlers only ever change by growing a season.
   claim if @next is some(next) { next.follows(@tangle) }
   claim every method { @tangle == old @tangle or @tangle.follows(old @tangle) }
@@ -64,6 +68,7 @@ spec fn is_unplayed(puzzle: Puzzle) -> Bool {
 spec fn has_tries(puzzle: Puzzle, tries: Tries) -> Bool {
   puzzle.tangle.draft == tries.draft
     and puzzle.trail.poses == tries.trail
+    and puzzle.is_hinted == tries.is_hinted
     and puzzle.abandoned.size == tries.abandoned.size
     and every i, route in puzzle.abandoned { route.poses == tries.abandoned[i] }
 }
@@ -75,7 +80,8 @@ fn played(tangle: Tangle, tries: Tries) -> Puzzle? {
   var abandoned = List<Route>()
   for poses in tries.abandoned { abandoned.push(try retraced(tangle, poses)) }
   trail = try retraced(tangle, tries.trail)
-  Puzzle { odometer: Odometer.along(trail, tangle.marked_tip()), tangle, trail, abandoned }
+  odometer = Odometer.along(trail, tangle.marked_tip())
+  Puzzle { tangle, trail, abandoned, is_hinted: tries.is_hinted, odometer }
 }
 
 fn retraced(tangle: Tangle, poses: [Pose]) -> Route? {
@@ -98,6 +104,7 @@ pub fn Puzzle.tries(self) -> Tries {
     draft: @tangle.draft,
     abandoned: @abandoned.map(route => route.poses),
     trail: @trail.poses,
+    is_hinted: @is_hinted,
   }
 }
 
@@ -105,6 +112,16 @@ pub fn Puzzle.is_free(self) -> Bool { @trail.pair.is_free(@trail.end()) }
 
 // How far the marked tip has gone in this try, in millimeters.
 pub fn Puzzle.travel(self) -> Int { @odometer.millimeters() }
+
+// It's none until the antlers are free.
+pub fn Puzzle.score(self) -> Score? {
+  claim (result is not none) == @is_free()
+  claim if result is some(score) {
+    score.travel == @travel() and (score.stars == 1) == @is_hinted
+  }
+
+  if @is_free() { Score.of(@travel(), @tangle.par(), @is_hinted) } else { none }
+}
 
 // Takes one short step. Returns false if the antler didn't move.
 pub fn Puzzle.step(edit self, wanted: Push) -> Bool {
@@ -122,9 +139,10 @@ pub fn Puzzle.glide_to(edit self, pose: Pose) -> Bool {
 
 pub fn Puzzle.start_over(edit self) {
   claim @trail.poses == [@tangle.escape.start()] and @abandoned == old @abandoned + [old @trail]
+  claim @travel() == 0 and not @is_hinted
 
   @abandoned.push(replace(edit @trail, unplayed(@tangle).trail))
-  @odometer = Odometer(@odometer.tip)
+  (@odometer, @is_hinted) = (Odometer(@odometer.tip), false)
 }
 
 // Keeps a draft for the next season. Returns false if it doesn't follow from this one.
@@ -182,10 +200,12 @@ pub fn Puzzle.shown_pose(self, review: Review?, progress: F64, inspected: Int?) 
 }
 
 // The next few moves from where the antler is, or failing that, the whole escape.
-pub fn Puzzle.hint(self) -> Route {
+pub fn Puzzle.take_hint(edit self) -> Route {
+  claim @is_hinted and @trail == old @trail
   claim result.pair == @tangle.escape.pair
   claim result.start() == @trail.end() or result == @tangle.escape
 
+  @is_hinted = true
   guide.next_moves(@trail, @tangle.escape) else @tangle.escape
 }
 

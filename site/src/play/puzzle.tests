@@ -35,7 +35,7 @@ test "starting over keeps the try, and the season that's been found" {
 
 test "last season's replay and hint aren't shown on this season's antlers" {
   var puzzle = boxed()
-  hint = puzzle.hint()
+  hint = puzzle.take_hint()
   expect puzzle.glide_to(upright) and not puzzle.is_free()
   expect puzzle.glide_to(outside) and puzzle.is_free()
   review = puzzle.review()

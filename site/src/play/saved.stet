@@ -30,5 +30,10 @@ pub fn Saved.update(edit self, newer: Saved, given_up: Saved) {
 
 // The poses of each try at a draft. They're kept apart from the season, since they may be long, and
 // nothing that goes wrong with them should cost that.
-pub data Tries { draft: Draft, abandoned: List<List<Pose>>, trail: List<Pose> }
+pub data Tries {
+  draft: Draft,
+  abandoned: List<List<Pose>>,
+  trail: List<Pose>,
+  is_hinted: Bool = false,
+}
 pub Tries is Json { is_saved = true }

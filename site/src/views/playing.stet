@@ -19,7 +19,7 @@ pub view Playing() {
       <Icon name={icons.rotate_cw}/>"Twist right"
     </button>
     <button on.click={hint.show()}><Icon name={icons.lightbulb}/>"Hint"</button>
-    <button disabled={not game.has_moved} on.click={start_over()}>
+    <button disabled={not game.has_begun} on.click={start_over()}>
       <Icon name={icons.undo_2}/>"Start over"
     </button>
   </div>

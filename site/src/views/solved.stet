@@ -2,13 +2,16 @@
 import icons { Icon }
 import ./map { TrailMap }
 import ./seasons { NextSeason }
+import ./stars { StarRow }
 import ../game
 import ../play/review { Review }
+import ../play/score { Score }
 import ../replay
 import ../rules/route { degrees_twisted }
 import ../rules/tangle { Tangle }
 
 pub view Solved(tangle: Tangle) {
+  if game.score is some(score) { <Outcome score={score}/> }
   <NextSeason/>
   if replay.review is some(review) {
     <figure>
@@ -24,6 +27,14 @@ pub view Solved(tangle: Tangle) {
   } else {
     <p class="faint" aria-busy="true">"Drawing the map…"</p>
   }
+}
+
+view Outcome(score: Score) {
+  <dl class="travel outcome">
+    <div><dt class="sr-only">"Stars"</dt><dd><StarRow stars={score.stars}/></dd></div>
+    <div><dt>"Travel"</dt><dd>"{score.travel} mm"</dd></div>
+    <div><dt>"Par"</dt><dd>"{game.par} mm"</dd></div>
+  </dl>
 }
 
 view ReplayControls() {
