@@ -36,6 +36,11 @@ pub fn Antler.older_and_newest(self, season: Int) -> (List<Tine>, List<Tine>) {
   (older, newest)
 }
 
+// Tines never change once they've grown, so the earlier antlers are all still there in the latest.
+pub fn Antler.tines_by(self, season: Int) -> List<Tine> {
+  @tines.filter(tine => tine.season <= season)
+}
+
 pub fn Antler.with_tine(take self, tine: Tine) -> Antler { Antler { tines: @tines + [tine] } }
 
 // Whether it has every tine of an earlier antler, unchanged, and at least one more.

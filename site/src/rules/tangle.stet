@@ -22,6 +22,23 @@ pub fn Draft.pair(self) -> Pair {
   Pair { fixed: @fixed.limbs(), loose: @loose.limbs() }
 }
 
+// Whether these are a later draft's antlers as they were in this season, with none of the later tines.
+pub fn Draft.is_season_of(self, newest: Draft) -> Bool {
+  @season <= newest.season
+    and @loose.tines == newest.loose.tines_by(@season)
+    and @fixed.tines == newest.fixed.tines_by(@season)
+}
+
+// The antlers as they were in a season. It keeps this draft's easing and its escape, which has no
+// less room among fewer tines.
+pub fn Draft.in_season(self, season: Int) -> Draft? {
+  claim if result is some(draft) { draft.season == season and draft.is_season_of(self) }
+
+  (loose, fixed) = (@loose.tines_by(season), @fixed.tines_by(season))
+  if season > @season or loose.is_empty() or fixed.is_empty() { return none }
+  Draft { ..self, season, loose: Antler { tines: loose }, fixed: Antler { tines: fixed } }
+}
+
 // Every limb of the antler is solid, and nothing else is.
 spec fn is_made_of(solid: [Limb], antler: Antler) -> Bool {
   (every tine in antler.tines {

@@ -16,7 +16,6 @@ pub view GrowthRecord(draft: Draft) {
   </ol>
 }
 
-// Tines never change once they've grown, so the earlier antlers are all still there in the latest.
 fn outline_in(antler: Antler, season: Int) -> Text {
-  outline(antler.tines.filter(tine => tine.season <= season).flat_map(tine => tine.limbs))
+  outline(antler.tines_by(season).flat_map(tine => tine.limbs))
 }
