@@ -12,7 +12,6 @@ import ./rules/route { Route }
 import ./rules/vector { Vector }
 import ./searches { Searches }
 
-const parting_distance = 1300.0
 const parting_seconds = 0.7
 
 const tries_key = "tries"
@@ -31,6 +30,9 @@ var upcoming = Upcoming.searching
 
 // How many tangles have been offered since the page loaded.
 pub var offers = 0
+
+// How much of the pale stag's stepping back has been shown, from 0 to 1.
+pub var parting = 0.0
 
 // True if the search couldn't be started, as when its script didn't load.
 pub var has_failed = false
@@ -274,22 +276,18 @@ pub fn step(wanted: Push) -> Bool {
   true
 }
 
-// The pale stag steps back from the other, which becomes the end of the player's trail.
+// The success is whole, and saved, before the stags are shown parting.
 action celebrate() {
   restart if running
 
-  @phase = :parting
+  if edit @puzzle is some(puzzle) { puzzle.step_back() }
+  (@phase, @parting) = (:parting, 0.0)
   save(is_solved: true)
-  from = @pose
-  way_apart = @tangle?.escape.pair.widest_parting(from) else return
-  direction = if way_apart.x < 0.0 { Vector { x: -1.0 } } else { way_apart }
   var last_frame: F64? = none, elapsed = 0.0
   while elapsed < parting_seconds {
     elapsed += await next_frame(edit last_frame)
-    place = from.center() + direction * parting_distance * ease(elapsed / parting_seconds)
-    if edit @puzzle is some(puzzle) { _ = puzzle.glide_to(Pose.at(place, from.radians())) }
+    @parting = ease(elapsed / parting_seconds)
   }
 
-  save_tries()
   @phase = :free
 }

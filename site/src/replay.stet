@@ -17,7 +17,11 @@ pub var progress = 1.0
 pub var inspected: Int? = none
 
 // Where the loose antler is drawn.
-pub live pose = game.puzzle?.shown_pose(@review, @progress, @inspected) else at_rest
+pub live pose = if game.phase == :parting {
+  game.puzzle?.parting_pose(game.parting) else at_rest
+} else {
+  game.puzzle?.shown_pose(@review, @progress, @inspected) else at_rest
+}
 
 task look_back {
   run while game.phase == :free

@@ -6,10 +6,13 @@ import ./review { Review }
 import ./saved { Tries }
 import ./score { Score }
 import ../rules/pair { is_blocked, skin }
-import ../rules/pose { Pose }
+import ../rules/pose { Pose, instants }
 import ../rules/route { Route, is_never_blocked }
 import ../rules/tangle { Draft, Tangle }
 import ../rules/travel { Odometer }
+import ../rules/vector { Vector }
+
+const parting_distance = 1300.0
 
 pub type Puzzle {
   pub readonly tangle: Tangle,
@@ -135,6 +138,25 @@ pub fn Puzzle.glide_to(edit self, pose: Pose) -> Bool {
   has_moved = @trail.glide_to(pose)
   @odometer.catch_up(@trail)
   has_moved
+}
+
+// Once they're free, the pale stag steps back from the other, which becomes the end of the trail.
+pub fn Puzzle.step_back(edit self) {
+  from = @trail.end()
+  way_apart = @trail.pair.widest_parting(from)
+  direction = if way_apart.x < 0.0 { Vector { x: -1.0 } } else { way_apart }
+  _ = @glide_to(Pose.at(from.center() + direction * parting_distance, from.radians()))
+}
+
+// Where to draw the loose antler when this share of the stepping back has been shown.
+pub fn Puzzle.parting_pose(self, share: F64) -> Pose {
+  claim @trail.passes(result)
+
+  whole = (@trail.poses.size - 1 - @odometer.steps) * instants
+  shown = (share * F64(whole)).round().to_int_clamped(0, whole)
+  if shown == whole { return @trail.end() }
+  at = @odometer.steps + shown / instants
+  @trail.poses[at].during_step(@trail.poses[at + 1], shown % instants)
 }
 
 pub fn Puzzle.start_over(edit self) {

@@ -1,5 +1,4 @@
 import ../rules/helpers { box_draft, in_the_box, season_after }
-import ../rules/vector { Vector }
 
 const upright = Pose { x: 0, y: 0, turn: 9000 }
 const outside = Pose { x: 0, y: -2000, turn: 9000 }
@@ -95,4 +94,13 @@ test "tries are dropped unless they end free just when a success was saved" {
   if is_free { expect puzzle.glide_to(outside) }
   expect Puzzle.resumed(box_draft(), is_solved: is_solved, tries: puzzle.tries())
     == if is_free == is_solved { puzzle } else { boxed() }
+}
+
+test "the stepping back is shown from where the antlers came free, and adds no travel" {
+  var puzzle = halfway()
+  expect puzzle.glide_to(Pose { ..upright, y: -1770 })
+  travel = puzzle.travel()
+  puzzle.step_back()
+  expect [0.0, 0.5, 1.0].map(share => puzzle.parting_pose(share).x) == [0, -650, -1300]
+  expect puzzle.travel() == travel
 }

@@ -14,7 +14,7 @@ spec fn path_length(tip: Disc, poses: [Pose], steps: Int) -> Int {
 }
 
 // A route only grows at its end, so this keeps its place and measures just the new steps.
-pub type Odometer { pub readonly tip: Disc, steps: Size = 0, length: Int = 0 }
+pub type Odometer { pub readonly tip: Disc, pub readonly steps: Size = 0, length: Int = 0 }
 
 pub fn Odometer.new(tip: Disc) -> Odometer { Odometer { tip } }
 
