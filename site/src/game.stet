@@ -9,7 +9,6 @@ import ./play/puzzle { Puzzle }
 import ./play/saved { Saved, Tries }
 import ./rules/pose { Pose, at_rest }
 import ./rules/route { Route }
-import ./rules/vector { Vector }
 import ./searches { Searches }
 
 const parting_seconds = 0.7

@@ -5,7 +5,7 @@ import ./play/saved { Saved }
 import ./player {
   BoxSearches, drag_by, free_the_bar, is_playing, open_box, open_with, pose_of, reload, saved_draft,
 }
-import ./rules/helpers { box_draft }
+import ./rules/helpers { box_draft, with_spur }
 import ./rules/pose { at_rest }
 import ./rules/tangle { Draft }
 import ./searches { Searches }
@@ -131,4 +131,16 @@ test "a tab whose save has been cleared says so, until it's solved" {
   expect tab.texts(role(:alert)) == ["Your play in this tab isn't being saved."]
   free_the_bar(tab)
   expect tab.count(role(:alert)) == 0 and saved_draft(tab) == season(3)
+}
+
+// The other tab has begun again, or has grown its own third season.
+test "a success on other antlers takes the place of an unsolved season, but never of a solved one" {
+  set_time_limit(2m)
+  draft = each(with_spur(season(1), 1), with_spur(season(3), 3))
+  is_solved = each(false, true)
+  tab = open_with(season(3))
+  tab.store(:local, "antlers", json.encode(Saved { draft, is_solved }))
+  free_the_bar(tab)
+  expect saved_draft(tab) == if is_solved { draft } else { season(3) }
+  expect is_warned(tab, draft.season) == is_solved
 }

@@ -1,4 +1,4 @@
-import ../rules/helpers { box_draft, season_after, with_idle_tines }
+import ../rules/helpers { box_draft, season_after, with_spur }
 import ../rules/pose { Pose, at_rest }
 
 // The direct way out is 287 mm. This goes down and back first, as often as it takes to add the
@@ -48,10 +48,7 @@ test "a best is read back whole, but only for its own season of its own stags" {
   later = season_after(box_draft())
   expect Best.read(best.text(), later, 1) == best
   expect Best.read(best.text(), Draft { ..box_draft(), season: 2 }, 2) is none
-
-  var other_stags = with_idle_tines(box_draft())
-  other_stags.fixed.tines[1].season = 1
-  expect Best.read(best.text(), other_stags, 1) is none
+  expect Best.read(best.text(), with_spur(later, 1), 1) is none
 }
 
 test "a best is dropped if it jumps a wall, isn't free, or has no comfortable escape for its par" {

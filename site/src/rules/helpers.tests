@@ -117,6 +117,12 @@ pub fn with_idle_tines(draft: Draft, stub: Length = 100) -> Draft {
   }
 }
 
+// The same draft, but of other stags, whose box has had a spur since this season.
+pub fn with_spur(draft: Draft, season: Int) -> Draft {
+  spur = Tine { season, limbs: [rod((-1000, 0), (-1400, 0))] }
+  Draft { ..draft, fixed: draft.fixed.with_tine(spur) }
+}
+
 const full_grown_json: [u8] = embed "full_grown.json"
 
 // A pair that the search grew for 14 seasons, with 56 tines. Growing it again would take minutes.

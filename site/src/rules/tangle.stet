@@ -29,6 +29,12 @@ pub fn Draft.is_season_of(self, newest: Draft) -> Bool {
     and @fixed.tines == newest.fixed.tines_by(@season)
 }
 
+// Whether two drafts' antlers were the same up to a season.
+pub fn Draft.shares_tines(self, other: Draft, season: Int) -> Bool {
+  @loose.tines_by(season) == other.loose.tines_by(season)
+    and @fixed.tines_by(season) == other.fixed.tines_by(season)
+}
+
 // The antlers as they were in a season. It keeps this draft's easing and its escape, which has no
 // less room among fewer tines.
 pub fn Draft.in_season(self, season: Int) -> Draft? {
