@@ -107,8 +107,10 @@ aside .season { margin-top: 0.3rem; color: var(--gold); font: italic 1.15rem var
 
 aside footer { display: grid; grid-template-columns: 1fr auto; align-items: center; gap: 0.8rem 1rem; margin-top: auto; font-size: 0.8rem }
 
-.record { grid-column: 1 / -1; display: grid; grid-template-columns: repeat(4, 1fr); gap: 0.4rem; margin: 0; padding: 0; list-style: none }
-.record li { margin: 0; padding: 0.3rem; border-radius: 0.5rem; background: var(--raised) }
+.book { grid-column: 1 / -1; display: grid; gap: 0.4rem }
+.total { color: var(--gold); font: italic 1.05rem var(--font-heading) }
+.record { display: grid; grid-template-columns: repeat(5, minmax(0, 1fr)); gap: 0.3rem; margin: 0; padding: 0; list-style: none }
+.record li { position: relative; margin: 0; padding: 0.2rem; border-radius: 0.5rem; background: var(--raised); text-align: center }
 .record li:last-child { outline: 1px solid var(--gold) }
 .record svg { display: block; width: 100% }
 
@@ -135,6 +137,9 @@ aside button:not(.primary, [aria-pressed=true], :disabled):hover { background: #
 .outcome div { display: block }
 .outcome dt { font-size: 0.8rem }
 .outcome .star-row { font-size: 1.9rem; line-height: 1 }
+
+.verdict { min-height: 1lh }
+.verdict strong { color: var(--gold) }
 
 .star-row { color: var(--gold); font-family: var(--font-sans); white-space: nowrap }
 .unearned { color: #7b7f9f }

@@ -2,9 +2,11 @@
 import site
 import widgets/dialog
 import ./game
+import ./play/best { Best }
 import ./play/puzzle { Puzzle }
 import ./searches { InAWorker, Searches }
 import ./steering
+import ./store
 import ./views/playing { Playing }
 import ./views/seasons { Footer, FullGrown, Growing, Unsaved, title }
 import ./views/solved { Solved }
@@ -16,11 +18,11 @@ with Searches = InAWorker {}
 
 // A Puzzle's antlers only change by growing, so these are the only other ways to get new ones. The
 // page may begin at a later season only with what was saved.
-claim never uses Puzzle.resumed except [game.resume]
+claim never uses Puzzle.resumed except [game.resume, Best.read]
 claim never uses Puzzle.young except [game.start_new_pair]
 
 // There's one way to save a season, and it goes by the rules of Saved.update.
-claim never uses Storage.set except [game.save, game.store_tries]
+claim never uses Storage.set except [game.save, store.set]
 
 table status(phase: game.Phase, season: Int) -> Str {
   :resuming         | _ => "Finding your place…"

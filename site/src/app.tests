@@ -109,7 +109,7 @@ test "the footer counts the tines of both antlers, but not their beams" {
   draft = box_draft()
   spur = Tine { season: 1, limbs: [rod((1000, 0), (1400, 0))] }
   tab = open_with(Draft { ..draft, fixed: draft.fixed.with_tine(spur).with_tine(spur) })
-  expect tab.texts(css("footer p"))
+  expect tab.texts(css("footer > p"))
     == ["2 tines, and about 10 mm of easing to get them past each other"]
 }
 

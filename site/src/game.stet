@@ -4,16 +4,17 @@ import storage
 import worker
 import widgets/dialog
 import ./animation { ease, next_frame }
+import ./book
+import ./play/best { Best }
 import ./play/push { Push }
 import ./play/puzzle { Puzzle }
 import ./play/saved { Saved, Tries }
 import ./rules/pose { Pose, at_rest }
 import ./rules/route { Route }
 import ./searches { Searches }
+import ./store
 
 const parting_seconds = 0.7
-
-const tries_key = "tries"
 
 // The antler has come to rest once it has been still for this long.
 const rest_time = 300ms
@@ -51,12 +52,16 @@ tested claim if @phase == :locked { @puzzle?.is_free() == false }
 tested claim if @phase is :parting | :free { @puzzle?.is_free() == true }
 
 live saved = storage.slot("antlers", Saved {})
+pub live last_saved = @saved.value
+
+// A tab that was frozen hasn't heard what the others have saved.
+pub fn read_save_again() { @saved.read_again() }
 
 // The one save that younger antlers may replace.
 var given_up = Saved {}
 
 // What this tab last loaded or tried to save.
-var own = Saved {}
+pub var own = Saved {}
 
 // True if another tab's game is saved in place of this one's, so that a reload would go to that.
 pub live is_unsaved = @own.draft is not none and @saved.value != @own
@@ -67,30 +72,27 @@ fn save(is_solved: Bool) {
   (newer, replaceable) = (@own, @given_up)
   @saved.change(it => it.update(newer, replaceable))
 
+  // Young stags have taken the place of whichever were saved.
+  if @saved.value == newer and newer.last_solved() == 0 { book.erase() }
+
   // Last season's tries may be taking up the room that this one needs.
   if @saved.has_failed and @saved.value == newer {
-    store_tries(none)
+    _ = store.set(:tries, none)
     @saved.change(it => it.update(newer, replaceable))
   }
 
+  if @saved.value == newer { @given_up = Saved {} }
   save_tries()
 }
 
 // A tab only saves tries at the season that's saved. If there's no room, the earlier ones stay.
 fn save_tries() {
   @saved.read_again()
-  if @saved.value == @own and @puzzle is some(puzzle) { store_tries(json.encode(puzzle.tries())) }
-}
-
-fn store_tries(text: Str?) {
-  claim before Storage.set(_, key, _) { key == "tries" }
-
-  _ = Storage.set(:local, tries_key, text)
+  if @saved.value == @own and @puzzle is some(puzzle) { _ = store.set(:tries, json.encode(puzzle.tries())) }
 }
 
 fn note_move() {
-  // A tab that was frozen hasn't heard what the others have saved.
-  if not save_at_rest.running { @saved.read_again() }
+  if not save_at_rest.running { read_save_again() }
   save_at_rest()
 }
 
@@ -124,7 +126,7 @@ pub action resume() {
   leave_puzzle()
   (@phase, @has_failed) = (:resuming, false)
   @saved.read_again()
-  (last_visit, tries) = (@saved.value, Storage.get(:local, tries_key) else "")
+  (last_visit, tries) = (@saved.value, store.get(:tries))
 
   // After long play, checking every step of the tries takes seconds.
   found = if last_visit.draft is none {
@@ -134,12 +136,18 @@ pub action resume() {
   }
 
   if found is some(puzzle) {
-    is_free = puzzle.is_free()
+    escape = Best.of(puzzle)
     (@puzzle, @own) = (puzzle, last_visit)
+    book.close()
     offer()
 
     // Without its tries, a success has no map to show.
-    if is_free { @phase = :free } else if last_visit.is_solved { grow() }
+    if escape is some(best) {
+      @phase = :free
+      book.enter_once_checked(best)
+    } else if last_visit.is_solved {
+      grow()
+    }
   } else {
     // A save that can't be played mustn't keep new stags from being saved.
     @given_up = last_visit
@@ -164,13 +172,17 @@ fn leave_puzzle() {
 
 // It asks first if there's progress to lose, whether that was made in this tab or in another.
 pub fn ask_for_new_pair() {
+  read_save_again()
   saved_season = @saved.value.season()
   if @season > 1 or @phase != :locked or saved_season > 1 or @saved.value.is_solved {
-    detail = if saved_season > @season {
+    loss = if saved_season > @season {
       "Another tab has reached season {saved_season}. Those antlers will be shed too."
     } else {
       "These antlers will be shed, and you'll go back to season 1."
     }
+
+    stars = await book.stars_to_lose()
+    detail = "{loss} The book will be emptied, and you'll lose {stars.with_noun("star", "stars")}."
 
     is_sure = await dialog.confirm(
       "Begin again with young stags?",
@@ -198,6 +210,7 @@ action start_new_pair() {
 
   @puzzle =
     some(Puzzle.young(draft) else panic("the search only proposes escapes that it has checked"))
+  book.close()
   begin()
 }
 
@@ -282,6 +295,7 @@ action celebrate() {
   if edit @puzzle is some(puzzle) { puzzle.step_back() }
   (@phase, @parting) = (:parting, 0.0)
   save(is_solved: true)
+  if @puzzle is some(puzzle) and Best.of(puzzle) is some(escape) { _ = book.enter(escape) }
   var last_frame: F64? = none, elapsed = 0.0
   while elapsed < parting_seconds {
     elapsed += await next_frame(edit last_frame)

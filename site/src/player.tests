@@ -127,3 +127,12 @@ pub fn follow(tab: BrowserTab, poses: [Pose]) {
 
 // The travel and par that are on show, after the stars if there are any.
 pub fn travel_of(tab: BrowserTab) -> List<Text> { tab.texts(css(".travel dd")) }
+
+// How many stars the book shows for each season.
+pub fn stars_of(tab: BrowserTab) -> List<Int> {
+  stars = tab.texts(css(".record .star-row")).map(row => row.split_text("★").list().size - 1)
+  expect tab.texts(css(".total")) == ["{stars.sum().with_noun("star", "stars")} in all"]
+  stars
+}
+
+pub fn verdict_of(tab: BrowserTab) -> Text { tab.texts(css(".verdict")).join("") }

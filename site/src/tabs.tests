@@ -64,7 +64,7 @@ test "between tabs on the same unsolved tangle, the last to move is saved" {
 
 // Which antlers are on show, and whether they've been freed.
 fn standing(tab: BrowserTab) -> (List<Text>, List<Text>, Bool) {
-  (tab.texts(css(".season")), tab.texts(css("footer p")), tab.count(css(".knob")) == 0)
+  (tab.texts(css(".season")), tab.texts(css("footer > p")), tab.count(css(".knob")) == 0)
 }
 
 // Another tab may be ahead, have solved these antlers, have grown others, or have begun again. A

@@ -54,7 +54,7 @@ pub view Unsaved() {
 
 pub view Footer(draft: Draft) {
   <footer>
-    if draft.season > 1 and game.phase is not :parting | :free { <GrowthRecord draft={draft}/> }
+    <GrowthRecord draft={draft}/>
     <p class="faint">
       "{draft.loose.tines.size + draft.fixed.tines.size - 2} tines, and about {draft.easing} mm of easing to get them past each other"
     </p>

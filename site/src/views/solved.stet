@@ -3,6 +3,7 @@ import icons { Icon }
 import ./map { TrailMap }
 import ./seasons { NextSeason }
 import ./stars { StarRow }
+import ../book
 import ../game
 import ../play/review { Review }
 import ../play/score { Score }
@@ -11,7 +12,10 @@ import ../rules/route { degrees_twisted }
 import ../rules/tangle { Tangle }
 
 pub view Solved(tangle: Tangle) {
-  if game.score is some(score) { <Outcome score={score}/> }
+  if game.score is some(score) {
+    <Outcome score={score}/>
+    <Verdict/>
+  }
   <NextSeason/>
   if replay.review is some(review) {
     <figure>
@@ -35,6 +39,20 @@ view Outcome(score: Score) {
     <div><dt>"Travel"</dt><dd>"{score.travel} mm"</dd></div>
     <div><dt>"Par"</dt><dd>"{game.par} mm"</dd></div>
   </dl>
+}
+
+view Verdict() {
+  live best = book.best_in(game.season)
+
+  <p class="verdict">
+    if @best is some(best) and book.is_checked(game.season) {
+      if best.puzzle.trail == game.puzzle?.trail {
+        <strong>"A new best!"</strong>
+      } else {
+        "Your best is still " <StarRow stars={best.score.stars}/> " in {best.score.travel} mm."
+      }
+    }
+  </p>
 }
 
 view ReplayControls() {

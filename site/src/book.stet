@@ -1,0 +1,136 @@
+// The best escape from each season. Every tab adds to the same saved book.
+import storage
+import worker
+import ./game
+import ./play/best { Best }
+import ./rules/tangle { Draft }
+import ./store
+
+// What was saved for a season, and the best that it turned out to be for the saved antlers.
+data Entry { text: Text, newest: Draft, best: Best? }
+
+var entries = Map<Int, Entry>()
+
+// The bests that this tab has made, and that the browser doesn't hold.
+var unsaved = Map<Int, Best>()
+
+live other_tabs = storage.watch(store.best_prefix, on.outside_change: check_all())
+
+// The stars of each of this tab's seasons, which are none while its saved best is being checked.
+pub live stars = List.filled_by(max(game.season, 0), i => stars_in(i + 1))
+pub live total = if @stars.has(none) { none } else { some(@stars.sum(count => count else 0)) }
+
+pub fn is_checked(season: Int) -> Bool {
+  @entries.has(season) or season > game.last_saved.last_solved()
+}
+
+pub fn best_in(season: Int) -> Best? {
+  newest = try game.tangle?.draft
+  saved = if @entries.get(season)?.best is some(best) and best.is_for(newest) { best } else { none }
+  if @unsaved.get(season) is some(best) and best.improves_on(saved) { best } else { saved }
+}
+
+fn stars_in(season: Int) -> Int? {
+  if not is_checked(season) { return none }
+  best_in(season)?.score.stars else if season <= game.own.last_solved() { 1 } else { 0 }
+}
+
+// Beginning again sheds the saved stags, which may be another tab's, as well as this tab's.
+pub fn stars_to_lose() -> Int {
+  check_all()
+  await until not check_all.running
+  var saved = 0
+  for _, entry in @entries { saved += entry.best?.score.stars else 1 }
+  max(saved, @total else 0)
+}
+
+// The book waits its turn, since checking every step of a full one takes seconds.
+task check_once_playing {
+  run while game.tangle is not none
+  restart on game.last_saved
+
+  check_all()
+}
+
+action check_all() {
+  restart if running
+
+  last_solved = game.last_saved.last_solved()
+  @entries.retain((season, _) => season <= last_solved)
+  for season in reverse 1..=last_solved { await check(season) }
+}
+
+// Reads a season's saved best again, if that or the antlers have changed.
+pub fn check(season: Int) {
+  while unread(season) is some((text, newest)) {
+    best = if text == "" {
+      none
+    } else {
+      await worker.run(() => Best.read(text, newest, season)) else Best.read(text, newest, season)
+    }
+
+    // Something else may have been saved meanwhile.
+    if unread(season) == (text, newest) { @entries[season] = Entry { text, newest, best } }
+  }
+}
+
+fn unread(season: Int) -> (Text, Draft)? {
+  if season > game.last_saved.last_solved() { return none }
+  (text, newest) = (store.get(:best(season)), try game.last_saved.draft)
+  is_read = @entries.get(season) is some(entry)
+    and entry.text == text
+    and entry.newest.shares_tines(newest, season)
+  if is_read { none } else { (text, newest) }
+}
+
+// The best that's saved at this very moment. It has nearly always been checked already.
+fn saved_best(season: Int) -> Best? {
+  if unread(season) is some((text, newest)) {
+    @entries[season] = Entry { best: Best.read(text, newest, season), text, newest }
+  }
+
+  @entries.get(season)?.best
+}
+
+// Returns true if the escape is a new best.
+pub fn enter(escape: Best) -> Bool {
+  season = escape.season()
+  game.read_save_again()
+  _ = saved_best(season)
+  if not escape.improves_on(best_in(season)) { return false }
+  @unsaved[season] = escape
+  save(escape)
+  true
+}
+
+// A success that was reloaded may be from before there was a book.
+pub action enter_once_checked(escape: Best) {
+  restart if running
+
+  await check(escape.season())
+  _ = enter(escape)
+}
+
+fn save(best: Best) {
+  season = best.season()
+  newest = game.last_saved.draft else return
+  if not game.last_saved.has_solved(best.puzzle.tangle.draft) { return }
+  if best.improves_on(saved_best(season)) {
+    text = best.text()
+    if not store.set(:best(season), text) { return }
+    @entries[season] = Entry { text, newest, best }
+  }
+
+  @unsaved.swap_remove(season)
+}
+
+// This tab is going on to other stags.
+pub fn close() {
+  enter_once_checked.stop()
+  @unsaved = Map()
+}
+
+pub fn erase() {
+  for season in store.seasons_with_bests() { _ = store.set(:best(season), none) }
+  @entries = Map()
+}
