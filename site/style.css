@@ -102,6 +102,8 @@ aside .season { margin-top: 0.3rem; color: var(--gold); font: italic 1.15rem var
 .faint, figcaption, aside dt { color: var(--faint) }
 
 .next { min-height: 2.75rem; flex: none }
+.onward { display: flex; flex-wrap: wrap; gap: 0.5rem }
+.onward .next { flex: auto; padding-inline: 0.5rem }
 .unsaved { display: grid; gap: 0.6rem; flex: none }
 .searching { display: flex; align-items: center; gap: 0.6rem }
 
@@ -110,9 +112,11 @@ aside footer { display: grid; grid-template-columns: 1fr auto; align-items: cent
 .book { grid-column: 1 / -1; display: grid; gap: 0.4rem }
 .total { color: var(--gold); font: italic 1.05rem var(--font-heading) }
 .record { display: grid; grid-template-columns: repeat(5, minmax(0, 1fr)); gap: 0.3rem; margin: 0; padding: 0; list-style: none }
-.record li { position: relative; margin: 0; padding: 0.2rem; border-radius: 0.5rem; background: var(--raised); text-align: center }
-.record li:last-child { outline: 1px solid var(--gold) }
-.record svg { display: block; width: 100% }
+.record li { margin: 0 }
+.record button { display: grid; grid-template-columns: auto auto; justify-content: space-between; align-items: baseline; gap: 0; width: 100%; padding: 0.15rem 0.2rem; border-radius: 0.5rem; font-size: 0.8rem; line-height: 1.2 }
+.record [aria-current=true] { box-shadow: inset 0 0 0 1.5px var(--gold) }
+.numeral { font-weight: 700 }
+.record svg { grid-column: 1 / -1; height: auto; width: 100% }
 
 aside button:not(.primary, [aria-pressed=true]) { background: #242a4a }
 aside button:not(.primary, [aria-pressed=true], :disabled):hover { background: #323a63 }
@@ -138,7 +142,7 @@ aside button:not(.primary, [aria-pressed=true], :disabled):hover { background: #
 .outcome dt { font-size: 0.8rem }
 .outcome .star-row { font-size: 1.9rem; line-height: 1 }
 
-.verdict { min-height: 1lh }
+.verdict { display: flex; align-items: center; justify-content: space-between; gap: 0.5rem; min-height: 1lh }
 .verdict strong { color: var(--gold) }
 
 .star-row { color: var(--gold); font-family: var(--font-sans); white-space: nowrap }

@@ -3,34 +3,40 @@ import site
 import widgets/dialog
 import ./game
 import ./play/best { Best }
+import ./play/lifetime { Lifetime, Purpose }
 import ./play/puzzle { Puzzle }
 import ./searches { InAWorker, Searches }
 import ./steering
 import ./store
 import ./views/playing { Playing }
 import ./views/seasons { Footer, FullGrown, Growing, Unsaved, title }
-import ./views/solved { Solved }
+import ./views/solved { Onward, Solved }
 import ./views/stage { Stage }
+import ./visits
 
 const config = site.Config { base: "./", wasm: ["site/src/growing/seasons"] }
 
 with Searches = InAWorker {}
 
-// A Puzzle's antlers only change by growing, so these are the only other ways to get new ones. The
+// The newest antlers only change by growing, so these are the only other ways to get new ones. The
 // page may begin at a later season only with what was saved.
-claim never uses Puzzle.resumed except [game.resume, Best.read]
+claim never uses Lifetime.new except [game.resume, game.start_new_pair]
+claim never uses Puzzle.resumed except [game.resume, Best.read, visits.without_best]
 claim never uses Puzzle.young except [game.start_new_pair]
 
 // There's one way to save a season, and it goes by the rules of Saved.update.
 claim never uses Storage.set except [game.save, store.set]
 
-table status(phase: game.Phase, season: Int) -> Str {
-  :resuming         | _ => "Finding your place…"
-  :growing          | _ => "The antlers are growing…"
-  :locked           | 1 => "Two stags are stuck, and would like some help. Slide and twist the pale antler until it comes free."
-  :locked           | _ => "A year older and no wiser, they've done it again. The green tines are new."
-  :parting or :free | _ => "Free! Both stags are much obliged."
-  :full_grown       | _ => "These two may have reached full growth. No harder tangle was found in their antlers, though another search sometimes finds one."
+table status(phase: game.Phase, purpose: Purpose?, season: Int) -> Str {
+  :resuming         | _           | _ => "Finding your place…"
+  :growing          | _           | _ => "The antlers are growing…"
+  :locked           | some(_)     | _ => "Here they are again, just as they locked. See how short a way out you can find."
+  :locked           | _           | 1 => "Two stags are stuck, and would like some help. Slide and twist the pale antler until it comes free."
+  :locked           | _           | _ => "A year older and no wiser, they've done it again. The green tines are new."
+  :free             | some(:look) | _ => "This is your best escape from this season."
+  :parting or :free | _           | _ => "Free! Both stags are much obliged."
+  :solved           | _           | _ => "You've freed these two, but there's no best to show for it yet."
+  :full_grown       | _           | _ => "These two may have reached full growth. No harder tangle was found in their antlers, though another search sometimes finds one."
 }
 
 view Page() {
@@ -46,11 +52,12 @@ view Page() {
         <p class="season">{title(game.season)}</p>
       </header>
       if game.is_unsaved { <Unsaved/> }
-      <p role="status">{status(game.phase, game.season)}</p>
+      <p role="status">{status(game.phase, game.purpose, game.season)}</p>
       match game.phase {
         :growing => <Growing/>
         :locked => <Playing/>
         :free => if game.tangle is some(tangle) { <Solved tangle={tangle}/> }
+        :solved => <Onward/>
         :resuming | :parting => {}
         :full_grown => <FullGrown/>
       }

@@ -17,7 +17,7 @@ var unsaved = Map<Int, Best>()
 live other_tabs = storage.watch(store.best_prefix, on.outside_change: check_all())
 
 // The stars of each of this tab's seasons, which are none while its saved best is being checked.
-pub live stars = List.filled_by(max(game.season, 0), i => stars_in(i + 1))
+pub live stars = List.filled_by(max(game.newest_season, 0), i => stars_in(i + 1))
 pub live total = if @stars.has(none) { none } else { some(@stars.sum(count => count else 0)) }
 
 pub fn is_checked(season: Int) -> Bool {
@@ -25,7 +25,7 @@ pub fn is_checked(season: Int) -> Bool {
 }
 
 pub fn best_in(season: Int) -> Best? {
-  newest = try game.tangle?.draft
+  newest = try game.newest_draft
   saved = if @entries.get(season)?.best is some(best) and best.is_for(newest) { best } else { none }
   if @unsaved.get(season) is some(best) and best.improves_on(saved) { best } else { saved }
 }
@@ -46,7 +46,7 @@ pub fn stars_to_lose() -> Int {
 
 // The book waits its turn, since checking every step of a full one takes seconds.
 task check_once_playing {
-  run while game.tangle is not none
+  run while game.newest_draft is not none
   restart on game.last_saved
 
   check_all()

@@ -4,21 +4,14 @@ import test_tabs { BrowserTab, css, open_tab, wait }
 import ./play/best { escape_of }
 import ./play/packed { Packed }
 import ./player {
-  BoxSearches, free_the_bar, is_playing, open_box, open_with, reload, stars_of, verdict_of,
+  BoxSearches, save_best, season, free_the_bar, is_playing, open_box, open_with, reload, stars_of,
+  verdict_of,
 }
 import ./rules/helpers { box_draft, with_spur }
 import ./rules/pose { Pose }
 import ./searches { Searches }
 
 with test_tabs, Searches = BoxSearches {}
-
-fn season(number: Int) -> Draft { Draft { ..box_draft(), season: number } }
-
-// It's heard as another tab's.
-fn save_best(tab: BrowserTab, number: Int, travel: Int) {
-  tab.store(:local, "best/{number}", escape_of(travel, draft: season(number)).text())
-  wait(100ms)
-}
 
 test "a success enters the book, which outlasts the next season and a reload" {
   set_time_limit(2m)

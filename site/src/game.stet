@@ -6,6 +6,7 @@ import widgets/dialog
 import ./animation { ease, next_frame }
 import ./book
 import ./play/best { Best }
+import ./play/lifetime { Lifetime, Visit }
 import ./play/push { Push }
 import ./play/puzzle { Puzzle }
 import ./play/saved { Saved, Tries }
@@ -13,22 +14,24 @@ import ./rules/pose { Pose, at_rest }
 import ./rules/route { Route }
 import ./searches { Searches }
 import ./store
+import ./visits
 
 const parting_seconds = 0.7
 
 // The antler has come to rest once it has been still for this long.
 const rest_time = 300ms
 
-pub type Phase = resuming | growing | locked | parting | free | full_grown
+// A season is `solved`, and not `free`, if there's no escape to show for it.
+pub type Phase = resuming | growing | locked | parting | free | solved | full_grown
 
 // The next season is searched for while this one is being played.
 type Upcoming = searching | ready | full_grown | unavailable
 
-pub var phase = Phase.growing
-pub var puzzle: Puzzle? = none
+pub var stags: Lifetime? = none
+pub var newest_phase = Phase.growing
 var upcoming = Upcoming.searching
 
-// How many tangles have been offered since the page loaded.
+// How many puzzles have been put on show since the page loaded.
 pub var offers = 0
 
 // How much of the pale stag's stepping back has been shown, from 0 to 1.
@@ -36,6 +39,24 @@ pub var parting = 0.0
 
 // True if the search couldn't be started, as when its script didn't load.
 pub var has_failed = false
+
+pub live newest_draft = @stags?.newest.tangle.draft
+pub live newest_season = @newest_draft?.season else 1
+
+// Why an earlier season, or a repeat of the newest, is on show. It's none if neither is.
+pub live purpose = @stags?.visit?.purpose
+
+// The rest are about the season that's on show.
+pub live puzzle = @stags?.shown()
+
+pub live phase: Phase = match @purpose {
+  _ if visits.open.running => :resuming
+  _ if celebrate.running => :parting
+  none => @newest_phase
+  _ if @puzzle?.is_free() == true => :free
+  some(:look) => :solved
+  else => :locked
+}
 
 // The puzzle changes at every step, so what only needs the antlers reads this.
 pub live tangle = @puzzle?.tangle
@@ -63,12 +84,18 @@ var given_up = Saved {}
 // What this tab last loaded or tried to save.
 pub var own = Saved {}
 
-// True if another tab's game is saved in place of this one's, so that a reload would go to that.
-pub live is_unsaved = @own.draft is not none and @saved.value != @own
+// True if another tab's game is saved in place of this one's, so that a reload would go to that. A
+// visit to a season that the saved stags share isn't behind.
+pub live is_unsaved = @own.draft is not none
+  and @saved.value != @own
+  and not (@purpose is not none
+    and @tangle is some(tangle)
+    and @saved.value.has_solved(tangle.draft))
+
 pub live season_in_save = @saved.value.draft?.season
 
 fn save(is_solved: Bool) {
-  @own = Saved { draft: @puzzle?.tangle.draft, is_solved }
+  @own = Saved { draft: @newest_draft, is_solved }
   (newer, replaceable) = (@own, @given_up)
   @saved.change(it => it.update(newer, replaceable))
 
@@ -88,7 +115,14 @@ fn save(is_solved: Bool) {
 // A tab only saves tries at the season that's saved. If there's no room, the earlier ones stay.
 fn save_tries() {
   @saved.read_again()
-  if @saved.value == @own and @puzzle is some(puzzle) { _ = store.set(:tries, json.encode(puzzle.tries())) }
+  if @saved.value == @own and @stags is some(stags) {
+    _ = store.set(:tries, json.encode(stags.newest.tries()))
+  }
+}
+
+// A visit leaves the newest season's tries alone, since another tab may be adding to them.
+fn save_place() {
+  if @purpose is none { save_tries() }
 }
 
 fn note_move() {
@@ -101,17 +135,21 @@ action save_at_rest() {
   restart if running
 
   await sleep(rest_time)
-  save_tries()
+  save_place()
+}
+
+fn save_without_waiting() {
+  if save_at_rest.running {
+    save_at_rest.stop()
+    save_place()
+  }
 }
 
 // A tab that's left may be closed, or have its timers put off until after another tab has moved.
 task save_on_leaving {
   loop {
     await Window.wait_for(["blur", "pagehide"])
-    if save_at_rest.running {
-      save_at_rest.stop()
-      save_tries()
-    }
+    save_without_waiting()
   }
 }
 
@@ -124,7 +162,7 @@ pub action resume() {
   start_new_pair.stop()
   save_at_rest.stop()
   leave_puzzle()
-  (@phase, @has_failed) = (:resuming, false)
+  (@newest_phase, @has_failed) = (:resuming, false)
   @saved.read_again()
   (last_visit, tries) = (@saved.value, store.get(:tries))
 
@@ -137,13 +175,13 @@ pub action resume() {
 
   if found is some(puzzle) {
     escape = Best.of(puzzle)
-    (@puzzle, @own) = (puzzle, last_visit)
+    (@stags, @own) = (Lifetime(puzzle), last_visit)
     book.close()
     offer()
 
     // Without its tries, a success has no map to show.
     if escape is some(best) {
-      @phase = :free
+      @newest_phase = :free
       book.enter_once_checked(best)
     } else if last_visit.is_solved {
       grow()
@@ -163,7 +201,21 @@ fn reopened(last_visit: Saved, tries: Str) -> Puzzle? {
   )
 }
 
+// Shows a visit in place of whatever is on show, or else the newest season as it was left.
+pub fn go_to(visit: Visit?) {
+  if visit is none and @purpose is none { return }
+  save_without_waiting()
+  celebrate.stop()
+  if edit @stags is some(stags) and stags.go_to(visit) { @offers += 1 }
+}
+
+fn end_visit() {
+  visits.open.stop()
+  go_to(none)
+}
+
 fn leave_puzzle() {
+  end_visit()
   celebrate.stop()
   grow.stop()
   search_ahead.stop()
@@ -174,8 +226,8 @@ fn leave_puzzle() {
 pub fn ask_for_new_pair() {
   read_save_again()
   saved_season = @saved.value.season()
-  if @season > 1 or @phase != :locked or saved_season > 1 or @saved.value.is_solved {
-    loss = if saved_season > @season {
+  if @newest_season > 1 or @newest_phase != :locked or saved_season > 1 or @saved.value.is_solved {
+    loss = if saved_season > @newest_season {
       "Another tab has reached season {saved_season}. Those antlers will be shed too."
     } else {
       "These antlers will be shed, and you'll go back to season 1."
@@ -202,14 +254,15 @@ action start_new_pair() {
 
   resume.stop()
   leave_puzzle()
-  (@phase, @has_failed) = (:growing, false)
+  (@newest_phase, @has_failed) = (:growing, false)
   :found(draft) = await Searches.first_season() else {
     @has_failed = true
     return
   }
 
-  @puzzle =
-    some(Puzzle.young(draft) else panic("the search only proposes escapes that it has checked"))
+  young = Puzzle.young(draft) else panic("the search only proposes escapes that it has checked")
+  end_visit()
+  @stags = Lifetime(young)
   book.close()
   begin()
 }
@@ -217,11 +270,11 @@ action start_new_pair() {
 action search_ahead() {
   restart if running
 
-  last = @puzzle?.tangle.draft else return
+  last = @newest_draft else return
   @upcoming = :searching
   match await Searches.next_season(last) {
     :found(draft) => {
-      is_accepted = edit @puzzle is some(puzzle) and puzzle.prepare(draft)
+      is_accepted = edit @stags is some(stags) and stags.prepare(draft)
       if not is_accepted { panic("the search keeps the rules of growth") }
       @upcoming = :ready
     }
@@ -235,12 +288,13 @@ action search_ahead() {
 pub action grow() {
   skip if running
 
-  if @upcoming is :unavailable or @phase == :full_grown { search_ahead() }
-  (@phase, @has_failed) = (:growing, false)
+  end_visit()
+  if @upcoming is :unavailable or @newest_phase == :full_grown { search_ahead() }
+  (@newest_phase, @has_failed) = (:growing, false)
   await until @upcoming is not :searching
   match @upcoming {
-    :ready => if edit @puzzle is some(puzzle) and puzzle.grow() { begin() }
-    :full_grown => @phase = :full_grown
+    :ready => if edit @stags is some(stags) and stags.grow() { begin() }
+    :full_grown => @newest_phase = :full_grown
     else => @has_failed = true
   }
 }
@@ -255,21 +309,21 @@ fn begin() {
 }
 
 fn offer() {
-  @offers += 1
+  if @purpose is none { @offers += 1 }
   search_ahead()
-  @phase = :locked
+  @newest_phase = :locked
 }
 
 pub fn start_over() {
-  if @phase == :locked and @has_begun and edit @puzzle is some(puzzle) {
-    puzzle.start_over()
+  if @phase == :locked and @has_begun and edit @stags is some(stags) {
+    stags.start_over()
     note_move()
   }
 }
 
 pub fn take_hint() -> Route? {
-  if @phase == :locked and edit @puzzle is some(puzzle) {
-    hint = puzzle.take_hint()
+  if @phase == :locked and edit @stags is some(stags) {
+    hint = stags.take_hint()
     note_move()
     return hint
   }
@@ -280,9 +334,9 @@ pub fn take_hint() -> Route? {
 // Takes one short step. Returns false if the antler didn't move.
 pub fn step(wanted: Push) -> Bool {
   if @phase != :locked { return false }
-  if edit @puzzle is some(puzzle) {
-    if not puzzle.step(wanted) { return false }
-    if puzzle.is_free() { celebrate() } else { note_move() }
+  if edit @stags is some(stags) {
+    if not stags.step(wanted) { return false }
+    if stags.shown().is_free() { celebrate() } else { note_move() }
   }
 
   true
@@ -292,15 +346,23 @@ pub fn step(wanted: Push) -> Bool {
 action celebrate() {
   restart if running
 
-  if edit @puzzle is some(puzzle) { puzzle.step_back() }
-  (@phase, @parting) = (:parting, 0.0)
-  save(is_solved: true)
-  if @puzzle is some(puzzle) and Best.of(puzzle) is some(escape) { _ = book.enter(escape) }
+  keep_success()
+  @parting = 0.0
   var last_frame: F64? = none, elapsed = 0.0
   while elapsed < parting_seconds {
     elapsed += await next_frame(edit last_frame)
     @parting = ease(elapsed / parting_seconds)
   }
+}
 
-  @phase = :free
+fn keep_success() {
+  save_at_rest.stop()
+  if edit @stags is some(stags) { stags.step_back() }
+  if @purpose is none {
+    @newest_phase = :free
+    save(is_solved: true)
+  }
+
+  escape = Best.of(@puzzle else return) else panic("stepping back keeps the antlers free")
+  if book.enter(escape) and edit @stags is some(stags) { stags.note_new_best() }
 }

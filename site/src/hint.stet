@@ -39,6 +39,12 @@ pub fn hide() {
   @moves = none
 }
 
+task hide_for_another_puzzle {
+  restart on game.offers
+
+  hide()
+}
+
 task hide_once_play_ends {
   run while game.phase != :locked
 

@@ -1,5 +1,6 @@
 import json { Json }
 import test_tabs { BrowserTab, css, open_blank_tab, role, wait }
+import ./play/best { escape_of }
 import ./rules/helpers { box_draft, season_after }
 import ./rules/pose { Pose }
 import ./rules/tangle { Draft }
@@ -15,6 +16,8 @@ pub BoxSearches is Searches {
   fn next_season(self, last: Draft) -> Searches.next_season {
     if @is_slow { :timed_out } else { :found(season_after(last)) }
   }
+
+  fn escape_from(self, _draft: Draft) -> Searches.escape_from { :not_found }
 }
 
 // For tests that don't go on to another season, which a real search would only hold up.
@@ -23,6 +26,7 @@ pub data NoMoreSeasons {}
 pub NoMoreSeasons is Searches {
   fn first_season(self) -> Searches.first_season { :unavailable }
   fn next_season(self, _last: Draft) -> Searches.next_season { :full_grown }
+  fn escape_from(self, _draft: Draft) -> Searches.escape_from { :not_found }
 }
 
 // Opens the page with this tangle saved in it.
@@ -135,4 +139,18 @@ pub fn stars_of(tab: BrowserTab) -> List<Int> {
   stars
 }
 
-pub fn verdict_of(tab: BrowserTab) -> Text { tab.texts(css(".verdict")).join("") }
+pub fn verdict_of(tab: BrowserTab) -> Text { tab.texts(css(".verdict > :first-child")).join("") }
+
+// The bar in its box, which is the same in each season up to this one.
+pub fn season(number: Int) -> Draft { Draft { ..box_draft(), season: number } }
+
+// It's heard as another tab's.
+pub fn save_best(tab: BrowserTab, number: Int, travel: Int) {
+  tab.store(:local, "best/{number}", escape_of(travel, draft: season(number)).text())
+  wait(100ms)
+}
+
+pub fn pick_season(tab: BrowserTab, number: Int) {
+  tab.click("Season {number}")
+  wait(300ms)
+}

@@ -25,15 +25,21 @@ pub live pose = if game.phase == :parting {
 
 task look_back {
   run while game.phase == :free
+  restart on game.offers
 
+  forget()
   puzzle = game.puzzle else return
   @review = await worker.run(() => puzzle.review()) else puzzle.review()
   if not Window.matches_media("(prefers-reduced-motion: reduce)") { play(pause: 900ms) }
 }
 
-task forget {
+task look_away {
   run while game.phase != :free
 
+  forget()
+}
+
+fn forget() {
   play.stop()
   (@inspected, @review, @progress) = (none, none, 1.0)
 }

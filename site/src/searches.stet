@@ -7,6 +7,7 @@ import ./rules/tangle { Draft }
 pub port Searches {
   first_season() within forever -> found(Draft) | unavailable
   next_season(last: Draft) within forever -> found(Draft) | full_grown | unavailable
+  escape_from(draft: Draft) within forever -> found(Draft) | not_found
 }
 
 pub data InAWorker {}
@@ -24,6 +25,11 @@ pub InAWorker is Searches {
       some(none) => :full_grown
       some(some(draft)) => :found(draft)
     }
+  }
+
+  fn escape_from(self, draft: Draft) -> Searches.escape_from {
+    found = await worker.run(() => seasons.with_own_escape(draft))
+    if found is some(some(own)) { :found(own) } else { :not_found }
   }
 }
 

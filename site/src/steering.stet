@@ -63,6 +63,12 @@ task let_go_on_blur {
   }
 }
 
+task let_go_for_another_puzzle {
+  restart on game.offers
+
+  let_go()
+}
+
 task let_go_when_free {
   run while game.phase != :locked
 

@@ -4,6 +4,7 @@ import test_tabs { BrowserTab, css, open_blank_tab, open_tab, role, wait }
 import ./play/saved { Saved }
 import ./player {
   BoxSearches, drag_by, free_the_bar, is_playing, open_box, open_with, pose_of, reload, saved_draft,
+  season,
 }
 import ./rules/helpers { box_draft, with_spur }
 import ./rules/pose { at_rest }
@@ -11,8 +12,6 @@ import ./rules/tangle { Draft }
 import ./searches { Searches }
 
 with test_tabs, Searches = BoxSearches {}
-
-fn season(number: Int) -> Draft { Draft { ..box_draft(), season: number } }
 
 fn move(tab: BrowserTab, y: F64) {
   drag_by(tab, 0.0, y)

@@ -60,6 +60,11 @@ export fn next_season(last: Draft, seed: Int) -> Draft? {
   none
 }
 
+// The same antlers, with the easing and the escape that they were given when they were grown.
+export fn with_own_escape(draft: Draft) -> Draft? {
+  Thicket.of(draft.loose, draft.fixed).draft(draft.season)
+}
+
 fn with_prong(edit rng: Rng, thicket: Thicket, lane: Int, season: Int) -> Thicket? {
   side = if lane % 2 == 0 { Side.left } else { Side.right }
   antler = thicket.antler(side)

@@ -67,7 +67,7 @@ test "a pair keeps the rules in every season of its life, until it's full grown"
     expect_blocked(tangle.draft, draft)
 
     // The search charts a tine at a time, so this charts them all afresh.
-    expect Thicket.of(draft.loose, draft.fixed).easing() == draft.easing
+    expect with_own_escape(Draft { ..draft, easing: 0, escape: [] }) == draft
     expect draft.easing >= tangle.draft.easing + 6
 
     tangle = tangle.followed_by(draft) else panic("the season doesn't follow from the last")

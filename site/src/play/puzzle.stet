@@ -100,6 +100,12 @@ fn unplayed(tangle: Tangle) -> Puzzle {
   Puzzle { odometer: Odometer(tangle.marked_tip()), tangle, trail }
 }
 
+pub fn Puzzle.afresh(self) -> Puzzle {
+  claim result.tangle == @tangle and is_unplayed(result) and not result.is_hinted
+
+  unplayed(@tangle)
+}
+
 pub fn Puzzle.tries(self) -> Tries {
   claim has_tries(self, result)
 

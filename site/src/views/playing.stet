@@ -1,5 +1,6 @@
 // The panel while the antlers are locked.
 import icons { Icon }
+import ./seasons { NextSeason }
 import ../game
 import ../hint
 import ../steering
@@ -23,6 +24,7 @@ pub view Playing() {
       <Icon name={icons.undo_2}/>"Start over"
     </button>
   </div>
+  <NextSeason/>
   <dl class="how">
     <dt>"Slide"</dt>
     <dd>"Drag anywhere" <span class="keys">", or use the arrow keys"</span></dd>

@@ -1,8 +1,10 @@
 // The parts of the panel that are about growing: which season it is, and going on to the next.
 import icons { Icon }
 import ./record { GrowthRecord }
+import ../book
 import ../game
 import ../rules/tangle { Draft }
+import ../visits
 
 // These are the old hunters' names for a red deer as he gets older.
 table rank(season: Int) -> Str {
@@ -18,13 +20,30 @@ table rank(season: Int) -> Str {
 
 pub fn title(season: Int) -> Text { "Season {season} · {rank(season)}" }
 
+// It's offered from any season, once the newest has been solved.
 pub view NextSeason() {
-  <button class="primary next" on.click={game.grow()}>
+  live is_the_way_on = game.season == game.newest_season and game.phase != :locked
+
+  if game.newest_phase is not :free | :solved { return }
+
+  <button class="next" class.primary={@is_the_way_on} on.click={game.grow()}>
     <Icon name={icons.sprout}/>"Grow the next season"
   </button>
 }
 
+pub view PlayAgain() {
+  <button class="next" class.primary={game.season < game.newest_season} on.click={visits.play_again()}>
+    <Icon name={icons.repeat}/>"Play again"
+  </button>
+}
+
 pub view FullGrown() {
+  <div class="onward">
+    <PlayAgain/>
+    if book.best_in(game.season) is not none {
+      <button class="next" on.click={visits.show_best()}>"See your best"</button>
+    }
+  </div>
   <button class="next" on.click={game.grow()}><Icon name={icons.sprout}/>"Search again"</button>
   <button class="primary next" on.click={await game.ask_for_new_pair()}>
     <Icon name={icons.leaf}/>"Begin with young stags"
@@ -54,9 +73,12 @@ pub view Unsaved() {
 
 pub view Footer(draft: Draft) {
   <footer>
-    <GrowthRecord draft={draft}/>
+    if game.newest_draft is some(newest) { <GrowthRecord draft={newest}/> }
     <p class="faint">
-      "{draft.loose.tines.size + draft.fixed.tines.size - 2} tines, and about {draft.easing} mm of easing to get them past each other"
+      "{draft.loose.tines.size + draft.fixed.tines.size - 2} tines"
+      if draft.season == game.newest_season {
+        ", and about {draft.easing} mm of easing to get them past each other"
+      }
     </p>
     <button class="small" on.click={await game.ask_for_new_pair()}>"New stags"</button>
   </footer>

@@ -1,7 +1,7 @@
 // The panel once the antlers are free.
 import icons { Icon }
 import ./map { TrailMap }
-import ./seasons { NextSeason }
+import ./seasons { NextSeason, PlayAgain }
 import ./stars { StarRow }
 import ../book
 import ../game
@@ -10,13 +10,14 @@ import ../play/score { Score }
 import ../replay
 import ../rules/route { degrees_twisted }
 import ../rules/tangle { Tangle }
+import ../visits
 
 pub view Solved(tangle: Tangle) {
   if game.score is some(score) {
     <Outcome score={score}/>
-    <Verdict/>
+    if game.purpose != :look { <Verdict/> }
   }
-  <NextSeason/>
+  <Onward/>
   if replay.review is some(review) {
     <figure>
       <TrailMap tangle={tangle} review={review}/>
@@ -33,6 +34,10 @@ pub view Solved(tangle: Tangle) {
   }
 }
 
+pub view Onward() {
+  <div class="onward"><NextSeason/><PlayAgain/></div>
+}
+
 view Outcome(score: Score) {
   <dl class="travel outcome">
     <div><dt class="sr-only">"Stars"</dt><dd><StarRow stars={score.stars}/></dd></div>
@@ -42,15 +47,17 @@ view Outcome(score: Score) {
 }
 
 view Verdict() {
-  live best = book.best_in(game.season)
+  live best = if book.is_checked(game.season) { book.best_in(game.season) } else { none }
+
+  // A repeat may match the best step for step, and is still the later of the two.
+  live is_new_best = game.purpose != :repeat and @best?.puzzle.trail == game.puzzle?.trail
 
   <p class="verdict">
-    if @best is some(best) and book.is_checked(game.season) {
-      if best.puzzle.trail == game.puzzle?.trail {
-        <strong>"A new best!"</strong>
-      } else {
-        "Your best is still " <StarRow stars={best.score.stars}/> " in {best.score.travel} mm."
-      }
+    if @is_new_best {
+      <strong>"A new best!"</strong>
+    } else if @best is some(best) {
+      <span>"Your best is still " <StarRow stars={best.score.stars}/> " in {best.score.travel} mm."</span>
+      <button class="small" aria-label="See your best" on.click={visits.show_best()}>"See"</button>
     }
   </p>
 }
