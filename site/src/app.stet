@@ -21,7 +21,7 @@ with Searches = InAWorker {}
 // The newest antlers only change by growing, so these are the only other ways to get new ones. The
 // page may begin at a later season only with what was saved.
 claim never uses Lifetime.new except [game.resume, game.start_new_pair]
-claim never uses Puzzle.resumed except [game.resume, Best.read, visits.without_best]
+claim never uses Puzzle.resumed except [game.resume, Best.read, visits.without_best, visits.reopened]
 claim never uses Puzzle.young except [game.start_new_pair]
 
 // There's one way to save a season, and it goes by the rules of Saved.update.

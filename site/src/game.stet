@@ -122,7 +122,7 @@ fn save_tries() {
 
 // A visit leaves the newest season's tries alone, since another tab may be adding to them.
 fn save_place() {
-  if @purpose is none { save_tries() }
+  if @purpose is none { save_tries() } else { visits.save() }
 }
 
 fn note_move() {
@@ -179,12 +179,13 @@ pub action resume() {
     book.close()
     offer()
 
-    // Without its tries, a success has no map to show.
+    // Without its tries, a success has no map to show, and goes on unless a visit is under way.
+    is_visiting = visits.resume()
     if escape is some(best) {
       @newest_phase = :free
       book.enter_once_checked(best)
     } else if last_visit.is_solved {
-      grow()
+      if is_visiting { @newest_phase = :solved } else { grow() }
     }
   } else {
     // A save that can't be played mustn't keep new stags from being saved.
@@ -203,10 +204,14 @@ fn reopened(last_visit: Saved, tries: Str) -> Puzzle? {
 
 // Shows a visit in place of whatever is on show, or else the newest season as it was left.
 pub fn go_to(visit: Visit?) {
-  if visit is none and @purpose is none { return }
-  save_without_waiting()
-  celebrate.stop()
-  if edit @stags is some(stags) and stags.go_to(visit) { @offers += 1 }
+  if @stags is none { return }
+  if visit is not none or @purpose is not none {
+    save_without_waiting()
+    celebrate.stop()
+    if edit @stags is some(stags) and stags.go_to(visit) { @offers += 1 }
+  }
+
+  visits.save()
 }
 
 fn end_visit() {
@@ -261,8 +266,8 @@ action start_new_pair() {
   }
 
   young = Puzzle.young(draft) else panic("the search only proposes escapes that it has checked")
-  end_visit()
   @stags = Lifetime(young)
+  end_visit()
   book.close()
   begin()
 }
@@ -365,4 +370,5 @@ fn keep_success() {
 
   escape = Best.of(@puzzle else return) else panic("stepping back keeps the antlers free")
   if book.enter(escape) and edit @stags is some(stags) { stags.note_new_best() }
+  visits.save()
 }

@@ -3,8 +3,8 @@ import json
 import test_tabs { BrowserTab, css, open_blank_tab, open_tab, role, wait }
 import ./play/saved { Saved }
 import ./player {
-  BoxSearches, drag_by, free_the_bar, is_playing, open_box, open_with, pose_of, reload, saved_draft,
-  season,
+  BoxSearches, pick_season, stars_of, drag_by, free_the_bar, is_playing, open_box, open_with,
+  pose_of, reload, saved_draft, season,
 }
 import ./rules/helpers { box_draft, with_spur }
 import ./rules/pose { at_rest }
@@ -142,4 +142,67 @@ test "a success on other antlers takes the place of an unsolved season, but neve
   free_the_bar(tab)
   expect saved_draft(tab) == if is_solved { draft } else { season(3) }
   expect is_warned(tab, draft.season) == is_solved
+}
+
+fn start_repeat(tab: BrowserTab, number: Int) {
+  pick_season(tab, number)
+  tab.click("Play again")
+}
+
+test "two tabs add to one book, until one of them begins again" {
+  set_time_limit(4m)
+  (one, other) = (open_with(season(4)), open_tab("/"))
+  wait(1s)
+  start_repeat(one, 1)
+  start_repeat(other, 2)
+  for tab in [one, other] { free_the_bar(tab) }
+  for tab in [one, other] {
+    expect tab.count(role(:alert)) == 0 and stars_of(tab) == [3, 3, 1, 0]
+    reload(tab)
+    expect tab.count(role(:alert)) == 0 and stars_of(tab) == [3, 3, 1, 0]
+  }
+
+  // The young stags have the very same antlers, or others.
+  if each(false, true) {
+    Searches.first_season.answer_next(:found(with_spur(season(1), 1)))
+  }
+
+  one.click("New stags")
+  one.click("Begin again")
+  wait(1s)
+  start_repeat(other, 1)
+  free_the_bar(other)
+  expect is_warned(other, 1) and stars_of(one) == [0]
+  for tab in [one, other] {
+    reload(tab)
+    expect is_playing(tab, 1) and stars_of(tab) == [0]
+  }
+}
+
+test "an old tab's escape doesn't enter the book of young stags that have solved that season" {
+  set_time_limit(2m)
+  behind = open_with(season(4))
+  start_repeat(behind, 1)
+  young = open_with(with_spur(season(2), 1))
+  free_the_bar(behind)
+  expect is_warned(behind, 2) and young.stored(:local, "best/1") is none
+}
+
+test "a visit costs another tab neither its place nor its repeat, and isn't behind" {
+  set_time_limit(3m)
+  (visitor, player) = (open_with(season(3)), open_tab("/"))
+  wait(1s)
+  start_repeat(visitor, 1)
+  move(player, 300.0)
+  place = pose_of(player)
+  move(visitor, -200.0)
+  repeat_place = pose_of(visitor)
+  for tab in [player, visitor] { reload(tab) }
+  expect is_playing(player, 3) and pose_of(player) == place and pose_of(visitor) == repeat_place
+
+  free_the_bar(player)
+  free_the_bar(visitor)
+  expect visitor.count(role(:alert)) == 0 and stars_of(player) == [3, 1, 3]
+  pick_season(visitor, 3)
+  expect is_warned(visitor, 3)
 }

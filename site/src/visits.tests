@@ -1,12 +1,12 @@
 // Picking a season from the book, and playing it again.
 import test_tabs { BrowserTab, css, role, wait }
 import ./player {
-  BoxSearches, drag_by, free_the_bar, is_playing, open_box, open_with, pick_season, pose_of,
+  BoxSearches, reload, drag_by, free_the_bar, is_playing, open_box, open_with, pick_season, pose_of,
   save_best, saved_draft, season, stars_of, travel_of, verdict_of,
 }
 import ./rules/antler { Tine }
 import ./rules/helpers { box_draft, season_after }
-import ./rules/pose { at_rest }
+import ./rules/pose { Pose, at_rest }
 import ./views/outline { outline }
 
 with test_tabs, Searches = BoxSearches {}
@@ -156,4 +156,64 @@ test "a season isn't offered without a comfortable escape from a real tangle" {
   tab = open_with(draft)
   pick_season(tab, 1)
   expect tab.has_text(role(:alert), "season 1") and not tab.is_visible("Play again")
+}
+
+test "a reload keeps a repeat's place, its hint and its outcome, and the newest season's place" {
+  set_time_limit(3m)
+  tab = open_with(season(4))
+  save_best(tab, 2, 300)
+  tab.key_down("down")
+  wait(300ms)
+  tab.key_up("down")
+  wait(50ms)
+  (place, travel) = (pose_of(tab), travel_of(tab))
+  pick_season(tab, 2)
+  for step in 0..4 {
+    match step {
+      1 => tab.click("Play again")
+      2 => {
+        tab.click("Hint")
+        drag_by(tab, 0.0, -200.0)
+      }
+      3 => free_the_bar(tab)
+      else => {}
+    }
+
+    before = (tab.screen(), pose_of(tab))
+    reload(tab)
+    expect (tab.screen(), pose_of(tab)) == before
+  }
+
+  expect travel_of(tab)[0] == "★☆☆" and stars_of(tab) == [1, 3, 1, 0]
+  pick_season(tab, 4)
+  expect place != at_rest and pose_of(tab) == place and travel_of(tab) == travel
+  reload(tab)
+  expect is_playing(tab, 4) and pose_of(tab) == place
+}
+
+test "a repeat of the newest season outlasts a reload, and the next can be grown from it" {
+  set_time_limit(2m)
+  tab = open_with(season(4))
+  free_the_bar(tab)
+  tab.click("Play again")
+  drag_by(tab, 0.0, 200.0)
+  place = pose_of(tab)
+  if each(false, true) { tab.store(:local, "tries", none) }
+  reload(tab)
+  expect is_playing(tab, 4) and pose_of(tab) == place and stars_of(tab) == [1, 1, 1, 3]
+
+  tab.click("Grow the next season")
+  wait(1s)
+  reload(tab)
+  expect is_playing(tab, 5) and pose_of(tab) == at_rest and stars_of(tab) == [1, 1, 1, 3, 0]
+}
+
+test "a saved repeat that jumps a wall begins again where the antlers lock" {
+  tab = open_with(season(2))
+  pick_season(tab, 1)
+  trail = [at_rest, Pose { x: 0, y: 1200, turn: 0 }]
+  tries = Packed.of(Tries { draft: season(1), abandoned: [], trail })
+  tab.store(:session, "visit", json.encode(SavedVisit { tries, is_repeat: true, is_free: false }))
+  reload(tab)
+  expect tab.texts(css(".season")) == ["Season 1 · Brockets"] and tab.is_disabled("Start over")
 }
