@@ -1,6 +1,7 @@
 // A puzzle in which one antler is slid and twisted out of another.
 import site
 import widgets/dialog
+import ./book
 import ./game
 import ./play/best { Best }
 import ./play/lifetime { Lifetime, Purpose }
@@ -9,7 +10,7 @@ import ./searches { InAWorker, Searches }
 import ./steering
 import ./store
 import ./views/playing { Playing }
-import ./views/seasons { Footer, FullGrown, Growing, Unsaved, title }
+import ./views/seasons { BestsLeftOut, Footer, FullGrown, Growing, Unsaved, title }
 import ./views/solved { Onward, Solved }
 import ./views/stage { Stage }
 import ./visits
@@ -21,11 +22,18 @@ with Searches = InAWorker {}
 // The newest antlers only change by growing, so these are the only other ways to get new ones. The
 // page may begin at a later season only with what was saved.
 claim never uses Lifetime.new except [game.resume, game.start_new_pair]
-claim never uses Puzzle.resumed except [game.resume, Best.read, visits.without_best, visits.reopened]
+
+claim never uses Puzzle.resumed except [
+  game.resume,
+  Best.read,
+  visits.without_best,
+  visits.reopened,
+]
+
 claim never uses Puzzle.young except [game.start_new_pair]
 
 // There's one way to save a season, and it goes by the rules of Saved.update.
-claim never uses Storage.set except [game.save, store.set]
+claim never uses Storage.set except [game.save_season, store.set]
 
 table status(phase: game.Phase, purpose: Purpose?, season: Int) -> Str {
   :resuming         | _           | _ => "Finding your place…"
@@ -52,6 +60,7 @@ view Page() {
         <p class="season">{title(game.season)}</p>
       </header>
       if game.is_unsaved { <Unsaved/> }
+      if not book.left_out.is_empty() { <BestsLeftOut/> }
       <p role="status">{status(game.phase, game.purpose, game.season)}</p>
       match game.phase {
         :growing => <Growing/>

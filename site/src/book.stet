@@ -1,10 +1,13 @@
 // The best escape from each season. Every tab adds to the same saved book.
+import json
 import storage
 import worker
 import ./game
 import ./play/best { Best }
+import ./play/packed { Packed, packed_text }
+import ./play/saved { Tries }
 import ./rules/tangle { Draft }
-import ./store
+import ./store { Cut }
 
 // What was saved for a season, and the best that it turned out to be for the saved antlers.
 data Entry { text: Text, newest: Draft, best: Best? }
@@ -19,6 +22,12 @@ live other_tabs = storage.watch(store.best_prefix, on.outside_change: check_all(
 // The stars of each of this tab's seasons, which are none while its saved best is being checked.
 pub live stars = List.filled_by(max(game.newest_season, 0), i => stars_in(i + 1))
 pub live total = if @stars.has(none) { none } else { some(@stars.sum(count => count else 0)) }
+
+// The seasons whose bests belong in the saved book, but didn't fit.
+pub live left_out =
+  @unsaved.keys().filter(season => @unsaved.get(season) is some(best) and belongs(best)).sorted()
+
+fn belongs(best: Best) -> Bool { game.last_saved.has_solved(best.puzzle.tangle.draft) }
 
 pub fn is_checked(season: Int) -> Bool {
   @entries.has(season) or season > game.last_saved.last_solved()
@@ -99,7 +108,7 @@ pub fn enter(escape: Best) -> Bool {
   _ = saved_best(season)
   if not escape.improves_on(best_in(season)) { return false }
   @unsaved[season] = escape
-  save(escape)
+  save_unsaved()
   true
 }
 
@@ -114,14 +123,49 @@ pub action enter_once_checked(escape: Best) {
 fn save(best: Best) {
   season = best.season()
   newest = game.last_saved.draft else return
-  if not game.last_saved.has_solved(best.puzzle.tangle.draft) { return }
+  if not belongs(best) { return }
   if best.improves_on(saved_best(season)) {
-    text = best.text()
-    if not store.set(:best(season), text) { return }
+    text = write(season, best.text()) else write(season, trimmed(best.text())) else return
     @entries[season] = Entry { text, newest, best }
   }
 
   @unsaved.swap_remove(season)
+}
+
+// Returns the text if it fitted. The newest season's tries are packed to make room, and give up
+// their place only to a best from that same season.
+fn write(season: Int, text: Str) -> Text? {
+  if store.set(:best(season), text) { return text }
+  var cuts = List<Cut>()
+  if json.try_decode<Tries>(store.get(:tries)) is some(tries) {
+    cuts.push(Cut { key: :tries, rest: packed_text(tries) })
+  }
+
+  if season == game.last_saved.season() { cuts.push(Cut { key: :tries }) }
+  if store.make_room(cuts, () => store.set(:best(season), text)) { text } else { none }
+}
+
+// The same best, without the tries that were given up before it.
+fn trimmed(text: Str) -> Text {
+  json.try_decode<Packed>(text).map(packed => json.encode(packed.without_abandoned())) else text
+}
+
+// What the book can give up for a season that won't fit: the tries on its maps, and then whole
+// bests, the longest first. This tab holds on to them, and saves them again if it can.
+pub fn offer_room() -> List<Cut> {
+  seasons = store.seasons_with_bests().sorted_by(season => -trimmed(store.get(:best(season))).size)
+  for season in seasons {
+    if saved_best(season) is some(best) and best.improves_on(@unsaved.get(season)) {
+      @unsaved[season] = best
+    }
+  }
+
+  seasons.map(season => Cut { key: :best(season), rest: trimmed(store.get(:best(season))) })
+    + seasons.map(season => Cut { key: :best(season) })
+}
+
+pub fn save_unsaved() {
+  for best in @unsaved.values() { save(best) }
 }
 
 // This tab is going on to other stags.

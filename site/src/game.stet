@@ -7,13 +7,14 @@ import ./animation { ease, next_frame }
 import ./book
 import ./play/best { Best }
 import ./play/lifetime { Lifetime, Visit }
+import ./play/packed { packed_text, read_tries }
 import ./play/push { Push }
 import ./play/puzzle { Puzzle }
 import ./play/saved { Saved, Tries }
 import ./rules/pose { Pose, at_rest }
 import ./rules/route { Route }
 import ./searches { Searches }
-import ./store
+import ./store { Cut }
 import ./visits
 
 const parting_seconds = 0.7
@@ -96,27 +97,41 @@ pub live season_in_save = @saved.value.draft?.season
 
 fn save(is_solved: Bool) {
   @own = Saved { draft: @newest_draft, is_solved }
-  (newer, replaceable) = (@own, @given_up)
-  @saved.change(it => it.update(newer, replaceable))
+  has_room = save_season()
 
   // Young stags have taken the place of whichever were saved.
-  if @saved.value == newer and newer.last_solved() == 0 { book.erase() }
+  if @saved.value == @own and @own.last_solved() == 0 { book.erase() }
 
-  // Last season's tries may be taking up the room that this one needs.
-  if @saved.has_failed and @saved.value == newer {
-    _ = store.set(:tries, none)
-    @saved.change(it => it.update(newer, replaceable))
+  // The season comes first, then bests, and then tries.
+  if not has_room and not store.make_room([Cut { key: :tries }], () => save_season()) {
+    _ = store.make_room([Cut { key: :tries }] + book.offer_room(), () => save_season())
   }
 
-  if @saved.value == newer { @given_up = Saved {} }
+  if @saved.value == @own and not @saved.has_failed { @given_up = Saved {} }
   save_tries()
+  book.save_unsaved()
+}
+
+// Returns false if the browser has no room.
+fn save_season() -> Bool {
+  (newer, replaceable) = (@own, @given_up)
+  @saved.change(it => it.update(newer, replaceable))
+  not @saved.has_failed or @saved.value != newer
 }
 
 // A tab only saves tries at the season that's saved. If there's no room, the earlier ones stay.
 fn save_tries() {
   @saved.read_again()
-  if @saved.value == @own and @stags is some(stags) {
-    _ = store.set(:tries, json.encode(stags.newest.tries()))
+  if @saved.value != @own { return }
+  tries = @stags?.newest.tries() else return
+  if store.set(:tries, json.encode(tries)) or store.set(:tries, packed_text(tries)) { return }
+
+  // They mustn't come back without the hint. Saying so takes no more room.
+  if tries.is_hinted and read_tries(store.get(:tries), tries.draft) is some(earlier) {
+    if not earlier.is_hinted
+        and not store.set(:tries, packed_text(Tries { ..earlier, is_hinted: true })) {
+      _ = store.set(:tries, none)
+    }
   }
 }
 
@@ -195,11 +210,8 @@ pub action resume() {
 }
 
 fn reopened(last_visit: Saved, tries: Str) -> Puzzle? {
-  Puzzle.resumed(
-    try last_visit.draft,
-    is_solved: last_visit.is_solved,
-    tries: json.try_decode<Tries>(tries),
-  )
+  draft = try last_visit.draft
+  Puzzle.resumed(draft, is_solved: last_visit.is_solved, tries: read_tries(tries, draft))
 }
 
 // Shows a visit in place of whatever is on show, or else the newest season as it was left.

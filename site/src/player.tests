@@ -154,3 +154,9 @@ pub fn pick_season(tab: BrowserTab, number: Int) {
   tab.click("Season {number}")
   wait(300ms)
 }
+
+// Leaves room for this many characters at the most, of the five million that Chromium allows.
+pub fn fill_storage(tab: BrowserTab, room: Int = 1000) {
+  used = tab.stored_keys(:local).sum(key => key.size + (tab.stored(:local, key)?.size else 0))
+  tab.store(:local, "filler", "x".repeat(5 * 1024 * 1024 - used - room))
+}

@@ -2,8 +2,8 @@
 import json
 import test_tabs { BrowserTab, css, role, wait }
 import ./player {
-  BoxSearches, drag_by, free_the_bar, hold_key, is_playing, open_box, open_with, saved_draft,
-  pose_of, reload,
+  BoxSearches, fill_storage, drag_by, free_the_bar, hold_key, is_playing, open_box, open_with,
+  saved_draft, pose_of, reload, stars_of,
 }
 import ./play/saved { Tries }
 import ./rules/helpers { box_draft, season_after, with_idle_tines }
@@ -142,16 +142,16 @@ test "a save that has no tries opens at the start, or goes on if it was solved" 
   expect is_playing(tab, if is_solved { 4 } else { 3 }) and pose_of(tab) == at_rest
 }
 
-test "a success is kept when there's no room for its try" {
+test "a success and its best are kept when there's no room for its try as well" {
   set_time_limit(2m)
   tab = open_with(third_season())
   drag_by(tab, 0.0, 100.0)
   wait(1s)
   fill_storage(tab)
   free_the_bar(tab)
-  expect tab.count(css(".map")) == 1 and saved_tries(tab).trail.size < 10
+  expect tab.count(css(".map")) == 1 and tab.stored(:local, "tries") == ""
   reload(tab)
-  expect is_playing(tab, 4) and pose_of(tab) == at_rest
+  expect is_playing(tab, 4) and pose_of(tab) == at_rest and stars_of(tab) == [1, 1, 3, 0]
 }
 
 test "a new season is saved though last season's tries have taken the room" {
@@ -180,12 +180,6 @@ test "a season that can't be saved at all says so" {
   tab.click("Grow the next season")
   wait(1s)
   expect saved_draft(tab).season == 3 and tab.screen().contains("couldn't be saved")
-}
-
-// Leaves room for 1,000 characters at the most, of the five million that Chromium allows.
-fn fill_storage(tab: BrowserTab) {
-  used = tab.stored_keys(:local).sum(key => tab.stored(:local, key)?.size else 0)
-  tab.store(:local, "filler", "x".repeat(5 * 1024 * 1024 - used - 1000))
 }
 
 // These would be passed over if they were grown now. One is no harder than the season before, and

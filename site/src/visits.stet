@@ -6,8 +6,8 @@ import ./game
 import ./play/lifetime { Visit }
 import ./play/packed { Packed }
 import ./play/puzzle { Puzzle }
-import ./play/saved { Tries }
 import ./play/score { Score }
+import ./rules/tangle { Draft }
 import ./searches { Searches }
 import ./store
 
@@ -29,7 +29,7 @@ pub fn pick(season: Int) {
 
 pub fn show_best() { open(:best(game.season)) }
 
-type Wanted = newest | best(season: Int) | repeat(tries: Tries, is_free: Bool)
+type Wanted = newest | best(season: Int) | repeat(saved: SavedVisit)
 
 pub action open(wanted: Wanted) {
   restart if running
@@ -37,8 +37,9 @@ pub action open(wanted: Wanted) {
   match wanted {
     :newest => await show_newest()
     :best(season) => await look_at(season)
-    :repeat(tries, is_free) => {
-      found = await worker.run(() => reopened(tries, is_free)) else reopened(tries, is_free)
+    :repeat(saved) => {
+      newest = game.newest_draft else return
+      found = await worker.run(() => reopened(saved, newest)) else reopened(saved, newest)
       game.go_to(found.map(puzzle => Visit { puzzle, purpose: :repeat }))
     }
   }
@@ -108,7 +109,7 @@ pub fn resume() -> Bool {
       and game.newest_draft is some(newest)
       and saved.tries.tries(newest) is some(tries)
       and game.own.has_solved(tries.draft) {
-    open(if saved.is_repeat { :repeat(tries, saved.is_free) } else { :best(tries.draft.season) })
+    open(if saved.is_repeat { :repeat(saved) } else { :best(tries.draft.season) })
     return true
   }
 
@@ -116,6 +117,7 @@ pub fn resume() -> Bool {
   false
 }
 
-fn reopened(tries: Tries, is_free: Bool) -> Puzzle? {
-  Puzzle.resumed(tries.draft, is_solved: is_free, tries: tries)
+fn reopened(saved: SavedVisit, newest: Draft) -> Puzzle? {
+  tries = try saved.tries.tries(newest)
+  Puzzle.resumed(tries.draft, is_solved: saved.is_free, tries: tries)
 }

@@ -1,5 +1,6 @@
 // Picking a season from the book, and playing it again.
 import test_tabs { BrowserTab, css, role, wait }
+import ./play/saved { Tries }
 import ./player {
   BoxSearches, reload, drag_by, free_the_bar, is_playing, open_box, open_with, pick_season, pose_of,
   save_best, saved_draft, season, stars_of, travel_of, verdict_of,

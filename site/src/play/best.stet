@@ -1,6 +1,6 @@
 // An escape that the book can keep, with the tries that were given up before it.
 import json
-import ./packed { Packed }
+import ./packed { Packed, packed_text }
 import ./puzzle { Puzzle }
 import ./score { Score }
 import ../rules/tangle { Draft }
@@ -26,7 +26,7 @@ pub fn Best.read(text: Str, newest: Draft, season: Int) -> Best? {
   Best.of(try Puzzle.resumed(tries.draft, is_solved: true, tries: tries))
 }
 
-pub fn Best.text(self) -> Text { json.encode(Packed.of(@puzzle.tries())) }
+pub fn Best.text(self) -> Text { packed_text(@puzzle.tries()) }
 
 pub fn Best.season(self) -> Int { @puzzle.tangle.draft.season }
 pub fn Best.is_for(self, newest: Draft) -> Bool { @puzzle.tangle.draft.is_season_of(newest) }

@@ -1,5 +1,5 @@
-// One pair of stags through their seasons: the newest, and any that the player has gone back to. The
-// page keeps one of these, so its claims hold whatever a handler does.
+// One pair of stags through their seasons: the newest, and any that the player has gone back to.
+// The page keeps one of these, so its claims hold whatever a handler does.
 import ./push { Push }
 import ./puzzle { Puzzle }
 import ../rules/route { Route }
@@ -35,7 +35,9 @@ pub fn Lifetime.go_to(edit self, visit: Visit?) -> Bool {
   true
 }
 
-fn Visit.is_of(self, newest: Puzzle) -> Bool { @puzzle.tangle.draft.is_season_of(newest.tangle.draft) }
+fn Visit.is_of(self, newest: Puzzle) -> Bool {
+  @puzzle.tangle.draft.is_season_of(newest.tangle.draft)
+}
 
 pub fn Lifetime.note_new_best(edit self) {
   if edit @visit is some(visit) { visit.purpose = :new_best }

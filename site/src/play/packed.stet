@@ -53,6 +53,16 @@ pub fn Packed.tries(self, newest: Draft) -> Tries? {
   }
 }
 
+pub fn Packed.without_abandoned(self) -> Packed { Packed { ..self, abandoned: [] } }
+
+// The newest season's tries are only packed when room is short, since an older page can't read
+// that.
+pub fn read_tries(text: Str, newest: Draft) -> Tries? {
+  json.try_decode<Tries>(text) else try (try json.try_decode<Packed>(text)).tries(newest)
+}
+
+pub fn packed_text(tries: Tries) -> Text { json.encode(Packed.of(tries)) }
+
 fn fingerprint(draft: Draft) -> u32 {
   discs = (draft.loose.limbs() + draft.fixed.limbs()).flat_map(limb => [limb.base, limb.tip])
   fnv.hash_32(discs.map(disc => "{disc.x} {disc.y} {disc.radius}").join(" "))

@@ -14,8 +14,8 @@ pub fn Saved.last_solved(self) -> Int {
   if @is_solved { draft.season } else { max(draft.season, 1) - 1 }
 }
 
-// Whether a draft has the antlers of one of the solved seasons, so that an escape from it belongs in
-// the book.
+// Whether a draft has the antlers of one of the solved seasons, so that an escape from it belongs
+// in the book.
 pub fn Saved.has_solved(self, draft: Draft) -> Bool {
   @draft is some(newest) and draft.season <= @last_solved() and draft.is_season_of(newest)
 }
@@ -31,8 +31,8 @@ fn Saved.is_ahead_of(self, other: Saved) -> Bool {
   (@season(), @is_solved) > (other.season(), other.is_solved)
 }
 
-// Keeps whichever is further on, unless that would take away the antlers of a solved season, and its
-// best with them. `given_up` is what was saved when the player last agreed to begin again.
+// Keeps whichever is further on, unless that would take away the antlers of a solved season, and
+// its best with them. `given_up` is what was saved when the player last agreed to begin again.
 pub fn Saved.update(edit self, newer: Saved, given_up: Saved) {
   // No season or success is lost, unless the player gave it up.
   claim if old self != given_up {
@@ -40,7 +40,9 @@ pub fn Saved.update(edit self, newer: Saved, given_up: Saved) {
   }
 
   claim if old self != given_up and old @last_solved() > 0 {
-    @draft is some(now) and old @draft is some(before) and now.shares_tines(before, old @last_solved())
+    @draft is some(now)
+      and old @draft is some(before)
+      and now.shares_tines(before, old @last_solved())
   }
 
   // A fresh start is kept, and so are a later season and a success of the same stags.
@@ -61,4 +63,5 @@ pub data Tries {
   trail: List<Pose>,
   is_hinted: Bool = false,
 }
+
 pub Tries is Json { is_saved = true }

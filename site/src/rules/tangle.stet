@@ -22,7 +22,8 @@ pub fn Draft.pair(self) -> Pair {
   Pair { fixed: @fixed.limbs(), loose: @loose.limbs() }
 }
 
-// Whether these are a later draft's antlers as they were in this season, with none of the later tines.
+// Whether these are a later draft's antlers as they were in this season, with none of the later
+// tines.
 pub fn Draft.is_season_of(self, newest: Draft) -> Bool {
   @season <= newest.season
     and @loose.tines == newest.loose.tines_by(@season)

@@ -22,7 +22,9 @@ pub view GrowthRecord(draft: Draft) {
       }
     </ol>
     if visits.unopened is some(season) {
-      <p role="alert">"No comfortable escape was found for season {season}, so it can't be played."</p>
+      <p role="alert">
+        "No comfortable escape was found for season {season}, so it can't be played."
+      </p>
     }
   </section>
 }

@@ -32,7 +32,11 @@ pub view NextSeason() {
 }
 
 pub view PlayAgain() {
-  <button class="next" class.primary={game.season < game.newest_season} on.click={visits.play_again()}>
+  <button
+    class="next"
+    class.primary={game.season < game.newest_season}
+    on.click={visits.play_again()}
+  >
     <Icon name={icons.repeat}/>"Play again"
   </button>
 }
@@ -69,6 +73,14 @@ pub view Unsaved() {
       <button on.click={game.resume()}>"Go to season {season}"</button>
     }
   </div>
+}
+
+pub view BestsLeftOut() {
+  live seasons = book.left_out.map(season => "season {season}").join(" and ")
+
+  <p class="alert warning unsaved" role="alert">
+    "Your best in {@seasons} can't be saved, since this browser has no room. It will last until you reload or leave."
+  </p>
 }
 
 pub view Footer(draft: Draft) {

@@ -56,7 +56,9 @@ view Verdict() {
     if @is_new_best {
       <strong>"A new best!"</strong>
     } else if @best is some(best) {
-      <span>"Your best is still " <StarRow stars={best.score.stars}/> " in {best.score.travel} mm."</span>
+      <span>
+        "Your best is still " <StarRow stars={best.score.stars}/> " in {best.score.travel} mm."
+      </span>
       <button class="small" aria-label="See your best" on.click={visits.show_best()}>"See"</button>
     }
   </p>
