@@ -2,13 +2,12 @@ import ./antlers { AntlerShape }
 import ./map { trace }
 import ./outline { coordinates, outline, placement }
 import ./scenery { Mist, Scenery }
-import ./stags { Stag }
+import ./stags { Stags }
 import ../camera { knob }
 import ../game
 import ../hint
 import ../play/push { contacts }
 import ../replay
-import ../rules/pose { at_rest }
 import ../rules/route { Route }
 import ../rules/tangle { Tangle }
 import ../rules/vector { Vector }
@@ -56,8 +55,7 @@ pub view Stage() {
     on.wheel={turn_wheel(event)}
   >
     <Scenery/>
-    <g class="loose stag"><Stag pose={replay.pose} is_happy={@is_happy}/></g>
-    <g class="fixed stag" transform="scale(-1 1)"><Stag pose={at_rest} is_happy={@is_happy}/></g>
+    <Stags pose={replay.pose} is_happy={@is_happy}/>
     <Mist/>
     if game.tangle is some(tangle) {
       if hint.ghost is some(pose) {
