@@ -1,6 +1,6 @@
 // Reads back what the page draws of real antlers.
 import test_tabs { BrowserTab, css, role, wait }
-import ./player { NoMoreSeasons, follow, open_with, point_at, pose_of }
+import ./player { NoMoreSeasons, follow, numbers_in, open_with, point_at, pose_of }
 import ./rules/helpers { full_grown_draft, measured_room }
 import ./rules/pose { Pose, at_rest }
 import ./rules/tangle { Draft }
@@ -81,4 +81,27 @@ test "the replay is drawn clear of every tine, and then the antlers are shed" {
 
   tab.click("Grow the next season")
   expect tab.has_text(role(:status), "full growth") and tab.is_visible("Begin with young stags")
+}
+
+// A pointer that's held down keeps the camera still.
+test "a hint's ghost stays inside the picture, even during a drag" {
+  set_time_limit(2m)
+  whole = full_grown_draft()
+  tab = open_with(Draft { ..whole, escape: whole.escape[each(0, 70)..] })
+  if each(false, true) {
+    point_at(tab, 0.0, 0.0)
+    tab.pointer_down()
+  }
+
+  tab.press_in("Hint", "enter")
+  for _ in 0..12 {
+    wait(200ms)
+    [left, top, width, height] = numbers_in(tab.attribute(css(".stage"), "viewBox") else "")[..]
+      else panic("it has four numbers")
+    pose = pose_of(tab, ".ghost-antler")
+    for disc in whole.loose.limbs().map(limb => pose.place(limb).tip) {
+      expect left < F64(disc.x - disc.radius) and F64(disc.x + disc.radius) < left + width
+      expect top < F64(disc.y - disc.radius) and F64(disc.y + disc.radius) < top + height
+    }
+  }
 }

@@ -7,7 +7,7 @@ import ./rules/route { Route }
 const speed = 450.0
 
 // The moves that are being acted out, and how much of them has been, from 0 to 1.
-var moves: Route? = none
+pub var moves: Route? = none
 var progress = 0.0
 
 pub live ghost = if @moves is some(moves) {
