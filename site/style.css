@@ -60,7 +60,8 @@ body { margin: 0 }
 
 .bone { fill: var(--bone) }
 .sheen { fill: var(--sheen) }
-.loose .new-tines { --bone: #b9d688; --sheen: #e6f7c0 }
+.loose .new-tines { --bone: #12b84f; --sheen: #3df07d }
+.glow { fill: none; stroke: var(--sheen); stroke-width: 120; stroke-linejoin: round; opacity: 0.16 }
 .fixed .new-tines { --bone: #6f9440; --sheen: #9cbf5c }
 
 .stag .body { fill: var(--body) }
@@ -82,6 +83,7 @@ body { margin: 0 }
 .knob text { fill: #2a1c08; stroke: none; font-size: 190px; font-weight: 700; text-anchor: middle }
 
 .trace { fill: none; stroke: var(--gold); stroke-width: 26; stroke-linecap: round; stroke-dasharray: 0 70 }
+.tip { fill: none; stroke: var(--gold); stroke-width: 2.5px; vector-effect: non-scaling-stroke; pointer-events: none }
 .here { fill: #fff; stroke: var(--gold); stroke-width: 3px; vector-effect: non-scaling-stroke; pointer-events: none }
 
 /* The panel */
@@ -89,8 +91,8 @@ body { margin: 0 }
 aside {
   display: flex;
   flex-direction: column;
-  gap: 1.1rem;
-  padding: 1.6rem 1.5rem 1.2rem;
+  gap: 0.9rem;
+  padding: 1.2rem 1.5rem 1rem;
   overflow-y: auto;
   outline: none;
 }
@@ -124,7 +126,7 @@ aside button:not(.primary, [aria-pressed=true], :disabled):hover { background: #
 .controls { display: grid; grid-template-columns: 1fr 1fr; gap: 0.5rem }
 .controls button { min-height: 2.75rem; touch-action: manipulation }
 
-.how { display: grid; grid-template-columns: auto 1fr; gap: 0.6rem 1rem; line-height: 1.5 }
+.how { display: grid; grid-template-columns: auto 1fr; gap: 0.4rem 1rem; line-height: 1.4 }
 .how dt { color: var(--gold); font-weight: 600 }
 .how dd { color: var(--faint) }
 .fingers { display: none }
@@ -175,6 +177,7 @@ aside button:not(.primary, [aria-pressed=true], :disabled):hover { background: #
 .pin.chosen .leader { stroke: #fff; stroke-width: 2px; stroke-opacity: 1 }
 
 figcaption { margin-top: 0.4rem; font-size: 0.8rem }
+.key-tip::before { content: ""; display: inline-block; width: 0.55em; height: 0.55em; margin-right: 0.35em; border: 2px solid var(--gold); border-radius: 50% }
 .key-escape { color: var(--gold) }
 .key-dead-end { color: var(--rust) }
 
@@ -186,7 +189,7 @@ figcaption { margin-top: 0.4rem; font-size: 0.8rem }
 @media (max-aspect-ratio: 1), (max-width: 40rem) {
   .game { grid-template: auto 1fr / minmax(0, 1fr); height: auto; min-height: 100dvh }
   .stage { height: min(68dvh, 112vw) }
-  aside { box-sizing: border-box; width: min(100%, 34rem); margin-inline: auto; padding-top: 1rem; gap: 0.9rem }
+  aside { box-sizing: border-box; width: min(100%, 34rem); margin-inline: auto; padding-top: 1rem }
   aside header { display: flex; flex-wrap: wrap; align-items: baseline; justify-content: space-between; gap: 0 1rem }
   h1 { font-size: 1.6rem }
 }

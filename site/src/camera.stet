@@ -43,7 +43,10 @@ fn around_loose(pair: Pair, pose: Pose) -> Frame {
 
 fn frame_along(route: Route) -> Frame {
   var whole = home
-  for pose in route.poses { whole = whole.joined(around_loose(route.pair, pose).padded(200.0)) }
+  for pose in route.poses {
+    whole = whole.joined(around_loose(route.pair, pose).padded(200.0))
+  }
+
   whole
 }
 

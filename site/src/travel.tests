@@ -29,7 +29,7 @@ test "the tip is marked during play" {
   tab = open_box()
   drag_by(tab, 0.0, 300.0)
   wait(1s)
-  [x, y] = numbers_in(tab.attribute(css(".stage .here"), "transform") else "")[..]
+  [x, y] = numbers_in(tab.attribute(css(".stage .tip"), "transform") else "")[..]
     else panic("it's at a point")
   expect x.is_near(700.0, 10.0) and y.is_near(300.0, 10.0)
 }

@@ -21,7 +21,10 @@ pub view AntlerShape(antler: Antler, season: Int) {
     }
   }
 
-  <g class="new-tines"><Bone limbs={@growing}/></g>
+  <g class="new-tines">
+    <path class="glow" d={outline(@growing)}/>
+    <Bone limbs={@growing}/>
+  </g>
   <g class="old-tines"><Bone limbs={@older}/></g>
 }
 

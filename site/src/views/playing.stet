@@ -9,7 +9,7 @@ const button_twist = F64(4).to_radians()
 
 pub view Playing() {
   <dl class="travel">
-    <div><dt>"Travel"</dt><dd>"{game.travel} mm"</dd></div>
+    <div><dt class="key-tip">"Travel"</dt><dd>"{game.travel} mm"</dd></div>
     <div><dt>"Par"</dt><dd>"{game.par} mm"</dd></div>
   </dl>
   <div class="controls">
@@ -33,6 +33,10 @@ pub view Playing() {
       "Drag the gold knob"
       <span class="keys">", scroll, or hold " <kbd>"Q"</kbd> " or " <kbd>"E"</kbd></span>
       <span class="fingers">", or turn two fingers"</span>
+    </dd>
+    <dt>"Stars"</dt>
+    <dd>
+      "Three for no hint, and {game.par * 3 / 2} mm or less of travel by the ringed tip"
     </dd>
     <dt>"Stuck?"</dt>
     <dd>"Red rings show what's touching. Back off, and ease one tip over the other"</dd>

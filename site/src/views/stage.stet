@@ -96,5 +96,5 @@ view MarkedTip(point: Vector) {
   if replay.review is some(review) {
     <polyline class="trace" points={trace(review.escape.poses, point)}/>
   }
-  <circle class="here" r="70" transform="translate({coordinates(replay.pose.locate(point))})"/>
+  <circle class="tip" r="130" transform="translate({coordinates(replay.pose.locate(point))})"/>
 }
