@@ -176,7 +176,20 @@ aside button:not(.primary, [aria-pressed=true], :disabled):hover { background: #
 .pin { fill: var(--ink) }
 .pin.chosen .leader { stroke: #fff; stroke-width: 2px; stroke-opacity: 1 }
 
-figcaption { margin-top: 0.4rem; font-size: 0.8rem }
+.map .mover { fill: #d9c8a2; opacity: 0.3 }
+
+aside figure { display: grid; grid-template-columns: 1fr auto; align-items: center; gap: 0.4rem 0.6rem }
+figure .map { grid-column: 1 / -1 }
+figcaption { margin: 0; font-size: 0.8rem }
+
+.large-map { display: flex; flex-direction: column; gap: 0.6rem; width: calc(100vw - 1rem); height: calc(100dvh - 1rem); max-width: none; max-height: none; padding: 0.6rem; background: var(--ground); color: var(--ink) }
+.large-map > * { margin: 0 }
+.large-map .caption { display: flex; align-items: center; justify-content: space-between; gap: 1rem }
+.large-map .viewer { position: relative; flex: 1; min-height: 0; border-radius: 0.6rem; background: var(--raised) }
+/* The padding keeps the markers clear of the zoom buttons. */
+.large-map .map { box-sizing: border-box; height: 100%; padding-bottom: 2.75rem; aspect-ratio: auto; overflow: visible }
+.large-map .dead-ends { flex: none; max-height: 4.5rem; overflow-y: auto }
+
 .key-tip::before { content: ""; display: inline-block; width: 0.55em; height: 0.55em; margin-right: 0.35em; border: 2px solid var(--gold); border-radius: 50% }
 .key-escape { color: var(--gold) }
 .key-dead-end { color: var(--rust) }

@@ -1,5 +1,5 @@
 // A map of where the loose antler has been, drawn by following one of its points.
-import ./outline { coordinates, outline }
+import ./outline { coordinates, outline, placement }
 import ../play/frame { Frame }
 import ../play/layout { Patch, Tag, set_apart }
 import ../play/review { Review }
@@ -12,13 +12,24 @@ pub fn trace(poses: [Pose], point: Vector) -> Text {
   poses.map(pose => coordinates(pose.locate(point))).join(" ")
 }
 
-fn frame_for(review: Review, point: Vector) -> Frame {
-  frame = Frame.around(review.visited.flat_map(poses => poses.map(pose => pose.locate(point))))
+// A map is about `width` by `height` in the units of its marks. An escape is wider than it's tall,
+// so on an upright screen the enlarged map is turned on end.
+pub table Sheet | width: F64 | height: F64 | degrees: F64 {
+  small         | 300.0      | 200.0       | 0.0
+  wide          | 800.0      | 420.0       | 0.0
+  tall          | 290.0      | 460.0       | 90.0
+}
+
+fn Sheet.spot(self, pose: Pose, point: Vector) -> Vector {
+  pose.locate(point).turned(Vector.toward(@degrees.to_radians()))
+}
+
+fn frame_for(review: Review, point: Vector, sheet: Sheet) -> Frame {
+  frame = Frame.around(review.visited.flat_map(poses => poses.map(pose => sheet.spot(pose, point))))
   frame.padded(max(frame.size().x, frame.size().y) * 0.09 + 60.0)
 }
 
-// The map is about this many pixels, and its marks reach this many from their centers.
-const map_size = Vector { x: 300.0, y: 200.0 }
+// The marks reach this far from their centers.
 const label_reach = Vector { x: 24.0, y: 9.0 }
 const marker_reach = Vector { x: 9.0, y: 9.0 }
 const landmark_reach = Vector { x: 4.0, y: 4.0 }
@@ -28,12 +39,14 @@ const pin_reach = Vector { x: 2.5, y: 2.5 }
 data Mark { spot: Vector, place: Vector, is_moved: Bool }
 
 // Marks are drawn in units of `scale`, which come to about a pixel, whatever the map's own scale.
-data Marks { scale: F64, labels: List<Mark>, markers: List<Mark> }
+data Marks { shown: Frame, scale: F64, labels: List<Mark>, markers: List<Mark> }
 
 // If there are more markers than fit, everything is drawn smaller until they do.
-fn marks_for(ends: [Vector], dead_ends: [Vector], frame: Frame) -> Marks {
-  var scale = max(frame.size().x / map_size.x, frame.size().y / map_size.y)
-  room = Patch.around((frame.from + frame.to) / 2.0, map_size * scale / 2.0)
+fn marks_for(ends: [Vector], dead_ends: [Vector], frame: Frame, sheet: Sheet = :small) -> Marks {
+  var scale = max(frame.size().x / sheet.width, frame.size().y / sheet.height)
+  middle = (frame.from + frame.to) / 2.0
+  reach = Vector { x: sheet.width, y: sheet.height } * scale / 2.0
+  (shown, room) = (Frame { from: middle - reach, to: middle + reach }, Patch.around(middle, reach))
   loop {
     below = Vector { y: 13.5 * scale }
     tags = ends.map(spot => Tag {
@@ -52,20 +65,20 @@ fn marks_for(ends: [Vector], dead_ends: [Vector], frame: Frame) -> Marks {
         is_moved: places[i] != tags[i].wanted,
       })
 
-      return Marks { scale, labels: marks[..ends.size], markers: marks[ends.size..] }
+      return Marks { shown, scale, labels: marks[..ends.size], markers: marks[ends.size..] }
     }
 
     scale *= 0.8
   }
 }
 
-pub view TrailMap(tangle: Tangle, review: Review) {
+pub view TrailMap(tangle: Tangle, review: Review, sheet: Sheet = :small) {
   live point = tangle.marked_tip().center()
-  live frame = frame_for(review, @point)
   live marks = marks_for(
-    [review.escape.start(), review.escape.end()].map(pose => pose.locate(@point)),
-    review.dead_ends.map(dead_end => dead_end.furthest.locate(@point)),
-    @frame,
+    [review.escape.start(), review.escape.end()].map(pose => sheet.spot(pose, @point)),
+    review.dead_ends.map(dead_end => sheet.spot(dead_end.furthest, @point)),
+    frame_for(review, @point, sheet),
+    sheet: sheet,
   )
 
   fn at(place: Vector) -> Text {
@@ -74,18 +87,28 @@ pub view TrailMap(tangle: Tangle, review: Review) {
 
   <svg
     class="map"
-    viewBox={@frame.view_box()}
+    viewBox={@marks.shown.view_box()}
     role="img"
     aria-label="A map of the positions visited"
   >
-    <path class="land" d={outline(tangle.escape.pair.fixed)}/>
-    for i, poses in review.visited key i {
-      <polyline class="visited" points={trace(poses, @point)}/>
-    }
-    for i, dead_end in review.dead_ends key i {
-      <polyline class="dead-end" points={trace(dead_end.path, @point)}/>
-    }
-    <polyline class="escape" points={trace(review.escape.poses, @point)}/>
+    <g transform="rotate({sheet.degrees})">
+      <path class="land" d={outline(tangle.escape.pair.fixed)}/>
+      // An enlarged map covers the stage, so it shows the loose antler itself.
+      if sheet != :small {
+        <path
+          class="mover"
+          transform={placement(replay.pose)}
+          d={outline(tangle.escape.pair.loose)}
+        />
+      }
+      for i, poses in review.visited key i {
+        <polyline class="visited" points={trace(poses, @point)}/>
+      }
+      for i, dead_end in review.dead_ends key i {
+        <polyline class="dead-end" points={trace(dead_end.path, @point)}/>
+      }
+      <polyline class="escape" points={trace(review.escape.poses, @point)}/>
+    </g>
     for i, mark in @marks.markers key i {
       <g class="pin" class.chosen={replay.inspected == i}>
         <polyline class="leader" points={leader(mark)}/>
@@ -96,7 +119,7 @@ pub view TrailMap(tangle: Tangle, review: Review) {
       if mark.is_moved { <polyline class="leader to-label" points={leader(mark)}/> }
       <circle class="landmark" r="3.5" transform={at(mark.spot)}/>
     }
-    <circle class="here" r="4.5" transform={at(replay.pose.locate(@point))}/>
+    <circle class="here" r="4.5" transform={at(sheet.spot(replay.pose, @point))}/>
     for i, label in ["Locked", "Free"] key i {
       <g class="landmark" transform={at(@marks.labels[i].place)}><text y="3.4">{label}</text></g>
     }

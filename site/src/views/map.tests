@@ -72,6 +72,44 @@ test "among many dead ends, no marker covers another or a label, and each can be
   }
 }
 
+test "the enlarged map is larger, fits the window, and has dead ends that can be picked" {
+  set_time_limit(5m)
+  puzzle = solved_after_straying(30)
+  dead_ends = puzzle.review().dead_ends
+  width = each(1280, 390)
+  tab = open_map(puzzle, width)
+  small = tab.bounding_box(css(".map .escape"))
+  tab.click("Enlarge the map")
+  wait(1s)
+  large = tab.bounding_box(css("dialog .escape"))
+  expect max(large.width, large.height) > 1.5 * max(small.width, small.height)
+
+  boxes = tab.bounding_boxes(css("dialog .marker, dialog .landmark text"))
+  expect dead_ends.size >= 10 and boxes.size == dead_ends.size + 2
+  for i, box in boxes {
+    expect not boxes[..i].any(other => other.overlaps(box))
+    expect not tab.bounding_boxes(css("dialog button")).any(button => button.overlaps(box))
+    expect 0.0 < box.x < F64(width) - box.width and 0.0 < box.y < 800.0 - box.height
+  }
+
+  for i, dead_end in dead_ends {
+    tab.click(css("dialog .marker", text: "{i + 1}"))
+    expect pose_of(tab, "dialog .mover") == dead_end.furthest and pose_of(tab) == dead_end.furthest
+  }
+
+  tab.click("Zoom in")
+  wait(1s)
+  expect tab.bounding_box(css("dialog .escape")).width > 1.9 * large.width
+  frame = tab.bounding_box(css("dialog .viewer"))
+  in_view = tab.bounding_boxes(css("dialog .marker")).find_where(box => box.overlaps(frame))
+    else panic("some dead end is still in view")
+  tab.tap(css("dialog .marker", text: "{in_view + 1}"))
+  expect pose_of(tab) == dead_ends[in_view].furthest
+
+  tab.press("escape")
+  expect tab.count(css("dialog")) == 0 and tab.is_focused("Enlarge the map")
+}
+
 test "more markers than fit are all drawn smaller, and still apart" {
   set_time_limit(2m)
   frame = Frame { from: Vector {}, to: Vector { x: 3000.0, y: 2000.0 } }

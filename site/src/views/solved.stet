@@ -1,6 +1,8 @@
 // The panel once the antlers are free.
 import icons { Icon }
-import ./map { TrailMap }
+import extra/zoomable { Zoomable }
+import widgets/dialog
+import ./map { Sheet, TrailMap }
 import ./seasons { NextSeason, PlayAgain }
 import ./stars { StarRow }
 import ../book
@@ -13,6 +15,8 @@ import ../rules/tangle { Tangle }
 import ../visits
 
 pub view Solved(tangle: Tangle) {
+  var is_enlarged = false
+
   if game.score is some(score) {
     <Outcome score={score}/>
     if game.purpose != :look { <Verdict/> }
@@ -21,17 +25,41 @@ pub view Solved(tangle: Tangle) {
   if replay.review is some(review) {
     <figure>
       <TrailMap tangle={tangle} review={review}/>
-      <figcaption>
-        "The marked tip's path: " <span class="key-escape">"the way out"</span> " and "
-        <span class="key-dead-end">"dead ends"</span> "."
-      </figcaption>
+      <figcaption><MapKey/></figcaption>
+      <button class="small enlarge" aria-label="Enlarge the map" on.click={@is_enlarged = true}>
+        <Icon name={icons.maximize_2}/>"Enlarge"
+      </button>
     </figure>
     <ReplayControls/>
     <Figures review={review}/>
     <DeadEndButtons count={review.dead_ends.size}/>
+    if @is_enlarged { <LargeMap tangle={tangle} review={review} on.close={@is_enlarged = false}/> }
   } else {
     <p class="faint" aria-busy="true">"Drawing the map…"</p>
   }
+}
+
+view MapKey() {
+  "The marked tip's path: " <span class="key-escape">"the way out"</span> " and "
+  <span class="key-dead-end">"dead ends"</span> "."
+}
+
+view LargeMap(tangle: Tangle, review: Review, on.close) {
+  var sheet = if Window.matches_media("(max-aspect-ratio: 1)") { Sheet.tall } else { Sheet.wide }
+
+  <dialog.Dialog class="large-map" aria-label="The enlarged map" on.close={on.close()}>
+    <div class="caption">
+      <p class="faint"><MapKey/></p>
+      <button on.click={on.close()}><Icon name={icons.x}/>"Close"</button>
+    </div>
+    <div class="viewer">
+      <Zoomable label="The map" fills wheel_zooms>
+        <TrailMap tangle={tangle} review={review} sheet={@sheet}/>
+      </Zoomable>
+    </div>
+    <ReplayControls/>
+    <DeadEndButtons count={review.dead_ends.size}/>
+  </dialog.Dialog>
 }
 
 pub view Onward() {
