@@ -227,7 +227,7 @@ pub fn go_to(visit: Visit?) {
 }
 
 fn end_visit() {
-  visits.open.stop()
+  visits.stop_opening()
   go_to(none)
 }
 

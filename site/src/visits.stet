@@ -14,9 +14,13 @@ import ./store
 // The season that was picked last, if no comfortable escape was found for it.
 pub var unopened: Int? = none
 
-pub fn pick(season: Int) {
+pub fn stop_opening() {
   open.stop()
   @unopened = none
+}
+
+pub fn pick(season: Int) {
+  stop_opening()
   if season == game.season and game.phase is :locked | :parting { return }
   if season < game.newest_season {
     open(:best(season))

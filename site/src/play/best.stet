@@ -20,6 +20,7 @@ pub fn Best.of(puzzle: Puzzle) -> Best? {
 // so none is taken on trust.
 pub fn Best.read(text: Str, newest: Draft, season: Int) -> Best? {
   claim if result is some(best) { best.season() == season and best.is_for(newest) }
+  claim if result is some(best) { newest.escape.first() == best.puzzle.trail.start() }
 
   tries = try (try json.try_decode<Packed>(text)).tries(newest)
   if tries.draft.season != season { return none }
@@ -33,5 +34,11 @@ pub fn Best.is_for(self, newest: Draft) -> Bool { @puzzle.tangle.draft.is_season
 
 // Whether it should take the place of what its season has now.
 pub fn Best.improves_on(self, earlier: read Best?) -> Bool {
+  claim if earlier is some(best) and result {
+    @score != best.score
+      and @score.stars >= best.score.stars
+      and (@score.stars > best.score.stars or @score.travel < best.score.travel)
+  }
+
   if earlier is some(best) { @score.beats(best.score) } else { true }
 }

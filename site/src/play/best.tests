@@ -1,3 +1,4 @@
+import ./saved { Tries }
 import ../rules/helpers { box_draft, season_after, with_spur }
 import ../rules/pose { Pose, at_rest }
 
@@ -61,4 +62,11 @@ test "a best is dropped if it jumps a wall, isn't free, or has no comfortable es
   }
 
   expect Best.read(json.encode(Packed.of(tries)), box_draft(), 1) is none
+}
+
+test "a best is dropped if it has a head start, though its par has the same one" {
+  upright = Draft { ..box_draft(), escape: box_draft().escape[45..] }
+  tries = Tries { draft: upright, abandoned: [], trail: upright.escape }
+  expect Best.read(packed_text(tries), upright, 1)?.score.travel == 180
+  expect Best.read(packed_text(tries), box_draft(), 1) is none
 }

@@ -38,15 +38,20 @@ pub fn Packed.of(tries: Tries) -> Packed {
 // It's none if they weren't made on one of these stags' seasons. Their steps aren't checked here.
 pub fn Packed.tries(self, newest: Draft) -> Tries? {
   claim if result is some(tries) {
-    tries.draft.is_season_of(newest) and tries.draft.season == @season
+    tries.draft.is_season_of(newest)
+      and tries.draft.season == @season
+      and tries.draft.escape.first() == newest.escape.first()
   }
 
   draft = try newest.in_season(@season)
-  if fingerprint(draft) != @antlers { return none }
+  escape = try poses_along(@escape)
+
+  // The antlers lock at the same pose in every season.
+  if fingerprint(draft) != @antlers or escape.first() != newest.escape.first() { return none }
   var abandoned = List<List<Pose>>()
   for steps in @abandoned { abandoned.push(try poses_along(steps)) }
   Tries {
-    draft: Draft { ..draft, easing: @easing, escape: try poses_along(@escape) },
+    draft: Draft { ..draft, easing: @easing, escape },
     abandoned,
     trail: try poses_along(@trail),
     is_hinted: @is_hinted,
