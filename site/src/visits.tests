@@ -1,5 +1,6 @@
 // Picking a season from the book, and playing it again.
 import test_tabs { BrowserTab, css, role, wait }
+import ./play/packed { packed_text, read_tries }
 import ./play/saved { Tries }
 import ./player {
   BoxSearches, reload, drag_by, free_the_bar, is_playing, open_box, open_with, pick_season, pose_of,
@@ -217,4 +218,17 @@ test "a saved repeat that jumps a wall begins again where the antlers lock" {
   tab.store(:session, "visit", json.encode(SavedVisit { tries, is_repeat: true, is_free: false }))
   reload(tab)
   expect tab.texts(css(".season")) == ["Season 1 · Brockets"] and tab.is_disabled("Start over")
+}
+
+test "a best that's spoiled while it's on show is gone after a reload" {
+  set_time_limit(2m)
+  tab = open_with(season(3))
+  pick_season(tab, 2)
+  repeat(tab)
+  var tries = read_tries(tab.stored(:local, "best/2") else "", season(3)) else panic("it's saved")
+  tries.trail.insert(1, Pose { x: 0, y: 1200, turn: 0 })
+  tab.store(:local, "best/2", packed_text(tries))
+  reload(tab)
+  expect stars_of(tab) == [1, 1, 0] and tab.has_text(role(:status), "no best")
+  expect tab.count(css(".map")) == 0 and tab.is_visible("Play again")
 }
