@@ -122,7 +122,10 @@ pub action enter_once_checked(escape: Best) {
 
 fn save(best: Best) {
   // It's only written over a worse one, and only in the book of the saved stags.
-  claim before write(_, _) { last saved_best returned earlier and best.improves_on(earlier) }
+  claim before write(_, _) {
+    last saved_best returned earlier and best.improves_on(earlier)
+  }
+
   claim before write(_, _) { last belongs(best) returned true }
 
   season = best.season()

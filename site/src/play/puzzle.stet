@@ -126,7 +126,9 @@ pub fn Puzzle.travel(self) -> Int { @odometer.millimeters() }
 pub fn Puzzle.score(self) -> Score? {
   claim (result is not none) == @is_free()
   claim if result is some(score) {
-    score.travel == @travel() and (score.stars == 1) == @is_hinted
+    score.travel == @travel()
+      and (score.stars == 1) == @is_hinted
+      and (score.stars == 3) == (not @is_hinted and 2 * @travel() <= 3 * @tangle.par())
   }
 
   if @is_free() { Score.of(@travel(), @tangle.par(), @is_hinted) } else { none }

@@ -38,6 +38,9 @@ pub fn Antler.older_and_newest(self, season: Int) -> (List<Tine>, List<Tine>) {
 
 // Tines never change once they've grown, so the earlier antlers are all still there in the latest.
 pub fn Antler.tines_by(self, season: Int) -> List<Tine> {
+  claim every tine in @tines { result.has(tine) == (tine.season <= season) }
+  claim every tine in result { @tines.has(tine) }
+
   @tines.filter(tine => tine.season <= season)
 }
 

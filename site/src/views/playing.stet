@@ -35,9 +35,7 @@ pub view Playing() {
       <span class="fingers">", or turn two fingers"</span>
     </dd>
     <dt>"Stars"</dt>
-    <dd>
-      "Three for no hint, and {game.par * 3 / 2} mm or less of travel by the ringed tip"
-    </dd>
+    <dd>"Three for no hint, and {game.par * 3 / 2} mm or less of travel by the ringed tip"</dd>
     <dt>"Stuck?"</dt>
     <dd>"Red rings show what's touching. Back off, and ease one tip over the other"</dd>
   </dl>

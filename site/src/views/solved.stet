@@ -33,7 +33,9 @@ pub view Solved(tangle: Tangle) {
     <ReplayControls/>
     <Figures review={review}/>
     <DeadEndButtons count={review.dead_ends.size}/>
-    if @is_enlarged { <LargeMap tangle={tangle} review={review} on.close={@is_enlarged = false}/> }
+    if @is_enlarged {
+      <LargeMap tangle={tangle} review={review} on.close={@is_enlarged = false}/>
+    }
   } else {
     <p class="faint" aria-busy="true">"Drawing the map…"</p>
   }
