@@ -13,6 +13,7 @@ import threading
 import time
 
 sys.dont_write_bytecode = True
+sys.path.insert(0, str(pathlib.Path(__file__).parent / "../test"))
 from chromium import fresh_browser
 
 STEPS = 140_000
