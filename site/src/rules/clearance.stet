@@ -109,6 +109,7 @@ fn Direction.shields(self, fixed: Limb, from: Limb, to: Limb, gap: Thickness) ->
 }
 
 // It may refuse a step that would have been clear, if the step is long and goes round a corner.
+// It tries the same walls for a step and for its reverse, so any step can be retraced.
 pub fn stays_clear(fixed: Limb, from: Limb, to: Limb, gap: Thickness) -> Bool {
   claim if result { never_closer(fixed, from, to, gap) }
 
@@ -120,6 +121,7 @@ pub fn stays_clear(fixed: Limb, from: Limb, to: Limb, gap: Thickness) -> Bool {
   Direction.along(before).shields(fixed, from, to, gap)
     or Direction.along(after).shields(fixed, from, to, gap)
     or Direction.along((before + after).unit()).shields(fixed, from, to, gap)
+    or rough_direction(fixed, to).shields(fixed, from, to, gap)
 }
 
 // Whichever of up, down, left and right leads most nearly from one limb to the other.

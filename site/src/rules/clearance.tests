@@ -35,3 +35,16 @@ test "limbs at rest are called clear just when they measure so" (one: SmallLimb,
     expect fixed.approach(loose).gap.is_near(gap, 1.5)
   }
 }
+
+// Back retraces steps, and a reload checks them again.
+test "a step is allowed backward just when it's allowed forward" (
+  limbs: (SmallLimb, SmallLimb, SmallLimb),
+) {
+  (fixed, from, to) = (limbs.0.limb(), limbs.1.limb(), limbs.2.limb())
+  expect stays_clear(fixed, from, to, 4) == stays_clear(fixed, to, from, 4)
+}
+
+test "a step that only an upright wall shows to be clear is allowed both ways" {
+  (peg, near, far) = (rod((0, 0), (0, 0)), rod((100, 50), (100, 50)), rod((100, -900), (100, -900)))
+  expect stays_clear(peg, near, far, 40) and stays_clear(peg, far, near, 40)
+}

@@ -105,6 +105,32 @@ pub fn Route.glide_to(edit self, pose: Pose, stride: F64 = 80.0) -> Bool {
   true
 }
 
+// The same steps backward, from the end as far as the pose at `first`.
+pub fn Route.back_to(self, first: Size) -> Route {
+  proved require first < @poses.size
+  claim result.pair == @pair and result.gap == @gap
+  claim result.start() == @end() and result.end() == @poses[first]
+  claim every pose in result.poses { @poses.has(pose) }
+
+  Route { ..self, poses: @poses[first..].reversed() }
+}
+
+// Goes on along another route, which loses the steps that are taken.
+pub fn Route.take_steps(edit self, edit ahead: Route, count: Size) {
+  proved require @leads_into(ahead) and count < ahead.poses.size
+  claim @leads_into(ahead) and @continues(old self)
+  claim @poses == old @poses + old ahead.poses[1..count + 1]
+  claim ahead.poses == old ahead.poses[count..]
+
+  @poses.extend(ahead.poses[1..count + 1])
+  ahead.poses.remove_range(0, count)
+}
+
+// Whether another route of the same kind starts where this one ends.
+pub spec fn Route.leads_into(self, next: Route) -> Bool {
+  @pair == next.pair and @gap == next.gap and @end() == next.start()
+}
+
 pub fn Route.length(self) -> F64 {
   var total = 0.0
   for i in 1..@poses.size { total += @poses[i - 1].distance_to(@poses[i]) }

@@ -27,6 +27,15 @@ test "each wall of the box stops the bar at just the gap that's asked for" {
   expect not bar_and_box.allows(in_the_box, Pose { x, y, turn: 0 }, 41)
 }
 
+test "a route can be retraced, a few steps at a time" {
+  out = way_out_of_the_box()
+  var route = Route.through(bar_and_box, out, skin) else panic("the way out is clear")
+  var back = route.back_to(60)
+  expect back.poses.map(pose => pose.y) == [-2000, -1900, -1800, -1700, -1600, -1500]
+  route.take_steps(edit back, 2)
+  expect route.poses == out + [out[64], out[63]] and back.poses == out[60..64].reversed()
+}
+
 test "a large turn has to be taken in small steps" {
   var route = boxed_in()
   expect not route.step_to(Pose { x: 0, y: 0, turn: 201 })
