@@ -4,6 +4,7 @@ import ./hand { Hand }
 import ./puzzle { Puzzle }
 import ./push { Push, contacts }
 import ./saved { Tries }
+import ./way_back { way_back }
 import ../growing/sprouts { hinge }
 import ../rules/helpers { full_grown_draft, measured_room, measured_room_between }
 import ../rules/pair { skin }
@@ -158,4 +159,16 @@ test "a try on real antlers is resumed, unless one of its steps jumps a tine" {
 
   jump = draft.escape[..=at] + [Pose { ..draft.escape[at], y: draft.escape[at].y + 200 }]
   expect Puzzle.resumed(draft, tries: Tries { ..tries, trail: jump }) == full_grown()
+}
+
+test "the way back from being lost is shorter than the way in, is smooth, and touches nothing" {
+  set_time_limit(3m)
+  trail = lost(each(1, 3, 4, 11)).trail
+  way = way_back(trail, 0)
+  expect way.end() == trail.start() and way.length() < trail.length() * 0.75
+  expect Route.through(trail.pair, way.poses, skin) == way
+  for i in 1..way.poses.size {
+    expect way.poses[i - 1].distance_to(way.poses[i]) < 10.0
+    if i % 4 == 0 { expect measured_room(trail.pair, way.poses[i]) > 0.0 }
+  }
 }

@@ -1,5 +1,5 @@
 // Looks back over a solved tangle, to tell the way out from the dead ends.
-import ./loops { skip_ahead }
+import ./loops { without_loops }
 import ../rules/pose { Pose }
 import ../rules/route { Route }
 import ../rules/smoothing { smoothed }
@@ -48,20 +48,6 @@ pub fn Review.pose_at(self, progress: F64, inspected: Int?) -> Pose {
   }
 
   if inspected is some(index) { @dead_ends[index].furthest } else { @escape.pose_along(progress) }
-}
-
-fn without_loops(trail: Route) -> Route {
-  claim result.pair == trail.pair
-    and result.start() == trail.start()
-    and result.end() == trail.end()
-
-  var direct = Route.starting_at(trail.pair, trail.start(), trail.gap) else return trail
-  var at = 0
-  while at < trail.poses.size - 1 {
-    at = skip_ahead(edit direct, trail.poses, at) else return trail
-  }
-
-  if direct.start() == trail.start() and direct.end() == trail.end() { direct } else { trail }
 }
 
 // Leaves out poses that are too close together to tell apart on a map.

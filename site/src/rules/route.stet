@@ -68,6 +68,10 @@ pub spec fn Route.can_lead_to(self, pose: Pose) -> Bool {
   any route: Route { route.sets_out_like(self) and route.passes(pose) }
 }
 
+pub spec fn Route.is_never_free(self) -> Bool {
+  every pose in @poses { not @pair.is_free(pose) }
+}
+
 // Whether it's an earlier route, with any number of steps added to its end.
 pub spec fn Route.continues(self, earlier: Route) -> Bool {
   @pair == earlier.pair
@@ -87,16 +91,23 @@ pub fn Route.step_to(edit self, pose: Pose) -> Bool {
 }
 
 // Goes straight to a pose, in steps of about this length. If any is blocked, it takes none of them.
-pub fn Route.glide_to(edit self, pose: Pose, stride: F64 = 80.0) -> Bool {
+// With `stays_locked`, a step that would free the antlers counts as blocked.
+pub fn Route.glide_to(
+  edit self,
+  pose: Pose,
+  stride: F64 = 80.0,
+  stays_locked: Bool = false,
+) -> Bool {
   claim @continues(old self)
   claim if result { @end() == pose } else { @poses == old @poses }
+  claim if stays_locked and old @is_never_free() { @is_never_free() }
 
   (from, size) = (@end(), @poses.size)
   by_turn = (pose.turn - from.turn).abs().ceil_div(most_step_turn - 1)
   steps = max((from.distance_to(pose) / stride).ceil().to_int_clamped(1, 100_000), by_turn)
   for step in 1..=steps {
     next = if step == steps { pose } else { from.toward(pose, F64(step) / F64(steps)) }
-    if not @step_to(next) {
+    if not @step_to(next) or (stays_locked and @pair.is_free(next)) {
       @poses.truncate(size)
       return false
     }
@@ -114,6 +125,9 @@ pub fn Route.back_to(self, first: Size) -> Route {
 
   Route { ..self, poses: @poses[first..].reversed() }
 }
+
+// A route with no steps yet, from where this one ends.
+pub fn Route.at_end(self) -> Route { @back_to(@poses.size - 1) }
 
 // Goes on along another route, which loses the steps that are taken.
 pub fn Route.take_steps(edit self, edit ahead: Route, count: Size) {
