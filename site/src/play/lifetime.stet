@@ -1,7 +1,10 @@
 // One pair of stags through their seasons: the newest, and any that the player has gone back to.
 // The page keeps one of these, so its claims hold whatever a handler does.
+import ./moves { Moves }
 import ./push { Push }
 import ./puzzle { Puzzle }
+import ./way_back { way_back }
+import ../rules/pose { Pose }
 import ../rules/route { Route }
 import ../rules/tangle { Draft }
 
@@ -10,7 +13,12 @@ pub type Purpose = look | repeat | new_best
 
 pub data Visit { puzzle: Puzzle, purpose: Purpose }
 
-pub type Lifetime { pub readonly newest: Puzzle, pub readonly visit: Visit? = none }
+pub type Lifetime {
+  pub readonly newest: Puzzle,
+  pub readonly visit: Visit? = none,
+  moves: Moves = Moves(),             // Those of the try that's shown, since it was put on show.
+  pub readonly glide: Route? = none,  // What's left of the way back, while a move is taken back.
+}
   // A visit has its season's tines, and none of the later ones.
   claim if @visit is some(visit) { visit.puzzle.tangle.draft.is_season_of(@newest.tangle.draft) }
   // Nothing that's done on a visit touches the newest season.
@@ -19,6 +27,17 @@ pub type Lifetime { pub readonly newest: Puzzle, pub readonly visit: Visit? = no
   claim every method {
     @newest.tangle == old @newest.tangle or @newest.tangle.follows(old @newest.tangle)
   }
+  claim @moves.are_on(@shown().trail)
+  claim if @glide is some(way) { @shown().trail.leads_into(way) }
+  // Nothing turns a glide aside or cuts it short, but another Back, starting over or leaving.
+  claim every method except [go_back, start_over, go_to, grow] {
+    old @glide is none or @destination() == old @destination()
+  }
+  // Only a new try has less travel, or is without the hint.
+  claim every method except [start_over, go_to, grow] {
+    @shown().travel() >= old @shown().travel()
+      and (@shown().is_hinted or not old @shown().is_hinted)
+  }
 
 pub fn Lifetime.new(newest: Puzzle) -> Lifetime { Lifetime { newest } }
 
@@ -26,14 +45,20 @@ pub fn Lifetime.shown(self) -> read Puzzle {
   if @visit is some(visit) { visit.puzzle } else { @newest }
 }
 
+// Where the antler is, or will be once it has finished gliding.
+spec fn Lifetime.destination(self) -> Pose { @glide?.end() else @shown().trail.end() }
+
 // Going to none goes back to the newest season. Returns false for a visit to other antlers.
 pub fn Lifetime.go_to(edit self, visit: Visit?) -> Bool {
   claim @newest == old @newest and @visit == if result { visit } else { old @visit }
+  claim if result { @has_forgotten_moves() }
 
   if visit is some(wanted) and not wanted.is_of(@newest) { return false }
-  @visit = visit
+  (@visit, @moves, @glide) = (visit, Moves(), none)
   true
 }
+
+spec fn Lifetime.has_forgotten_moves(self) -> Bool { @glide is none and @last_move_began() is none }
 
 fn Visit.is_of(self, newest: Puzzle) -> Bool {
   @puzzle.tangle.draft.is_season_of(newest.tangle.draft)
@@ -45,15 +70,62 @@ pub fn Lifetime.note_new_best(edit self) {
 
 // These act on the season that's shown.
 pub fn Lifetime.step(edit self, wanted: Push) -> Bool {
-  if edit @visit is some(visit) { visit.puzzle.step(wanted) } else { @newest.step(wanted) }
+  claim if old @glide is not none { not result and self == old self }
+
+  // A move begins where the antler was before its first step.
+  claim if result and old @moves.under_way is none {
+    @moves.under_way is some(began) and @shown().trail.poses[began] == old @shown().trail.end()
+  }
+
+  if @glide is not none { return false }
+  edit puzzle = if edit @visit is some(visit) { visit.puzzle } else { @newest }
+  if not puzzle.step(wanted) { return false }
+  @moves.note_step(puzzle.trail)
+  true
+}
+
+pub fn Lifetime.end_move(edit self) { @moves.end(@shown().trail) }
+
+// It's none if there's no move to take back.
+pub fn Lifetime.last_move_began(self) -> Pose? {
+  @shown().trail.poses[try @moves.last(@shown().trail)]
+}
+
+// Sets out for where the last move began, in place of any glide that's under way.
+pub fn Lifetime.go_back(edit self) {
+  claim @destination() == (old @last_move_began() else old @destination())
+  claim @shown() == old @shown()
+  claim if old @last_move_began() is not none and @shown().trail.is_never_free() {
+    @glide is some(way) and way.is_never_free()
+  }
+
+  began = @moves.take_last(@shown().trail) else return
+  @glide = way_back(@shown().trail, began)
+}
+
+// Goes on with the glide, until about this much of it is left.
+pub fn Lifetime.glide_on(edit self, left: F64) {
+  claim if left <= 0.0 { @glide is none }
+
+  // A glide isn't a move, or a hint.
+  claim @moves == old @moves and @shown().is_hinted == old @shown().is_hinted
+
+  var way = @glide.take() else return
+  edit puzzle = if edit @visit is some(visit) { visit.puzzle } else { @newest }
+  puzzle.follow(edit way, way.steps_until(left))
+  if way.poses.size > 1 { @glide = way }
 }
 
 pub fn Lifetime.step_back(edit self) {
+  if @glide is not none { return }
   if edit @visit is some(visit) { visit.puzzle.step_back() } else { @newest.step_back() }
 }
 
 pub fn Lifetime.start_over(edit self) {
+  claim @has_forgotten_moves()
+
   if edit @visit is some(visit) { visit.puzzle.start_over() } else { @newest.start_over() }
+  (@moves, @glide) = (Moves(), none)
 }
 
 pub fn Lifetime.take_hint(edit self) -> Route {
@@ -70,5 +142,6 @@ pub fn Lifetime.prepare(edit self, draft: Draft) -> Bool {
 pub fn Lifetime.grow(edit self) -> Bool {
   has_grown = @newest.grow()
   if @visit is some(visit) and not visit.is_of(@newest) { @visit = none }
+  if @visit is none { (@moves, @glide) = (Moves(), none) }
   has_grown
 }

@@ -31,6 +31,8 @@ pub type Puzzle {
   claim every method except [start_over, grow] { @trail.continues(old @trail) }
   // A hint counts until the try is over.
   claim every method except [start_over, grow] { @is_hinted or not old @is_hinted }
+  // Travel is never taken off.
+  claim every method except [start_over, grow] { @travel() >= old @travel() }
   // The antlers only ever change by growing a season.
   claim if @next is some(next) { next.follows(@tangle) }
   claim every method { @tangle == old @tangle or @tangle.follows(old @tangle) }
@@ -146,6 +148,15 @@ pub fn Puzzle.glide_to(edit self, pose: Pose) -> Bool {
   has_moved = @trail.glide_to(pose)
   @odometer.catch_up(@trail)
   has_moved
+}
+
+// Takes the first steps of a way that has been worked out already, which loses them.
+pub fn Puzzle.follow(edit self, edit way: Route, steps: Size) {
+  proved require @trail.leads_into(way) and steps < way.poses.size
+  claim @trail.leads_into(way) and way.poses == old way.poses[steps..]
+
+  @trail.take_steps(edit way, steps)
+  @odometer.catch_up(@trail)
 }
 
 // Once they're free, the pale stag steps back from the other, which becomes the end of the trail.

@@ -151,6 +151,20 @@ pub fn Route.length(self) -> F64 {
   total
 }
 
+// The most steps that leave at least this length, or all of it if it's shorter.
+pub fn Route.steps_until(self, left: F64) -> Size {
+  claim result < @poses.size
+  claim if left <= 0.0 { result == @poses.size - 1 }
+
+  var steps = @poses.size - 1, rest = 0.0
+  while steps > 0 and rest < left {
+    rest += @poses[steps - 1].distance_to(@poses[steps])
+    steps -= 1
+  }
+
+  steps
+}
+
 // The pose that's this share of the route's length along it, from 0 to 1.
 pub fn Route.pose_along(self, share: F64) -> Pose {
   claim @passes(result)

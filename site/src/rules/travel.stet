@@ -41,6 +41,7 @@ pub fn Odometer.along(route: Route, tip: Disc) -> Odometer {
 pub fn Odometer.catch_up(edit self, route: Route) {
   proved require @is_on(route)
   claim @has_measured(route) and @tip == old @tip
+  claim @millimeters() >= old @millimeters()
 
   while @steps < route.poses.size - 1 and not route.pair.is_free(route.poses[@steps]) {
     invariant @is_on(route)
