@@ -123,8 +123,9 @@ aside footer { display: grid; grid-template-columns: 1fr auto; align-items: cent
 aside button:not(.primary, [aria-pressed=true]) { background: #242a4a }
 aside button:not(.primary, [aria-pressed=true], :disabled):hover { background: #323a63 }
 
-.controls { display: grid; grid-template-columns: 1fr 1fr; gap: 0.5rem }
-.controls button { min-height: 2.75rem; touch-action: manipulation }
+.controls { display: flex; flex-wrap: wrap; gap: 0.5rem }
+.controls button { flex: auto; min-height: 2.75rem; padding-inline: 0.5rem; touch-action: manipulation }
+.controls .twist { flex-basis: calc(50% - 0.25rem) }
 
 .how { display: grid; grid-template-columns: auto 1fr; gap: 0.4rem 1rem; line-height: 1.4 }
 .how dt { color: var(--gold); font-weight: 600 }

@@ -1,6 +1,7 @@
 // A puzzle in which one antler is slid and twisted out of another.
 import site
 import widgets/dialog
+import ./back
 import ./book
 import ./game
 import ./play/best { Best }
@@ -50,7 +51,10 @@ table status(phase: game.Phase, purpose: Purpose?, season: Int) -> Str {
 view Page() {
   <main
     class="game dark sky-{game.season % 4}"
-    on.keydown={steering.key_down(event)}
+    on.keydown={
+      steering.key_down(event)
+      back.key_down(event)
+    }
     on.keyup={steering.key_up(event)}
   >
     <Stage/>

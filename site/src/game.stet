@@ -20,7 +20,7 @@ import ./visits
 const parting_seconds = 0.7
 
 // The antler has come to rest once it has been still for this long.
-const rest_time = 300ms
+pub const rest_time = 300ms
 
 // A season is `solved`, and not `free`, if there's no escape to show for it.
 pub type Phase = resuming | growing | locked | parting | free | solved | full_grown
@@ -68,6 +68,12 @@ pub live travel = @puzzle?.travel() else 0
 pub live par = @tangle?.par() else 0
 pub live score = @puzzle?.score()
 pub live has_begun = (@puzzle?.trail.poses.size else 0) > 1 or @puzzle?.is_hinted == true
+
+pub live can_go_back = @phase == :locked and @stags?.last_move_began() is not none
+
+// Where Back is taking the antler. The other controls are ignored until it gets there.
+pub live glide_goal = @stags?.glide?.end()
+pub live can_steer = @phase == :locked and @glide_goal is none
 
 // Play ends when the antlers are free, and not before.
 tested claim if @phase == :locked { @puzzle?.is_free() == false }
@@ -357,6 +363,21 @@ pub fn step(wanted: Push) -> Bool {
   }
 
   true
+}
+
+pub fn end_move() {
+  if edit @stags is some(stags) { stags.end_move() }
+}
+
+pub fn go_back() {
+  if @phase == :locked and edit @stags is some(stags) { stags.go_back() }
+}
+
+pub fn glide_on(left: F64) {
+  if @phase == :locked and edit @stags is some(stags) {
+    stags.glide_on(left)
+    note_move()
+  }
 }
 
 // The success is whole, and saved, before the stags are shown parting.

@@ -16,7 +16,12 @@ pub live ghost = if @moves is some(moves) {
   none
 }
 
-pub action show() {
+// A press that's ignored leaves the last hint playing.
+pub fn ask() {
+  if game.can_steer { show() }
+}
+
+action show() {
   restart if running
 
   hint = game.take_hint() else return

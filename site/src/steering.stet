@@ -20,8 +20,13 @@ pub var hand = Hand()
 var held = Set<Move>()
 var owed = Owed()
 
+// The keys that haven't been pressed since Back was, and so are ignored if they repeat.
+var dropped = Set<Move>()
+
+live is_driving = @hand.is_holding() or @held.size > 0 or @owed.is_due()
+
 pub fn press(id: Int, place: Vector, is_on_knob: Bool) {
-  if game.phase == :locked { @hand.press(id, place, game.pose, is_on_knob) }
+  if game.can_steer { @hand.press(id, place, game.pose, is_on_knob) }
 }
 
 pub fn move(id: Int, place: Vector) {
@@ -31,13 +36,15 @@ pub fn move(id: Int, place: Vector) {
 pub fn lift(id: Int) { @hand.lift(id, game.pose) }
 
 pub fn twist_by(radians: F64) {
-  if game.phase == :locked { @owed.twist_by(radians) }
+  if game.can_steer { @owed.twist_by(radians) }
 }
 
 pub fn key_down(event: KeyEvent) {
   move = move_for(event.key) else return
   if game.phase != :locked or event.ctrl or event.meta or event.alt { return }
   event.prevent_default()
+  if not event.repeat { @dropped.swap_remove(move) }
+  if not game.can_steer or @dropped.has(move) { return }
   if not @held.has(move) { @owed.tap(move) }
   @held.add(move)
 }
@@ -53,6 +60,11 @@ pub fn let_go() {
   @hand = Hand()
   @held = Set<Move>()
   @owed = Owed()
+}
+
+pub fn let_go_until_pressed_again() {
+  @dropped = Set.of(Move.all)
+  let_go()
 }
 
 // A key that's let go in another window is never reported.
@@ -76,7 +88,7 @@ task let_go_when_free {
 }
 
 task drive {
-  run while @hand.is_holding() or @held.size > 0 or @owed.is_due()
+  run while @is_driving
 
   var last_frame: F64? = none
   loop {
@@ -91,5 +103,14 @@ fn advance(extra: Push) {
   var left = extra
   for _ in 0..steps_per_frame {
     if not game.step(@hand.push(game.pose).with_step_of(edit left)) { return }
+    end_move_at_rest()
   }
+}
+
+action end_move_at_rest() {
+  restart if running
+
+  await sleep(game.rest_time)
+  await until not @is_driving
+  game.end_move()
 }

@@ -3,6 +3,7 @@ import ./growing/seasons { first_season, next_season }
 import ./player {
   NoMoreSeasons, drag_by, free_the_bar, numbers_in, open_box, open_with, reload, travel_of,
 }
+import ./rules/helpers { pair_104_draft }
 import ./rules/tangle { Tangle }
 import ./searches { Searches }
 
@@ -11,6 +12,7 @@ with test_tabs, Searches = NoMoreSeasons {}
 test "pair 104 has its pars, and its travel outlasts a reload but not Start over" {
   set_time_limit(4m)
   first = first_season(104)
+  expect first == pair_104_draft()
   third = next_season(next_season(first, 10_401) else panic("it grows"), 10_402)
   expect Tangle.of(third else panic("it grows"))?.par() == 574
 

@@ -1,6 +1,7 @@
 // The panel while the antlers are locked.
 import icons { Icon }
 import ./seasons { NextSeason }
+import ../back
 import ../game
 import ../hint
 import ../steering
@@ -13,13 +14,14 @@ pub view Playing() {
     <div><dt>"Par"</dt><dd>"{game.par} mm"</dd></div>
   </dl>
   <div class="controls">
-    <button on.click={steering.twist_by(-button_twist)}>
+    <button class="twist" on.click={steering.twist_by(-button_twist)}>
       <Icon name={icons.rotate_ccw}/>"Twist left"
     </button>
-    <button on.click={steering.twist_by(button_twist)}>
+    <button class="twist" on.click={steering.twist_by(button_twist)}>
       <Icon name={icons.rotate_cw}/>"Twist right"
     </button>
-    <button on.click={hint.show()}><Icon name={icons.lightbulb}/>"Hint"</button>
+    <button disabled={not game.can_go_back} on.click={back.press()}><Icon name={icons.step_back}/>"Back"</button>
+    <button on.click={hint.ask()}><Icon name={icons.lightbulb}/>"Hint"</button>
     <button disabled={not game.has_begun} on.click={start_over()}>
       <Icon name={icons.undo_2}/>"Start over"
     </button>
@@ -34,6 +36,8 @@ pub view Playing() {
       <span class="keys">", scroll, or hold " <kbd>"Q"</kbd> " or " <kbd>"E"</kbd></span>
       <span class="fingers">", or turn two fingers"</span>
     </dd>
+    <dt>"Back"</dt>
+    <dd>"Takes back your last move" <span class="keys">", and so does " <kbd>"Z"</kbd></span></dd>
     <dt>"Stars"</dt>
     <dd>"Three for no hint, and {game.par * 3 / 2} mm or less of travel by the ringed tip"</dd>
     <dt>"Stuck?"</dt>
