@@ -140,6 +140,8 @@ aside button:not(.primary, [aria-pressed=true], :disabled):hover { background: #
 .travel div { display: flex; align-items: baseline; gap: 0.5rem }
 .travel dd { font: 1.3rem var(--font-heading); font-variant-numeric: lining-nums tabular-nums; white-space: nowrap }
 
+.to-beat { margin-top: -0.6rem; color: var(--faint) }
+
 .outcome { align-items: end }
 .outcome div { display: block }
 .outcome dt { font-size: 0.8rem }

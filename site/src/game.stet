@@ -67,7 +67,8 @@ pub live pose = @puzzle?.trail.end() else at_rest
 pub live travel = @puzzle?.travel() else 0
 pub live par = @tangle?.par() else 0
 pub live score = @puzzle?.score()
-pub live has_begun = (@puzzle?.trail.poses.size else 0) > 1 or @puzzle?.is_hinted == true
+pub live is_hinted = @puzzle?.is_hinted == true
+pub live has_begun = (@puzzle?.trail.poses.size else 0) > 1 or @is_hinted
 
 pub live can_go_back = @phase == :locked and @stags?.last_move_began() is not none
 

@@ -116,6 +116,27 @@ test "picking another season gives up a repeat and its hint, and picking the sam
   expect travel_of(tab) == ["★★★", "300 mm", "290 mm"] and tab.count(css(".knob")) == 0
 }
 
+test "a repeat shows its own season's best, if it has one, and a first try shows none" {
+  set_time_limit(2m)
+  tab = open_with(season(3))
+  save_best(tab, 1, 500)
+  expect tab.count(css(".to-beat")) == 0
+  pick_season(tab, 2)
+  tab.click("Play again")
+  expect tab.count(css(".to-beat")) == 0
+  save_best(tab, 2, 300)
+  expect tab.texts(css(".to-beat")) == ["Your best is ★★★ in 300 mm."]
+
+  pick_season(tab, 1)
+  tab.click("Play again")
+  tab.click("Hint")
+  reload(tab)
+  expect tab.texts(css(".to-beat")) == ["Your best is ★★☆ in 500 mm."]
+  expect tab.has_text(css(".offer"), "one star")
+  tab.click("Start over")
+  expect tab.has_text(css(".offer"), "Three")
+}
+
 test "the book works at full growth, and the last season can be played again" {
   set_time_limit(2m)
   Searches.next_season.answer_next(:full_grown)

@@ -1,7 +1,9 @@
 // The panel while the antlers are locked.
 import icons { Icon }
 import ./seasons { NextSeason }
+import ./stars { StarRow }
 import ../back
+import ../book
 import ../game
 import ../hint
 import ../steering
@@ -13,6 +15,7 @@ pub view Playing() {
     <div><dt class="key-tip">"Travel"</dt><dd>"{game.travel} mm"</dd></div>
     <div><dt>"Par"</dt><dd>"{game.par} mm"</dd></div>
   </dl>
+  if game.purpose == :repeat { <BestToBeat/> }
   <div class="controls">
     <button class="twist" on.click={steering.twist_by(-button_twist)}>
       <Icon name={icons.rotate_ccw}/>"Twist left"
@@ -39,10 +42,24 @@ pub view Playing() {
     <dt>"Back"</dt>
     <dd>"Takes back your last move" <span class="keys">", and so does " <kbd>"Z"</kbd></span></dd>
     <dt>"Stars"</dt>
-    <dd>"Three for no hint, and {game.par * 3 / 2} mm or less of travel by the ringed tip"</dd>
+    <dd class="offer">
+      if game.is_hinted {
+        "This try will earn one star, since you've had a hint"
+      } else {
+        "Three for no hint, and {game.par * 3 / 2} mm or less of travel by the ringed tip"
+      }
+    </dd>
     <dt>"Stuck?"</dt>
     <dd>"Red rings show what's touching. Back off, and ease one tip over the other"</dd>
   </dl>
+}
+
+view BestToBeat() {
+  live score = book.best_in(game.season)?.score
+
+  if @score is some(score) {
+    <p class="to-beat">"Your best is " <StarRow stars={score.stars}/> " in {score.travel} mm."</p>
+  }
 }
 
 fn start_over() {
