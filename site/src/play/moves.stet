@@ -21,11 +21,12 @@ pub fn Moves.note_step(edit self, trail: Route) {
 pub fn Moves.end(edit self, trail: Route) {
   proved require @are_on(trail)
   claim @under_way is none
-  claim @ended == if old @under_way is some(began) and trail.poses[began] != trail.end() {
-    old @ended + [began]
-  } else {
-    old @ended
-  }
+  claim @ended
+    == if old @under_way is some(began) and trail.poses[began] != trail.end() {
+      old @ended + [began]
+    } else {
+      old @ended
+    }
 
   if @under_way.take() is some(began) and trail.poses[began] != trail.end() { @ended.push(began) }
 }
@@ -34,7 +35,11 @@ pub fn Moves.end(edit self, trail: Route) {
 pub fn Moves.last(self, trail: Route) -> Size? {
   proved require @are_on(trail)
 
-  if @under_way is some(began) and trail.poses[began] != trail.end() { began } else { @ended.last() }
+  if @under_way is some(began) and trail.poses[began] != trail.end() {
+    began
+  } else {
+    @ended.last()
+  }
 }
 
 pub fn Moves.take_last(edit self, trail: Route) -> Size? {

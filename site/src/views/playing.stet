@@ -23,7 +23,9 @@ pub view Playing() {
     <button class="twist" on.click={steering.twist_by(button_twist)}>
       <Icon name={icons.rotate_cw}/>"Twist right"
     </button>
-    <button disabled={not game.can_go_back} on.click={back.press()}><Icon name={icons.step_back}/>"Back"</button>
+    <button disabled={not game.can_go_back} on.click={back.press()}>
+      <Icon name={icons.step_back}/>"Back"
+    </button>
     <button on.click={hint.ask()}><Icon name={icons.lightbulb}/>"Hint"</button>
     <button disabled={not game.has_begun} on.click={start_over()}>
       <Icon name={icons.undo_2}/>"Start over"
