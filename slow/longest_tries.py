@@ -1,7 +1,8 @@
 #!/usr/bin/env python3
 """Opens the built site on 14-season antlers, with nearly as long a try as a browser has room for.
 
-It then twists the antler and reloads, which is only seen with a real clock and a real worker here.
+It then twists the antler, takes that back, twists it again and reloads, which is only seen with a
+real clock and a real worker here.
 """
 import functools
 import http.server
@@ -57,6 +58,13 @@ def main():
         open_game(tab, address)
         end = trail[-1]
         saved = f"translate({end['x']} {end['y']}) rotate({end['turn'] / 100})"
+        assert placement(tab) == saved, placement(tab)
+
+        tab.click("Twist right")
+        time.sleep(3)
+        assert placement(tab) != saved
+        tab.click("Back")
+        time.sleep(2)
         assert placement(tab) == saved, placement(tab)
 
         tab.click("Twist right")

@@ -9,7 +9,7 @@ import ./steering
 const speed = 1100.0
 
 // The rest of the two seconds is for working out the way, and for slow frames.
-const most_seconds = 1.4
+const most_seconds = 1.2
 
 const commands = [
   shortcuts.Command { id: (), label: "Back", keys: "z" },
@@ -40,6 +40,9 @@ task glide {
 
   length = game.stags?.glide?.length() else return
   seconds = (length / speed).clamp(0.4, most_seconds)
+
+  // The first frame may be dated from before the way was worked out, which would make a jolt.
+  _ = await Window.next_frame()
   began = await Window.next_frame()
   loop {
     share = ((await Window.next_frame()) - began) / 1000.0 / seconds
