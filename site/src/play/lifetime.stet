@@ -33,6 +33,10 @@ pub type Lifetime {
   claim every method except [go_back, start_over, go_to, grow] {
     old @glide is none or @destination() == old @destination()
   }
+  // The moves only change as they're made, taken back or forgotten.
+  claim every method except [step, end_move, go_back, start_over, go_to, grow] {
+    @moves == old @moves
+  }
   // Only a new try has less travel, or is without the hint.
   claim every method except [start_over, go_to, grow] {
     @shown().travel() >= old @shown().travel()
@@ -77,6 +81,9 @@ pub fn Lifetime.step(edit self, wanted: Push) -> Bool {
     @moves.under_way is some(began) and @shown().trail.poses[began] == old @shown().trail.end()
   }
 
+  claim @moves.ended == old @moves.ended
+  claim if not result or old @moves.under_way is not none { @moves == old @moves }
+
   if @glide is not none { return false }
   edit puzzle = if edit @visit is some(visit) { visit.puzzle } else { @newest }
   if not puzzle.step(wanted) { return false }
@@ -107,8 +114,8 @@ pub fn Lifetime.go_back(edit self) {
 pub fn Lifetime.glide_on(edit self, left: F64) {
   claim if left <= 0.0 { @glide is none }
 
-  // A glide isn't a move, or a hint.
-  claim @moves == old @moves and @shown().is_hinted == old @shown().is_hinted
+  // A glide isn't a hint.
+  claim @shown().is_hinted == old @shown().is_hinted
 
   var way = @glide.take() else return
   edit puzzle = if edit @visit is some(visit) { visit.puzzle } else { @newest }

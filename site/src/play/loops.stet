@@ -10,6 +10,7 @@ const beside = 80.0
 
 pub fn without_loops(trail: Route, stays_locked: Bool = false) -> Route {
   claim result.pair == trail.pair
+    and result.gap == trail.gap
     and result.start() == trail.start()
     and result.end() == trail.end()
 

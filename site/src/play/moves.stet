@@ -46,6 +46,15 @@ pub fn Moves.take_last(edit self, trail: Route) -> Size? {
   proved require @are_on(trail)
   claim result == old @last(trail) and @under_way is none and @are_on(trail)
 
+  // It takes just that one, and the others stay in order.
+  claim if result is some(began) {
+    if old @under_way == began and trail.poses[began] != trail.end() {
+      @ended == old @ended
+    } else {
+      @ended + [began] == old @ended
+    }
+  }
+
   @end(trail)
   @ended.pop()
 }

@@ -1,7 +1,8 @@
 // The two antlers as solid shapes: which steps the loose one may take, and when it's free.
 import math { tau }
 import ./clearance {
-  Bounds, Direction, bounds_keep_apart, is_overlap_found, never_closer, overlap, stays_clear,
+  Bounds, Direction, bounds_keep_apart, is_overlap_found, limb_retraces, never_closer, overlap,
+  stays_clear,
 }
 import ./limb { Limb, Thickness }
 import ./pose { Pose, degree }
@@ -21,6 +22,20 @@ pub data Pair { fixed: List<Limb>, loose: List<Limb> }
 pub spec fn is_clear_step(pair: Pair, from: Pose, to: Pose, gap: Thickness) -> Bool {
   (to.turn - from.turn).abs() <= most_step_turn and every loose in pair.loose {
     every fixed in pair.fixed { never_closer(fixed, from.place(loose), to.place(loose), gap) }
+  }
+}
+
+pub proof fn step_retraces(pair: Pair, from: Pose, to: Pose, gap: Thickness) {
+  require is_clear_step(pair, from, to, gap)
+  claim is_clear_step(pair, to, from, gap) and is_clear_step(pair, to, to, gap)
+
+  prove every loose in pair.loose {
+    every fixed in pair.fixed {
+      never_closer(fixed, to.place(loose), from.place(loose), gap)
+        and never_closer(fixed, to.place(loose), to.place(loose), gap)
+    }
+  } by {
+    limb_retraces(fixed, from.place(loose), to.place(loose), gap)
   }
 }
 

@@ -2,7 +2,7 @@
 // replay are all Routes, so none of them can take one antler through the other.
 import ./clearance { ends_without_overlap, overlap }
 import ./limb { Thickness }
-import ./pair { Pair, is_blocked, is_clear_step, most_step_turn, skin }
+import ./pair { Pair, is_blocked, is_clear_step, most_step_turn, skin, step_retraces }
 import ./pose { Pose, instants, is_in_step }
 
 pub type Route {
@@ -123,6 +123,7 @@ pub fn Route.back_to(self, first: Size) -> Route {
   claim result.start() == @end() and result.end() == @poses[first]
   claim every pose in result.poses { @poses.has(pose) }
 
+  proof can_be_retraced(self)
   Route { ..self, poses: @poses[first..].reversed() }
 }
 
@@ -136,6 +137,7 @@ pub fn Route.take_steps(edit self, edit ahead: Route, count: Size) {
   claim @poses == old @poses + old ahead.poses[1..count + 1]
   claim ahead.poses == old ahead.poses[count..]
 
+  proof can_be_retraced(ahead)
   @poses.extend(ahead.poses[1..count + 1])
   ahead.poses.remove_range(0, count)
 }
@@ -185,6 +187,21 @@ pub fn Route.pose_along(self, share: F64) -> Pose {
   }
 
   @end()
+}
+
+// A route may be cut at any pose, and any of its steps may be taken backward.
+proof fn can_be_retraced(route: Route) {
+  claim every i in 1..route.poses.size {
+    is_clear_step(route.pair, route.poses[i], route.poses[i - 1], route.gap)
+      and is_clear_step(route.pair, route.poses[i], route.poses[i], route.gap)
+  }
+
+  prove every i in 1..route.poses.size {
+    is_clear_step(route.pair, route.poses[i], route.poses[i - 1], route.gap)
+      and is_clear_step(route.pair, route.poses[i], route.poses[i], route.gap)
+  } by {
+    step_retraces(route.pair, route.poses[i - 1], route.poses[i], route.gap)
+  }
 }
 
 // No route goes by a way that its antlers block.

@@ -161,3 +161,49 @@ pub proof fn ends_without_overlap(fixed: Limb, from: Limb, to: Limb, gap: Thickn
     discs_end_apart(fixed, from, to, gap, here, there)
   }
 }
+
+proof fn discs_retrace(
+  fixed: Limb,
+  from: Limb,
+  to: Limb,
+  gap: Thickness,
+  here: Int,
+  there: Int,
+  time: Int,
+  parts: Int,
+) {
+  require never_closer(fixed, from, to, gap)
+  require 0 <= here <= parts, 0 <= there <= parts, 0 <= time <= parts
+
+  spec still = disc_in_step(fixed, fixed, here, time, parts)
+  claim are_apart(still, disc_in_step(to, from, there, time, parts), gap * parts * parts)
+  claim are_apart(still, disc_in_step(to, to, there, time, parts), gap * parts * parts)
+
+  // Each moment of the reverse is a moment of the step, and resting at its end is its last.
+  for_reverse = parts - time
+  prove still == disc_in_step(fixed, fixed, here, for_reverse, parts)
+  prove disc_in_step(to, from, there, time, parts)
+    == disc_in_step(from, to, there, for_reverse, parts)
+  prove still == disc_in_step(fixed, fixed, here, parts, parts)
+  prove disc_in_step(to, to, there, time, parts) == disc_in_step(from, to, there, parts, parts)
+}
+
+// A step that's clear is clear backward too, and so is resting at its end.
+pub proof fn limb_retraces(fixed: Limb, from: Limb, to: Limb, gap: Thickness) {
+  require never_closer(fixed, from, to, gap)
+  claim never_closer(fixed, to, from, gap) and never_closer(fixed, to, to, gap)
+
+  prove every parts: Int {
+    every time in 0..=parts {
+      every here in 0..=parts {
+        every there in 0..=parts {
+          still = disc_in_step(fixed, fixed, here, time, parts)
+          are_apart(still, disc_in_step(to, from, there, time, parts), gap * parts * parts)
+            and are_apart(still, disc_in_step(to, to, there, time, parts), gap * parts * parts)
+        }
+      }
+    }
+  } by {
+    discs_retrace(fixed, from, to, gap, here, there, time, parts)
+  }
+}
