@@ -102,6 +102,10 @@ pub fn Lifetime.last_move_began(self) -> Pose? {
 pub fn Lifetime.go_back(edit self) {
   claim @destination() == (old @last_move_began() else old @destination())
   claim @shown() == old @shown()
+
+  // It takes back just the last move, and leaves the others in order.
+  spec made = old @moves.counted(@shown().trail)
+  claim @moves.under_way is none and @moves.ended == made[..max(made.size - 1, 0)]
   claim if old @last_move_began() is not none and @shown().trail.is_never_free() {
     @glide is some(way) and way.is_never_free()
   }

@@ -17,23 +17,25 @@ pub fn Moves.note_step(edit self, trail: Route) {
   if @under_way is none { @under_way = trail.poses.size - 2 }
 }
 
-// A move that ends where it began doesn't count.
+// The moves that count, if any that's under way ends now. One that ends where it began doesn't.
+pub spec fn Moves.counted(self, trail: Route) -> [Size] {
+  if @under_way is some(began) and trail.poses.get(began) != trail.end() {
+    @ended + [began]
+  } else {
+    @ended
+  }
+}
+
 pub fn Moves.end(edit self, trail: Route) {
   proved require @are_on(trail)
-  claim @under_way is none
-  claim @ended
-    == if old @under_way is some(began) and trail.poses[began] != trail.end() {
-      old @ended + [began]
-    } else {
-      old @ended
-    }
+  claim @under_way is none and @ended == old @counted(trail)
 
   if @under_way.take() is some(began) and trail.poses[began] != trail.end() { @ended.push(began) }
 }
 
-// Where the last move that counts began, supposing that any that's under way ends now.
 pub fn Moves.last(self, trail: Route) -> Size? {
   proved require @are_on(trail)
+  claim result == @counted(trail).last()
 
   if @under_way is some(began) and trail.poses[began] != trail.end() {
     began
@@ -45,15 +47,7 @@ pub fn Moves.last(self, trail: Route) -> Size? {
 pub fn Moves.take_last(edit self, trail: Route) -> Size? {
   proved require @are_on(trail)
   claim result == old @last(trail) and @under_way is none and @are_on(trail)
-
-  // It takes just that one, and the others stay in order.
-  claim if result is some(began) {
-    if old @under_way == began and trail.poses[began] != trail.end() {
-      @ended == old @ended
-    } else {
-      @ended + [began] == old @ended
-    }
-  }
+  claim old @counted(trail) == if result is some(began) { @ended + [began] } else { @ended }
 
   @end(trail)
   @ended.pop()
