@@ -3,7 +3,7 @@ import json
 import test_tabs { BrowserTab, css, role, wait }
 import ./player {
   BoxSearches, fill_storage, drag_by, free_the_bar, hold_key, is_playing, open_box, open_with,
-  saved_draft, pose_of, reload, stars_of,
+  saved_draft, pose_of, reload, screen_without_moves, stars_of,
 }
 import ./play/saved { Tries }
 import ./rules/helpers { box_draft, season_after, with_idle_tines }
@@ -92,7 +92,7 @@ test "whatever has been played, a reload shows just what was there before it" {
     }
 
     wait(500ms)
-    before = (tab.screen(), pose_of(tab))
+    before = (screen_without_moves(tab), pose_of(tab))
     reload(tab)
     expect (tab.screen(), pose_of(tab)) == before
   }

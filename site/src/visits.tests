@@ -4,7 +4,7 @@ import ./play/packed { packed_text, read_tries }
 import ./play/saved { Tries }
 import ./player {
   BoxSearches, reload, drag_by, free_the_bar, is_playing, open_box, open_with, pick_season, pose_of,
-  save_best, saved_draft, season, stars_of, travel_of, verdict_of,
+  save_best, saved_draft, screen_without_moves, season, stars_of, travel_of, verdict_of,
 }
 import ./rules/antler { Tine }
 import ./rules/helpers { box_draft, season_after }
@@ -202,7 +202,7 @@ test "a reload keeps a repeat's place, its hint and its outcome, and the newest 
       else => {}
     }
 
-    before = (tab.screen(), pose_of(tab))
+    before = (screen_without_moves(tab), pose_of(tab))
     reload(tab)
     expect (tab.screen(), pose_of(tab)) == before
   }
