@@ -54,3 +54,57 @@ README.md or the last closing note allows each of these. I saw them all, and eac
   pale antler right out and round behind the other, to 224 degrees, with no success. Travel runs on
   from 519 mm to 1392, past the 892 for three stars, and the pale head comes away from its neck.
 - **At 390 by 800, the one-star notice is below the fold,** so pressing Hint shows no sign of its cost.
+
+## 2027-01-09, a second review, of bd6ad9a
+
+I looked where the first didn't: growth, hints, the replay, the map, the book, and controls that are
+held still. With a throwaway caller I grew seeds 201 to 224 for their whole lives, each later season
+from `seed * 100 + last season`. None of those 232 tangles broke a rule of growth. On the saved pairs
+104 and full_grown, hints led out of all of 300 random places, in 12 or fewer.
+
+In Chromium, some 1,100 random actions, with reloads, visits and 38 escapes, made no panic and lost no
+star. My own geometry found no overlap in 6,875 drawn poses of replays, dead ends, partings and ghosts.
+Holding Q freed none of 48 second and third seasons. Double clicks, New stags pressed twice while the
+stars were being counted, blocked storage and picking each of 13 dead ends did no harm.
+
+### Bugs
+
+**1. Travel runs up while a wedged antler is held still, and that costs a star.**
+
+- Input: save rules/full_grown.json as the season (14), and follow the first 27 poses of its escape,
+  for a travel of 116 mm. With the mouse, drag 110 mm right and 70 mm up, which wedges the antler.
+  Keep the button down, and don't move for ten seconds. Let go, press Back, and finish the escape.
+- Right: travel stays at about 240 mm during the wait. It's the length of the ringed tip's path, and
+  neither the pointer nor the tip on the screen moves. Without the wait, this same play ends at 906 mm
+  and earns three stars.
+- Seen: the antler is drawn at one and the same pose in every frame, while travel climbs from 240 to
+  1044 mm. The escape ends at 1709 mm with two stars, which becomes the season's best. It happened
+  all four times, with the drag made in 1, 5, 20 or 40 events.
+- It's rare for any one drag, but isn't special to those antlers. Of 34,800 simulated drags from places
+  along the escapes, 16 never came to rest, in 9 of the 24 pairs, at 72 to 114 mm a second. I tried
+  four of those in the page, and all did it. One is `first_season(224)`, after 15 poses of its escape,
+  with a drag in one event of 126.5 mm left and 52.6 mm up: 336 mm in three seconds.
+
+**2. A letter key stays held if it's let go while a Mac's Option key is down.**
+
+- Input: in season 1 of pair 104, hold Q for a tenth of a second, press Option, let go of Q, and let
+  go of Option. I had no Mac, so I sent Chromium the release as a Mac gives it, with code `KeyQ` and
+  key `œ`.
+- Right: the antler stops within a few degrees, as it does without Option, since nothing is held.
+- Seen: it twists on by itself, to 74 degrees and 317 mm of travel in three seconds. Later drags twist
+  it too. No move ends, so after two drags a second apart, one Back went all the way to where they
+  lock. S, let go as `ß`, sticks too.
+
+### For the owner to decide
+
+- **Two held keys earn three stars in nearly every first season.** README.md allows that mixed
+  wriggling may free a tangle, but this needs no wriggling. Simulated at 60 frames a second, Q with one
+  arrow, held from the start, earned three stars in 22 of 24 first seasons, and Q with Left in 17. In
+  the page, Q with Left frees pair 104's in 2.4 seconds, in 466 mm against a par of 534. It earns three
+  stars in season 9 of seed 209 too.
+- **Pairs stop growing sooner than README.md's trial says.** It has 45 of 48 reaching season 8, and none
+  stopping before 7. With one search a season, 16 of my 24 reached it, and seeds 201 and 219 stopped at
+  season 5. The page then offers Search again, which I didn't try on these, or young stags, which
+  empties the book.
+- **The letter keys depend on the keyboard's layout.** With Q's key sent as on a Russian one, as `й`,
+  the antler didn't move, and the keyboard has no other key that twists.
