@@ -48,7 +48,9 @@ pub fn reload(tab: BrowserTab) {
 }
 
 // What a reload should show, given that it forgets the moves.
-pub fn screen_without_moves(tab: BrowserTab) -> Text { tab.screen().replace("[Back]", "[Back, disabled]") }
+pub fn screen_without_moves(tab: BrowserTab) -> Text {
+  tab.screen().replace("[Back]", "[Back, disabled]")
+}
 
 // A success that's saved without its tries goes straight on to the next season.
 pub fn reload_without_tries(tab: BrowserTab) {
