@@ -2,10 +2,14 @@
 import json
 import test_tabs { BrowserTab, css, open_blank_tab, open_tab, wait }
 import ./growing/seasons { next_season }
+import ./play/best { escape_of }
 import ./play/packed { packed_text }
 import ./play/saved { Saved, Tries }
-import ./player { NoMoreSeasons, drag_by, follow, is_playing, pick_season, reload, stars_of }
-import ./rules/helpers { pair_104_draft }
+import ./player {
+  NoMoreSeasons, drag_by, follow, is_playing, open_with, pick_season, reload, save_best, season,
+  stars_of,
+}
+import ./rules/helpers { box_draft, pair_104_draft, with_spur }
 import ./rules/pose { Pose }
 import ./rules/tangle { Draft }
 import ./searches { Searches }
@@ -80,4 +84,66 @@ test "Begin again asks again about another tab's better best, but not about its 
 
   answer(asked, "Begin again")
   expect is_playing(asked, 1) and stars_of(asked) == [0]
+}
+
+// What another tab may save of the bar in its box, whose three seasons have 2, 1 and 0 stars.
+table News      | is_progress: Bool | stars: Int {
+  moves         | false             | 3
+  trimmed_best  | false             | 3
+  success       | true              | 4
+  next_season   | true              | 4
+  other_antlers | true              | 3
+  first_best    | true              | 5
+  more_stars    | true              | 4
+  less_travel   | true              | 3
+}
+
+fn News.entry(self) -> (Text, Text) {
+  var tries = escape_of(500).puzzle.tries()
+  match self {
+    :moves => ("tries", json.encode(Tries { ..tries, draft: season(3), trail: tries.trail[..9] }))
+    :trimmed_best => ("best/1", packed_text(tries) + " ")
+    :success => ("antlers", json.encode(Saved { draft: season(3), is_solved: true }))
+    :next_season => ("antlers", json.encode(Saved { draft: season(4) }))
+    :other_antlers => ("antlers", json.encode(Saved { draft: with_spur(season(3), 3) }))
+    :first_best => ("best/2", escape_of(300, draft: season(2)).text())
+    :more_stars => ("best/1", escape_of(300).text())
+    :less_travel => ("best/1", escape_of(480).text())
+  }
+}
+
+fn book_of(tab: BrowserTab) -> List<Text?> {
+  ["antlers", "best/1", "best/2"].map(key => tab.stored(:local, key))
+}
+
+// Nothing is erased until young stags have been found, which may be long after the answer.
+test "whenever progress is saved, it's only erased by a yes to a question that counted it" {
+  set_time_limit(6m)
+  (news, is_after_answer) = (News.all[each(0..News.all.size)], each(false, true))
+  (is_heard, agrees) = each((true, true), (false, true), (false, false))
+  tab = open_with(season(3))
+  save_best(tab, 1, 500)
+  tab.click("New stags")
+  expect asks_about(tab, 3)
+  if is_after_answer {
+    Searches.first_season.answer_next(:unavailable)
+    answer(tab, "Begin again")
+  }
+
+  (key, text) = news.entry()
+  tab.store(:local, key, text, is_heard: is_heard)
+  saved = book_of(tab)
+  Searches.first_season.answer_next(:found(box_draft()))
+  answer(tab, if is_after_answer { "Try again" } else { "Begin again" })
+  if news.is_progress {
+    expect asks_about(tab, news.stars) and book_of(tab) == saved
+    answer(tab, if agrees { "Begin again" } else { "Cancel" })
+  }
+
+  expect tab.count(css("dialog")) == 0 and tab.count(css(".searching")) == 0
+  if news.is_progress and not agrees {
+    expect book_of(tab) == saved
+  } else {
+    expect is_playing(tab, 1) and stars_of(tab) == [0] and book_of(tab)[1..] == [none, none]
+  }
 }
