@@ -6,6 +6,8 @@ import ./game
 import ./play/best { Best }
 import ./play/packed { Packed, packed_text }
 import ./play/saved { Tries }
+import ./play/score { Score }
+import ./play/stake { Stake }
 import ./rules/tangle { Draft }
 import ./store { Cut }
 
@@ -44,13 +46,25 @@ fn stars_in(season: Int) -> Int? {
   best_in(season)?.score.stars else if season <= game.own.last_solved() { 1 } else { 0 }
 }
 
-// Beginning again sheds the saved stags, which may be another tab's, as well as this tab's.
-pub fn stars_to_lose() -> Int {
+// The saved stags and their book at this very moment, with any best of theirs that didn't fit.
+pub fn stake() -> Stake {
+  game.read_save_again()
+  var bests = List<Score?>()
+  for season in 1..=game.last_saved.last_solved() {
+    saved = saved_best(season)
+    is_left_out = @unsaved.get(season) is some(best) and belongs(best) and best.improves_on(saved)
+    bests.push(if is_left_out { @unsaved.get(season)?.score } else { saved?.score })
+  }
+
+  Stake { saved: game.last_saved, bests }
+}
+
+// The same, without holding up the page for the bests that haven't been checked yet.
+pub fn checked_stake() -> Stake {
+  game.read_save_again()
   check_all()
   await until not check_all.running
-  var saved = 0
-  for _, entry in @entries { saved += entry.best?.score.stars else 1 }
-  max(saved, @total else 0)
+  stake()
 }
 
 // The book waits its turn, since checking every step of a full one takes seconds.

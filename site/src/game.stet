@@ -11,6 +11,7 @@ import ./play/packed { packed_text, read_tries }
 import ./play/push { Push }
 import ./play/puzzle { Puzzle }
 import ./play/saved { Saved, Tries }
+import ./play/stake { Stake }
 import ./rules/pose { Pose, at_rest }
 import ./rules/route { Route }
 import ./searches { Searches }
@@ -89,6 +90,9 @@ pub fn read_save_again() { @saved.read_again() }
 // The one save that younger antlers may replace.
 var given_up = Saved {}
 
+// What the question counted, if the player was asked before that save was given up.
+var counted: Stake? = none
+
 // What this tab last loaded or tried to save.
 pub var own = Saved {}
 
@@ -114,10 +118,12 @@ fn save(is_solved: Bool) {
     _ = store.make_room([Cut { key: :tries }] + book.offer_room(), () => save_season())
   }
 
-  if @saved.value == @own and not @saved.has_failed { @given_up = Saved {} }
+  if @saved.value == @own and not @saved.has_failed { forget_giving_up() }
   save_tries()
   book.save_unsaved()
 }
+
+fn forget_giving_up() { (@given_up, @counted) = (Saved {}, none) }
 
 // Returns false if the browser has no room.
 fn save_season() -> Bool {
@@ -183,6 +189,7 @@ pub action resume() {
 
   start_new_pair.stop()
   save_at_rest.stop()
+  forget_giving_up()
   leave_puzzle()
   (@newest_phase, @has_failed) = (:resuming, false)
   @saved.read_again()
@@ -249,15 +256,23 @@ fn leave_puzzle() {
 // It asks first if there's progress to lose, whether that was made in this tab or in another.
 pub fn ask_for_new_pair() {
   read_save_again()
-  saved_season = @saved.value.season()
-  if @newest_season > 1 or @newest_phase != :locked or saved_season > 1 or @saved.value.is_solved {
-    loss = if saved_season > @newest_season {
-      "Another tab has reached season {saved_season}. Those antlers will be shed too."
+  has_progress = @newest_season > 1 or @newest_phase != :locked or @saved.value.last_solved() > 0
+  if has_progress and not await ask_to_give_up_save() { return }
+  start_new_pair()
+}
+
+// Returns false if the player declines. It asks again if more has been saved by the time of a yes.
+fn ask_to_give_up_save() -> Bool {
+  loop {
+    stake = await book.checked_stake()
+    loss = if stake.saved.season() > @newest_season {
+      "Another tab has reached season {stake.saved.season()}. Those antlers will be shed too."
     } else {
       "These antlers will be shed, and you'll go back to season 1."
     }
 
-    stars = await book.stars_to_lose()
+    // The saved stags may be another tab's, and this tab's are shed as well.
+    stars = max(stake.stars(), book.total else 0)
     detail = "{loss} The book will be emptied, and you'll lose {stars.with_noun("star", "stars")}."
 
     is_sure = await dialog.confirm(
@@ -266,11 +281,12 @@ pub fn ask_for_new_pair() {
       accept: "Begin again",
       is_destructive: true,
     )
-    if not is_sure { return }
-    @given_up = @saved.value
+    if not is_sure { return false }
+    if stake.covers(await book.checked_stake()) {
+      (@given_up, @counted) = (stake.saved, stake)
+      return true
+    }
   }
-
-  start_new_pair()
 }
 
 action start_new_pair() {
@@ -281,6 +297,13 @@ action start_new_pair() {
   (@newest_phase, @has_failed) = (:growing, false)
   :found(draft) = await Searches.first_season() else {
     @has_failed = true
+    return
+  }
+
+  // Nothing has been erased yet, and more may have been saved during the search.
+  is_counted = @counted?.covers(book.stake()) else true
+  if not is_counted and not await ask_to_give_up_save() {
+    resume()
     return
   }
 
