@@ -1,6 +1,7 @@
 import json { Json }
 import test_tabs { BrowserTab, css, open_blank_tab, role, wait }
 import ./play/best { escape_of }
+import ./play/saved { Tries }
 import ./rules/helpers { box_draft, season_after }
 import ./rules/pose { Pose }
 import ./rules/tangle { Draft }
@@ -35,6 +36,16 @@ pub fn open_with(draft: Draft, is_solved: Bool = false) -> BrowserTab {
   tab.store(:local, "antlers", json.encode(Saved { draft, is_solved }))
   tab.visit("/")
   wait(1s)
+  tab
+}
+
+// Opens the page as if the antler had been steered through exactly these poses.
+pub fn open_after(draft: Draft, trail: [Pose]) -> BrowserTab {
+  tab = open_blank_tab()
+  tab.store(:local, "antlers", json.encode(Saved { draft, is_solved: false }))
+  tab.store(:local, "tries", json.encode(Tries { draft, abandoned: [], trail }))
+  tab.visit("/")
+  wait(3s)
   tab
 }
 

@@ -137,6 +137,13 @@ pub fn pair_104_draft() -> Draft {
   json.try_decode<Draft>(pair_104_json.utf8_lossy()) else panic("it was written from a Draft")
 }
 
+const pair_224_json: [u8] = embed "pair_224.json"
+
+// The first season from seed 224, which has a wedge that's hard to come to rest in.
+pub fn pair_224_draft() -> Draft {
+  json.try_decode<Draft>(pair_224_json.utf8_lossy()) else panic("it was written from a Draft")
+}
+
 // The least gap while the antler goes straight from one pose to another, looking every millimeter
 // or two. The thinnest tip is over 3 mm across, so it can't slip through between looks.
 pub fn measured_room_between(pair: Pair, from: Pose, to: Pose) -> F64 {

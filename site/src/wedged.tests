@@ -1,0 +1,40 @@
+// Holds the antler where it can go no further.
+import test_tabs { BrowserTab, wait }
+import ./player { NoMoreSeasons, follow, open_after, point_at, stars_of, travel_of }
+import ./rules/helpers { full_grown_draft, pair_224_draft }
+import ./rules/pose { Pose }
+import ./searches { Searches }
+
+with test_tabs, Searches = NoMoreSeasons {}
+
+fn expect_rest_after_drag(tab: BrowserTab, x: F64, y: F64) {
+  point_at(tab, 0.0, 0.0)
+  tab.pointer_down()
+  point_at(tab, x, y)
+  wait(1s)
+  travel = travel_of(tab)
+  wait(9s)
+  expect travel_of(tab) == travel
+  tab.pointer_up()
+}
+
+test "holding old antlers wedged costs no travel, and no star" {
+  set_time_limit(6m)
+  draft = full_grown_draft()
+  tab = open_after(draft, draft.escape[..27])
+  expect travel_of(tab)[0] == "116 mm"
+  expect_rest_after_drag(tab, 1100.0, -700.0)
+
+  tab.click("Back")
+  wait(3s)
+  end = draft.escape[draft.escape.size - 1]
+  follow(tab, draft.escape[27..] + [Pose { ..end, x: end.x - 300 }])
+  expect stars_of(tab).last() == 3
+}
+
+test "holding young antlers wedged costs no travel" {
+  set_time_limit(3m)
+  tab = open_after(pair_224_draft(), pair_224_draft().escape[..15])
+  expect travel_of(tab) == ["63 mm", "530 mm"]
+  expect_rest_after_drag(tab, -1265.0, -526.0)
+}
