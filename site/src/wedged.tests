@@ -1,6 +1,8 @@
 // Holds the antler where it can go no further.
-import test_tabs { BrowserTab, wait }
-import ./player { NoMoreSeasons, follow, open_after, point_at, stars_of, travel_of }
+import test_tabs { BrowserTab, css, wait }
+import ./player {
+  NoMoreSeasons, follow, open_after, open_box, point_at, pose_of, stars_of, travel_of,
+}
 import ./rules/helpers { full_grown_draft, pair_224_draft }
 import ./rules/pose { Pose }
 import ./searches { Searches }
@@ -37,4 +39,40 @@ test "holding young antlers wedged costs no travel" {
   tab = open_after(pair_224_draft(), pair_224_draft().escape[..15])
   expect travel_of(tab) == ["63 mm", "530 mm"]
   expect_rest_after_drag(tab, -1265.0, -526.0)
+}
+
+type Hold = nothing | mouse | knob | fingers
+
+fn take_hold(tab: BrowserTab, hold: Hold) {
+  match hold {
+    :nothing => {}
+    :mouse => {
+      point_at(tab, 0.0, 0.0)
+      tab.pointer_down()
+      point_at(tab, 100.0, 1500.0)
+    }
+    :knob => {
+      point_at(tab, -650.0, -3550.0)
+      tab.pointer_down()
+      point_at(tab, -1100.0, -3550.0)
+    }
+    :fingers => {
+      for i, x in [-1000.0, 1000.0] { tab.finger_down(css(".stage"), x, 0.0, finger: i + 1) }
+      tab.finger_move(css(".stage"), 1000.0, 300.0, finger: 2)
+    }
+  }
+}
+
+// Controls that pull against each other can keep the antler still as well as a wall can.
+test "whatever is held, travel only grows as the antler is seen to move" {
+  set_time_limit(6m)
+  tab = open_box()
+  take_hold(tab, Hold.all[each(0..Hold.all.size)])
+  tab.key_down(each("right", "down", "e"))
+  wait(1500ms)
+  for _ in 0..3 {
+    (pose, travel) = (pose_of(tab), travel_of(tab))
+    wait(100ms)
+    expect travel_of(tab) == travel or pose_of(tab).distance_to(pose) > 10.0
+  }
 }
