@@ -8,7 +8,6 @@ import ./book
 import ./play/best { Best }
 import ./play/lifetime { Lifetime, Visit }
 import ./play/packed { packed_text, read_tries }
-import ./play/push { Push }
 import ./play/puzzle { Puzzle }
 import ./play/saved { Saved, Tries }
 import ./play/stake { Stake }
@@ -378,11 +377,11 @@ pub fn take_hint() -> Route? {
   none
 }
 
-// Takes one short step. Returns false if the antler didn't move.
-pub fn step(wanted: Push) -> Bool {
+// Takes one frame's steps. Returns false if the antler didn't move.
+pub fn steer(way: Route) -> Bool {
   if @phase != :locked { return false }
   if edit @stags is some(stags) {
-    if not stags.step(wanted) { return false }
+    if not stags.steer(way) { return false }
     if stags.shown().is_free() { celebrate() } else { note_move() }
   }
 

@@ -1,8 +1,9 @@
 // Turns the pointer, the wheel and the keys into pushes, a frame at a time.
 import ./animation { next_frame }
 import ./game
+import ./play/feeler { Feeler }
 import ./play/hand { Hand }
-import ./play/owed { Move, Owed, steps_per_frame }
+import ./play/owed { Move, Owed }
 import ./play/push { Push }
 import ./rules/vector { Vector }
 
@@ -20,6 +21,9 @@ pub var hand = Hand()
 var held = Set<Move>()
 var owed = Owed()
 
+// It starts afresh when the keys or the wheel ask for something new, which may be to go back.
+var feeler: Feeler? = none
+
 // The keys that haven't been pressed since Back was, and so are ignored if they repeat.
 var dropped = Set<Move>()
 
@@ -36,7 +40,9 @@ pub fn move(id: Int, place: Vector) {
 pub fn lift(id: Int) { @hand.lift(id, game.pose) }
 
 pub fn twist_by(radians: F64) {
-  if game.can_steer { @owed.twist_by(radians) }
+  if not game.can_steer { return }
+  @owed.twist_by(radians)
+  @feeler = none
 }
 
 pub fn key_down(event: KeyEvent) {
@@ -87,6 +93,12 @@ task let_go_when_free {
   let_go()
 }
 
+task feel_afresh {
+  restart on @held, @is_driving
+
+  @feeler = none
+}
+
 task drive {
   run while @is_driving
 
@@ -100,10 +112,9 @@ task drive {
 
 // Follows the hand, and adds this frame's share of what's owed.
 fn advance(extra: Push) {
-  var left = extra
-  for _ in 0..steps_per_frame {
-    if not game.step(@hand.push(game.pose).with_step_of(edit left)) { return }
-    end_move_at_rest()
+  if @feeler is none { @feeler = Feeler(game.puzzle?.trail else return) }
+  if edit @feeler is some(feeler) and feeler.advance(@hand, extra) is some(way) {
+    if game.steer(way) { end_move_at_rest() }
   }
 }
 

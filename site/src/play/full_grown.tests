@@ -1,7 +1,7 @@
 // Plays on real antlers, whose tips are thin enough for one careless step to jump them.
 import random
 import ./hand { Hand }
-import ./puzzle { Puzzle }
+import ./puzzle { Puzzle, push_once }
 import ./push { Push, contacts }
 import ./saved { Tries }
 import ./way_back { way_back }
@@ -26,7 +26,7 @@ fn flick(edit puzzle: Puzzle, edit rng: random.Rng) {
   hand.press(1, Vector { x: -650.0, y: -3550.0 }, puzzle.trail.end(), rng.chance(0.5))
   hand.move(1, Vector.toward(rng.float() * 6.3) * 50_000.0)
   for _ in 0..12 {
-    if puzzle.is_free() or not puzzle.step(hand.push(puzzle.trail.end())) { return }
+    if puzzle.is_free() or not push_once(edit puzzle, hand.push(puzzle.trail.end())) { return }
   }
 }
 
@@ -131,7 +131,7 @@ test "twisting the wrong way until it jams is the one dead end of an otherwise c
   is_mistaken = each(false, true)
   var puzzle = full_grown(), jammed = List<Pose>()
   if is_mistaken {
-    while puzzle.step(Push { twist: 1.0, pivot: puzzle.trail.end().locate(hinge) }) {}
+    while push_once(edit puzzle, Push { twist: 1.0, pivot: puzzle.trail.end().locate(hinge) }) {}
     jammed.push(puzzle.trail.end())
     puzzle.start_over()
   }

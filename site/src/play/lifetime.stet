@@ -1,7 +1,6 @@
 // One pair of stags through their seasons: the newest, and any that the player has gone back to.
 // The page keeps one of these, so its claims hold whatever a handler does.
 import ./moves { Moves }
-import ./push { Push }
 import ./puzzle { Puzzle }
 import ./way_back { way_back }
 import ../rules/pose { Pose }
@@ -34,7 +33,7 @@ pub type Lifetime {
     old @glide is none or @destination() == old @destination()
   }
   // The moves only change as they're made, taken back or forgotten.
-  claim every method except [step, end_move, go_back, start_over, go_to, grow] {
+  claim every method except [steer, end_move, go_back, start_over, go_to, grow] {
     @moves == old @moves
   }
   // Only a new try has less travel, or is without the hint.
@@ -72,9 +71,13 @@ pub fn Lifetime.note_new_best(edit self) {
   if edit @visit is some(visit) { visit.purpose = :new_best }
 }
 
-// These act on the season that's shown.
-pub fn Lifetime.step(edit self, wanted: Push) -> Bool {
+// These act on the season that's shown. Returns false if the antler didn't take the way.
+pub fn Lifetime.steer(edit self, take way: Route) -> Bool {
   claim if old @glide is not none { not result and self == old self }
+
+  // Travel only grows in a frame that leaves the antler somewhere else.
+  claim @shown().travel() == old @shown().travel()
+    or @shown().trail.end() != old @shown().trail.end()
 
   // A move begins where the antler was before its first step.
   claim if result and old @moves.under_way is none {
@@ -86,8 +89,9 @@ pub fn Lifetime.step(edit self, wanted: Push) -> Bool {
 
   if @glide is not none { return false }
   edit puzzle = if edit @visit is some(visit) { visit.puzzle } else { @newest }
-  if not puzzle.step(wanted) { return false }
-  @moves.note_step(puzzle.trail)
+  if not puzzle.trail.leads_into(way) or way.end() == way.start() { return false }
+  @moves.begin(puzzle.trail)
+  puzzle.follow(edit way, way.poses.size - 1)
   true
 }
 

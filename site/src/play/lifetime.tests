@@ -1,8 +1,14 @@
+import ./push { Push }
 import ../rules/helpers { box_draft, in_the_box, season_after }
 import ../rules/vector { Vector }
 
 fn boxed() -> Lifetime {
   Lifetime(Puzzle.young(box_draft()) else panic("the bar can leave the box"))
+}
+
+fn Lifetime.step(edit self, wanted: Push) -> Bool {
+  var way = @shown().trail.at_end()
+  push.step(edit way, wanted) and @steer(way)
 }
 
 fn lower(edit stags: Lifetime, depth: F64) {

@@ -9,12 +9,11 @@ pub spec fn Moves.are_on(self, trail: Route) -> Bool {
   (@under_way else 0) < trail.poses.size and every began in @ended { began < trail.poses.size }
 }
 
-// The trail's last step begins a move, unless one is under way.
-pub fn Moves.note_step(edit self, trail: Route) {
-  proved require trail.poses.size > 1
-  claim @ended == old @ended and @under_way == (old @under_way else trail.poses.size - 2)
+// Begins a move at the trail's end, unless one is under way.
+pub fn Moves.begin(edit self, trail: Route) {
+  claim @ended == old @ended and @under_way == (old @under_way else trail.poses.size - 1)
 
-  if @under_way is none { @under_way = trail.poses.size - 2 }
+  if @under_way is none { @under_way = trail.poses.size - 1 }
 }
 
 // The moves that count, if any that's under way ends now. One that ends where it began doesn't.

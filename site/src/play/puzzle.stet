@@ -1,7 +1,6 @@
 // A tangle that's being played. The page keeps one of these, and only the functions here can change
 // it, so its claims hold whatever a handler does.
 import ./guide
-import ./push { Push }
 import ./review { Review }
 import ./saved { Tries }
 import ./score { Score }
@@ -134,13 +133,6 @@ pub fn Puzzle.score(self) -> Score? {
   }
 
   if @is_free() { Score.of(@travel(), @tangle.par(), @is_hinted) } else { none }
-}
-
-// Takes one short step. Returns false if the antler didn't move.
-pub fn Puzzle.step(edit self, wanted: Push) -> Bool {
-  has_moved = push.step(edit @trail, wanted)
-  @odometer.catch_up(@trail)
-  has_moved
 }
 
 // Returns false, and stays where it is, if the way isn't clear.

@@ -1,3 +1,4 @@
+import ./push { Push }
 import ../rules/helpers { box_draft, in_the_box, season_after }
 
 const upright = Pose { x: 0, y: 0, turn: 9000 }
@@ -5,6 +6,14 @@ const outside = Pose { x: 0, y: -2000, turn: 9000 }
 
 fn boxed() -> Puzzle {
   Puzzle.young(box_draft()) else panic("the bar can leave the box")
+}
+
+// Takes one short step. Returns false if the antler didn't move.
+pub fn push_once(edit puzzle: Puzzle, wanted: Push) -> Bool {
+  var way = puzzle.trail.at_end()
+  if not push.step(edit way, wanted) { return false }
+  puzzle.follow(edit way, 1)
+  true
 }
 
 test "only a saved tangle can begin at a later season" {
@@ -26,7 +35,7 @@ test "a puzzle grows only into the season after its own, and only once" {
 test "starting over keeps the try, and the season that's been found" {
   var puzzle = boxed()
   expect puzzle.prepare(season_after(box_draft()))
-  expect puzzle.step(Push { slide: Vector { y: 50.0 } })
+  expect push_once(edit puzzle, Push { slide: Vector { y: 50.0 } })
   puzzle.start_over()
   expect puzzle.abandoned.map(route => route.end()) == [Pose { x: 0, y: 50, turn: 0 }]
   expect puzzle.grow()
@@ -62,7 +71,7 @@ test "any play is resumed just as it was" (pushes: List<(i8, i8, i8, Bool)>) {
   for (x, y, twist, starts_over) in pushes[..min(pushes.size, 6)] {
     if starts_over { puzzle.start_over() }
     wanted = Push { slide: Vector { x: F64(x), y: F64(y) }, twist: F64(twist) / 5000.0 }
-    for _ in 0..20 { _ = puzzle.step(wanted) }
+    for _ in 0..20 { _ = push_once(edit puzzle, wanted) }
   }
 
   expect Puzzle.resumed(box_draft(), is_solved: puzzle.is_free(), tries: puzzle.tries()) == puzzle

@@ -127,6 +127,14 @@ pub fn Route.back_to(self, first: Size) -> Route {
   Route { ..self, poses: @poses[first..].reversed() }
 }
 
+// The same steps from the start, as far as the pose at `last`.
+pub fn Route.up_to(self, last: Size) -> Route {
+  proved require last < @poses.size
+  claim result.pair == @pair and result.gap == @gap and result.poses == @poses[..last + 1]
+
+  Route { ..self, poses: @poses[..last + 1] }
+}
+
 // A route with no steps yet, from where this one ends.
 pub fn Route.at_end(self) -> Route { @back_to(@poses.size - 1) }
 
@@ -143,7 +151,7 @@ pub fn Route.take_steps(edit self, edit ahead: Route, count: Size) {
 }
 
 // Whether another route of the same kind starts where this one ends.
-pub spec fn Route.leads_into(self, next: Route) -> Bool {
+pub fn Route.leads_into(self, next: Route) -> Bool {
   @pair == next.pair and @gap == next.gap and @end() == next.start()
 }
 

@@ -3,7 +3,7 @@ import random
 import test_tabs { BrowserTab, css, open_blank_tab, wait }
 import ../growing/sprouts { hinge }
 import ../play/push { Push }
-import ../play/puzzle { Puzzle }
+import ../play/puzzle { Puzzle, push_once }
 import ../play/saved { Saved }
 import ../player { NoMoreSeasons, numbers_in, pose_of }
 import ../rules/helpers { full_grown_draft }
@@ -24,7 +24,7 @@ fn solved_after_straying(tries: Int) -> Puzzle {
     for _ in 0..3 {
       (slide, twist) = (Vector.toward(rng.float() * 6.3) * 60.0, (rng.float() - 0.4) * 0.02)
       for _ in 0..12 {
-        _ = puzzle.step(Push { slide, twist, pivot: puzzle.trail.end().locate(hinge) })
+        _ = push_once(edit puzzle, Push { slide, twist, pivot: puzzle.trail.end().locate(hinge) })
       }
     }
 
