@@ -1,0 +1,124 @@
+#!/usr/bin/env python3
+"""Times Back in the built site, from the press. Only a real clock shows how long planning takes.
+
+With SLOWDOWN=4, Chromium's processor is slowed that many times, and the times are only printed.
+"""
+import functools
+import http.server
+import json
+import math
+import os
+import pathlib
+import sys
+import threading
+import time
+
+sys.dont_write_bytecode = True
+from chromium import fresh_browser
+
+SLOWDOWN = float(os.environ.get("SLOWDOWN", 1))
+HERE = pathlib.Path(__file__).parent
+PAIR_106 = json.loads((HERE / "pair_106.json").read_text())
+
+PLACEMENT = "document.querySelector('.loose.antler').getAttribute('transform')"
+
+# Notes when Z is pressed, and each frame after that in which the antler is somewhere new.
+WATCH = f"""
+addEventListener('keydown', event => {{
+  if (event.key != 'z') return;
+  window.frames_ = [];
+  let last = {PLACEMENT};
+  const look = () => {{
+    const now = {PLACEMENT};
+    if (now != last) frames_.push((performance.now() - event.timeStamp) / 1000);
+    last = now;
+    requestAnimationFrame(look);
+  }};
+  requestAnimationFrame(look);
+}}, true)"""
+
+
+class Site(http.server.SimpleHTTPRequestHandler):
+    def log_message(self, *_):
+        pass
+
+
+def key(tab, kind, letter):
+    tab.call("Input.dispatchKeyEvent", type=kind, key=letter, code=f"Key{letter.upper()}")
+
+
+def hold(tab, letter, seconds):
+    key(tab, "keyDown", letter)
+    time.sleep(seconds)
+    key(tab, "keyUp", letter)
+
+
+def follow(tab, poses):
+    """Takes the antler through the poses with two fingers, from where it locks."""
+    matrix = "document.querySelector('.stage').getScreenCTM()"
+    scale, left, top = tab.evaluate(f"(it => [it.a, it.e, it.f])({matrix})")
+
+    def touch(kind, pose):
+        angle = math.radians(pose["turn"] / 100)
+        places = [(pose["x"] + x * math.cos(angle), pose["y"] + x * math.sin(angle)) for x in (-900, 900)]
+        points = [{"id": i, "x": left + x * scale, "y": top + y * scale} for i, (x, y) in enumerate(places)]
+        tab.call("Input.dispatchTouchEvent", type=kind, touchPoints=points)
+
+    touch("touchStart", poses[0])
+    for pose in poses:
+        touch("touchMove", pose)
+        time.sleep(0.02)
+    tab.call("Input.dispatchTouchEvent", type="touchEnd", touchPoints=[])
+
+
+def swung_out(tab, draft):
+    follow(tab, draft["escape"][:125])
+    hold(tab, "q", 6)
+
+
+MOVES = [(PAIR_106, swung_out)]
+
+
+def time_back(tab, address, draft, move):
+    tab.call("Page.navigate", url=address + "icon.svg")
+    tab.evaluate("localStorage.clear()")
+    tab.evaluate(f"localStorage.setItem('antlers', {json.dumps(json.dumps({'draft': draft}))})")
+    tab.call("Page.navigate", url=address)
+    tab.wait_for("Start over")
+    tab.evaluate(WATCH)
+    time.sleep(2)
+    locked = tab.evaluate(PLACEMENT)
+    move(tab, draft)
+    time.sleep(2)
+    moved_to = tab.evaluate(PLACEMENT)
+    assert "Start over" in tab.screen(), "the move freed the antlers"
+
+    tab.call("Emulation.setCPUThrottlingRate", rate=SLOWDOWN)
+    hold(tab, "z", 0)
+    deadline = time.monotonic() + 30
+    while tab.evaluate(PLACEMENT) != locked:
+        assert time.monotonic() < deadline, "it never got back"
+        time.sleep(0.5)
+    time.sleep(0.5)
+    tab.call("Emulation.setCPUThrottlingRate", rate=1)
+
+    frames = tab.evaluate("frames_")
+    print(f"Season {draft['season']}, {move.__name__}, from {moved_to}:", end=" ")
+    print(f"stirred after {frames[0]:.2f} s, and arrived after {frames[-1]:.2f} s and {len(frames)} frames")
+    return frames[0] <= 0.5 and frames[-1] <= 2
+
+
+def main():
+    handler = functools.partial(Site, directory=os.environ["SITE"])
+    server = http.server.ThreadingHTTPServer(("127.0.0.1", 0), handler)
+    threading.Thread(target=server.serve_forever, daemon=True).start()
+    address = f"http://127.0.0.1:{server.server_port}/"
+
+    with fresh_browser() as tab:
+        tab.call("Emulation.setDeviceMetricsOverride", width=1280, height=800, deviceScaleFactor=1, mobile=False)
+        in_time = [time_back(tab, address, draft, move) for draft, move in MOVES]
+    assert all(in_time) or SLOWDOWN > 1, "Back was late"
+
+
+if __name__ == "__main__":
+    main()
