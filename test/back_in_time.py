@@ -2,6 +2,7 @@
 """Times Back in the built site, from the press. Only a real clock shows how long planning takes.
 
 With SLOWDOWN=4, Chromium's processor is slowed that many times, and the times are only printed.
+SECONDS is how long the antler is thrown about, and SEED picks how.
 """
 import functools
 import http.server
@@ -9,6 +10,7 @@ import json
 import math
 import os
 import pathlib
+import random
 import sys
 import threading
 import time
@@ -17,8 +19,11 @@ sys.dont_write_bytecode = True
 from chromium import fresh_browser
 
 SLOWDOWN = float(os.environ.get("SLOWDOWN", 1))
+SECONDS = float(os.environ.get("SECONDS", 10))
+SEED = int(os.environ.get("SEED", 1))
 HERE = pathlib.Path(__file__).parent
 PAIR_106 = json.loads((HERE / "pair_106.json").read_text())
+FULL_GROWN = json.loads((HERE / "../site/src/rules/full_grown.json").read_text())
 
 PLACEMENT = "document.querySelector('.loose.antler').getAttribute('transform')"
 
@@ -76,12 +81,26 @@ def swung_out(tab, draft):
     hold(tab, "q", 6)
 
 
-MOVES = [(PAIR_106, swung_out)]
+def nearly_out(tab, draft):
+    follow(tab, draft["escape"][: len(draft["escape"]) * 9 // 10])
+
+
+def thrown_about(tab, draft):
+    """Goes most of the way out, and is then pulled to and fro, into whatever it meets."""
+    rng = random.Random(SEED)
+    poses = draft["escape"][:100]
+    for _ in range(int(SECONDS * 3)):
+        pose = rng.choice(poses[70:100])
+        poses += [{part: pose[part] + rng.randint(-700, 700) for part in pose}] * 10
+    follow(tab, poses)
+
+
+MOVES = [(PAIR_106, swung_out), (FULL_GROWN, nearly_out), (PAIR_106, thrown_about)]
 
 
 def time_back(tab, address, draft, move):
+    tab.call("Emulation.setDeviceMetricsOverride", width=1280, height=800, deviceScaleFactor=1, mobile=False)
     tab.call("Page.navigate", url=address + "icon.svg")
-    tab.evaluate("localStorage.clear()")
     tab.evaluate(f"localStorage.setItem('antlers', {json.dumps(json.dumps({'draft': draft}))})")
     tab.call("Page.navigate", url=address)
     tab.wait_for("Start over")
@@ -114,9 +133,10 @@ def main():
     threading.Thread(target=server.serve_forever, daemon=True).start()
     address = f"http://127.0.0.1:{server.server_port}/"
 
-    with fresh_browser() as tab:
-        tab.call("Emulation.setDeviceMetricsOverride", width=1280, height=800, deviceScaleFactor=1, mobile=False)
-        in_time = [time_back(tab, address, draft, move) for draft, move in MOVES]
+    in_time = []
+    for draft, move in MOVES:
+        with fresh_browser() as tab:
+            in_time.append(time_back(tab, address, draft, move))
     assert all(in_time) or SLOWDOWN > 1, "Back was late"
 
 
