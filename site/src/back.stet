@@ -8,8 +8,12 @@ import ./steering
 // The glide's average speed, in the units of Pose.distance_to a second.
 const speed = 1100.0
 
-// The rest of the two seconds is for working out the way, and for slow frames.
+const least_seconds = 0.4
 const most_seconds = 1.2
+
+// If working out the way was slow, the glide hurries to end this long after the press. The rest of
+// the two seconds is for slow frames.
+const deadline = 1700ms
 
 const commands = [
   shortcuts.Command { id: (), label: "Back", keys: "z" },
@@ -20,6 +24,7 @@ var listener = shortcuts.Listener()
 
 // True if Back was last pressed during a glide.
 var is_flying_start = false
+var pressed_at = Clock.monotonic()
 
 // Holding Z takes back just one move, since there's no redo.
 pub fn key_down(event: KeyEvent) {
@@ -28,6 +33,7 @@ pub fn key_down(event: KeyEvent) {
 
 pub fn press() {
   if not game.can_go_back { return }
+  @pressed_at = Clock.monotonic()
   steering.let_go_until_pressed_again()
   @is_flying_start = game.glide_goal is not none
   game.go_back()
@@ -39,11 +45,12 @@ task glide {
   restart on game.glide_goal
 
   length = game.stags?.glide?.length() else return
-  seconds = (length / speed).clamp(0.4, most_seconds)
 
   // The first frame may be dated from before the way was worked out, which would make a jolt.
   _ = await Window.next_frame()
   began = await Window.next_frame()
+  seconds_left = F64((deadline - (Clock.monotonic() - @pressed_at)).ms()) / 1000.0
+  seconds = min(length / speed, seconds_left).clamp(least_seconds, most_seconds)
   loop {
     share = ((await Window.next_frame()) - began) / 1000.0 / seconds
     game.glide_on(length * (1.0 - progress_at(min(share, 1.0))))

@@ -1,11 +1,16 @@
 // Works out Back's glide: a short, smooth way from where the antler is to where it once was.
 import ./loops { without_loops }
-import ../rules/pose { Pose }
+import ../rules/pose { Pose, degree }
 import ../rules/route { Route }
 import ../rules/smoothing { smoothed }
 
 // The antler is drawn a whole step at a time, so a glide's steps are about a pixel long.
-const stride = 8.0
+// A long glide takes several in each frame, so there they can be longer, and fewer to check.
+fn stride_for(length: F64) -> F64 { max(8.0, length / 500.0) }
+
+// Only an antler that has gone right round the other has more twist than this to undo. Its way back
+// is too long to pull tight in time, and too fast for corners to show.
+const most_tidied_turn = 270 * degree
 
 // The way from the trail's end to its pose at `began`.
 pub fn way_back(trail: Route, began: Size) -> Route {
@@ -16,11 +21,17 @@ pub fn way_back(trail: Route, began: Size) -> Route {
   claim if trail.is_never_free() { result.is_never_free() }
 
   var straight = trail.at_end()
+  stride = stride_for(trail.end().distance_to(trail.poses[began]))
   if straight.glide_to(trail.poses[began], stride: stride, stays_locked: true) { return straight }
 
-  // A pull overshoots each corner, which one from the other end takes back.
   retraced = trail.back_to(began)
-  outward = pulled_tight(without_loops(retraced, stays_locked: true)).back_to(0)
+  unlooped = without_loops(retraced, stays_locked: true)
+  if (trail.end().turn - trail.poses[began].turn).abs() > most_tidied_turn {
+    return in_short_steps(unlooped) else retraced
+  }
+
+  // A pull overshoots each corner, which one from the other end takes back.
+  outward = pulled_tight(unlooped).back_to(0)
   direct = pulled_tight(outward).back_to(0)
   in_short_steps(smoothed(direct)) else in_short_steps(direct) else retraced
 }
@@ -73,6 +84,7 @@ fn in_short_steps(route: Route) -> Route? {
   }
 
   var fine = try Route.starting_at(route.pair, route.start(), route.gap)
+  stride = stride_for(route.length())
   for pose in route.poses[1..] {
     if fine.glide_to(pose, stride: stride, stays_locked: true) { continue }
     if route.pair.is_free(pose) or not fine.step_to(pose) { return none }

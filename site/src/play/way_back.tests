@@ -39,6 +39,19 @@ test "the way back goes round a wall, and leaves out any wandering on either sid
   expect way.start() == trail.end() and way.end() == trail.start() and way.length() < 3000.0
 }
 
+test "the way back from right round the wall undoes the twist, and leaves out the rattling" {
+  corners = [(900, 2900), (-900, 2900), (-900, -2900), (900, -2900), (900, 0)]
+  var stops: List<Pose> = [Pose { x: 900, y: 0, turn: 0 }]
+  for i, (x, y) in corners {
+    stop = Pose { x, y, turn: (i + 1) * 7200 }
+    for _ in 0..20 { stops += [stop, Pose { ..stop, x: x + 200 }] }
+  }
+
+  trail = trail_through(yard, stops)
+  way = way_back(trail, 0)
+  expect way.end() == trail.start() and way.length() < 20_000.0 and trail.length() > 50_000.0
+}
+
 // The bar is locked while it pokes between two pegs, and upright it only does that from the middle.
 test "the way back doesn't take a short cut that would free the antlers" {
   gate = Pair {

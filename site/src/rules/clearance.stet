@@ -177,6 +177,15 @@ pub fn Bounds.of(limb: Limb) -> Bounds {
   Bounds.of_disc(limb.base).joined(Bounds.of_disc(limb.tip))
 }
 
+pub fn Bounds.around(limbs: [Limb]) -> Bounds {
+  proved require limbs.size > 0
+  claim every limb in limbs { result.joined(Bounds.of(limb)) == result }
+
+  var bounds = Bounds.of(limbs[0])
+  for limb in limbs { bounds = bounds.joined(Bounds.of(limb)) }
+  bounds
+}
+
 fn Bounds.of_disc(disc: Disc) -> Bounds {
   Disc { x, y, radius } = disc
   Bounds { left: x - radius, right: x + radius, top: y - radius, bottom: y + radius }

@@ -44,9 +44,57 @@ pub fn Pair.allows(self, from: Pose, to: Pose, gap: Thickness) -> Bool {
 
   if (to.turn - from.turn).abs() > most_step_turn { return false }
   bounds = @fixed.map(Bounds.of)
-  for loose in @loose {
-    (before, after) = (from.place(loose), to.place(loose))
-    if not is_clear_of_all(@fixed, bounds, before, after, gap) { return false }
+  var first = 0
+  while first < @loose.size {
+    invariant 0 <= first <= @loose.size
+    invariant every loose in @loose[..first] {
+      every fixed in @fixed { never_closer(fixed, from.place(loose), to.place(loose), gap) }
+    }
+
+    group = @loose[first..min(first + group_size, @loose.size)]
+    if not is_group_clear(@fixed, bounds, from.place_all(group), to.place_all(group), gap) {
+      return false
+    }
+
+    first += group.size
+  }
+
+  true
+}
+
+// Limbs that come one after another are close together, so most fixed limbs miss a whole group.
+const group_size = 10
+
+fn is_group_clear(
+  limbs: [Limb],
+  bounds: [Bounds],
+  from: [Limb],
+  to: [Limb],
+  gap: Thickness,
+) -> Bool {
+  proved require bounds.size == limbs.size
+    and every i, limb in limbs { bounds[i] == Bounds.of(limb) }
+  proved require from.size == to.size and from.size > 0
+  claim if result {
+    every i, before in from {
+      every fixed in limbs { never_closer(fixed, before, to[i], gap) }
+    }
+  }
+
+  swept = Bounds.around(from).joined(Bounds.around(to))
+  var near = List<Limb>()
+  for i, fixed in limbs {
+    invariant every seen in limbs[..i] { near.has(seen) or Bounds.of(seen).misses(swept, gap) }
+
+    if not bounds[i].misses(swept, gap) { near.push(fixed) }
+  }
+
+  near_bounds = near.map(Bounds.of)
+  for i, before in from {
+    if not is_clear_of_all(near, near_bounds, before, to[i], gap) { return false }
+    prove every fixed in limbs { near.has(fixed) or never_closer(fixed, before, to[i], gap) } by {
+      if not near.has(fixed) { bounds_keep_apart(fixed, before, to[i], gap) }
+    }
   }
 
   true
@@ -123,10 +171,13 @@ pub fn Pair.is_free(self, pose: Pose) -> Bool {
   not @is_plainly_locked(pose) and @is_line_found(pose)
 }
 
-// A few limbs of each antler are usually enough to show that no line fits, which is much quicker.
+// A few limbs of each antler are enough to rule out most directions, which is much quicker.
 fn Pair.is_plainly_locked(self, pose: Pose) -> Bool {
-  (fixed, loose) = (sample_of(@fixed), sample_of(@loose).map(limb => pose.place(limb)))
-  partings.all(direction => room_between(fixed, loose, direction) < 0.0)
+  (fixed, loose) = (sample_of(@fixed), pose.place_all(sample_of(@loose)))
+  in_doubt = partings.filter(direction => room_between(fixed, loose, direction) >= 0.0)
+  if in_doubt.is_empty() { return true }
+  placed = pose.place_all(@loose)
+  in_doubt.all(direction => room_between(@fixed, placed, direction) < 0.0)
 }
 
 fn sample_of(limbs: [Limb]) -> List<Limb> { limbs.chunks(16).map(chunk => chunk[0]) }
@@ -145,7 +196,7 @@ const partings: List<Vector> = List.filled_by(72, i => Vector.toward(tau * F64(i
 
 // The direction in which the loose antler is furthest ahead of the fixed one.
 pub fn Pair.widest_parting(self, pose: Pose) -> Vector {
-  placed = @loose.map(limb => pose.place(limb))
+  placed = pose.place_all(@loose)
   var widest = Vector {}, most_room = -F64.infinity()
   for direction in partings {
     room = room_between(@fixed, placed, direction)

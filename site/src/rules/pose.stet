@@ -39,9 +39,21 @@ pub fn Pose.point_at(self, place: Vector) -> Vector {
 pub fn Pose.place(self, limb: Limb) -> Limb {
   claim result.base.radius == limb.base.radius and result.tip.radius == limb.tip.radius
 
+  @place_facing(limb, Vector.toward(@radians()))
+}
+
+// It's quicker than placing them one by one, since the heading is only worked out once.
+pub fn Pose.place_all(self, limbs: [Limb]) -> List<Limb> {
+  claim result.size == limbs.size and every i, limb in limbs { result[i] == @place(limb) }
+
+  heading = Vector.toward(@radians())
+  limbs.map(limb => @place_facing(limb, heading))
+}
+
+fn Pose.place_facing(self, limb: Limb, heading: Vector) -> Limb {
   Limb {
-    base: Disc.at(@locate(limb.base.center()), limb.base.radius),
-    tip: Disc.at(@locate(limb.tip.center()), limb.tip.radius),
+    base: Disc.at(@center() + limb.base.center().turned(heading), limb.base.radius),
+    tip: Disc.at(@center() + limb.tip.center().turned(heading), limb.tip.radius),
   }
 }
 
