@@ -4,19 +4,16 @@
 With SLOWDOWN=4, Chromium's processor is slowed that many times, and the times are only printed.
 SECONDS is how long the antler is thrown about, and SEED picks how.
 """
-import functools
-import http.server
 import json
 import math
 import os
 import pathlib
 import random
 import sys
-import threading
 import time
 
 sys.dont_write_bytecode = True
-from chromium import fresh_browser
+from chromium import playing
 
 SLOWDOWN = float(os.environ.get("SLOWDOWN", 1))
 SECONDS = float(os.environ.get("SECONDS", 10))
@@ -41,11 +38,6 @@ addEventListener('keydown', event => {{
   }};
   requestAnimationFrame(look);
 }}, true)"""
-
-
-class Site(http.server.SimpleHTTPRequestHandler):
-    def log_message(self, *_):
-        pass
 
 
 def key(tab, kind, letter):
@@ -98,12 +90,7 @@ def thrown_about(tab, draft):
 MOVES = [(PAIR_106, swung_out), (FULL_GROWN, nearly_out), (PAIR_106, thrown_about)]
 
 
-def time_back(tab, address, draft, move):
-    tab.call("Emulation.setDeviceMetricsOverride", width=1280, height=800, deviceScaleFactor=1, mobile=False)
-    tab.call("Page.navigate", url=address + "icon.svg")
-    tab.evaluate(f"localStorage.setItem('antlers', {json.dumps(json.dumps({'draft': draft}))})")
-    tab.call("Page.navigate", url=address)
-    tab.wait_for("Start over")
+def time_back(tab, draft, move):
     tab.evaluate(WATCH)
     time.sleep(2)
     locked = tab.evaluate(PLACEMENT)
@@ -127,16 +114,12 @@ def time_back(tab, address, draft, move):
     return frames[0] <= 0.5 and frames[-1] <= 2
 
 
+def is_in_time(draft, move):
+    with playing(draft) as tab:
+        return time_back(tab, draft, move)
+
+
 def main():
-    handler = functools.partial(Site, directory=os.environ["SITE"])
-    server = http.server.ThreadingHTTPServer(("127.0.0.1", 0), handler)
-    threading.Thread(target=server.serve_forever, daemon=True).start()
-    address = f"http://127.0.0.1:{server.server_port}/"
-
-    def is_in_time(draft, move):
-        with fresh_browser() as tab:
-            return time_back(tab, address, draft, move)
-
     # The limits are for an idle machine, and other scripts run beside this one at first.
     late = [(draft, move) for draft, move in MOVES if not is_in_time(draft, move)]
     assert SLOWDOWN > 1 or all(is_in_time(*case) for case in late), "Back was late"

@@ -1,10 +1,13 @@
 """Drives Chromium, for the scripts beside this."""
 import contextlib
+import functools
+import http.server
 import json
 import os
 import shutil
 import subprocess
 import tempfile
+import threading
 import time
 
 PATIENCE_SECONDS = 90
@@ -70,3 +73,26 @@ def fresh_browser():
                 yield Tab(it.stdin, it.stdout)
             finally:
                 it.terminate()
+
+
+class Site(http.server.SimpleHTTPRequestHandler):
+    def log_message(self, *_):
+        pass
+
+
+@contextlib.contextmanager
+def playing(draft):
+    """Opens the built site in a fresh browser, with this tangle saved in it."""
+    handler = functools.partial(Site, directory=os.environ["SITE"])
+    with http.server.ThreadingHTTPServer(("127.0.0.1", 0), handler) as server, fresh_browser() as tab:
+        threading.Thread(target=server.serve_forever, daemon=True).start()
+        address = f"http://127.0.0.1:{server.server_port}/"
+        tab.call("Emulation.setDeviceMetricsOverride", width=1280, height=800, deviceScaleFactor=1, mobile=False)
+        tab.call("Page.navigate", url=address + "icon.svg")
+        tab.evaluate(f"localStorage.setItem('antlers', {json.dumps(json.dumps({'draft': draft}))})")
+        tab.call("Page.navigate", url=address)
+        tab.wait_for("Start over")
+        try:
+            yield tab
+        finally:
+            server.shutdown()
