@@ -14,7 +14,23 @@ from chromium import playing
 
 PAIR_104 = json.loads((pathlib.Path(__file__).parent / "../site/src/rules/pair_104.json").read_text())
 
-ALT = 1
+ALT, CTRL, META, SHIFT = 1, 2, 4, 8
+
+# Each letter by its place on the keyboard. The last two are on a French one.
+LETTERS = [(letter, f"Key{letter.upper()}") for letter in "qewasd"] + [("q", "KeyA"), ("a", "KeyQ")]
+
+# A key that's pressed meanwhile, its flag, and what the letter is then called as it's let go.
+MEANWHILE = [
+    ("Alt", ALT, "´"),
+    ("Alt", ALT, "Dead"),
+    ("Control", CTRL, "Unidentified"),
+    ("Shift", SHIFT, "E"),
+    ("GroupNext", 0, "й"),
+    ("GroupNext", 0, "w"),
+    ("Meta", META, None),  # A Mac doesn't report it at all.
+]
+
+BACK_IS_DISABLED = "[...document.querySelectorAll('button')].find(it => it.innerText.trim() == 'Back').disabled"
 
 
 def send(tab, kind, key, code, modifiers=0):
@@ -53,10 +69,35 @@ def let_go_under_option(tab, letter, reported):
     tab.click("Start over")
 
 
+def stops(tab, letter, code, other, flag, reported):
+    """A key that's still held would keep the move going, so one Back would take back the next too."""
+    send(tab, "keyDown", letter, code)
+    send(tab, "keyDown", other, other, flag)
+    if reported:
+        send(tab, "keyUp", reported, code, flag)
+    time.sleep(0.7)
+    resting = pose(tab)
+    assert resting != [0, 0, 0]
+
+    tab.click("Twist left")
+    time.sleep(0.3)
+    tab.click("Back")
+    deadline = time.monotonic() + 3
+    while pose(tab) != resting and time.monotonic() < deadline:
+        time.sleep(0.05)
+    has_stopped = pose(tab) == resting and not tab.evaluate(BACK_IS_DISABLED)
+    send(tab, "keyUp", other, other)
+    tab.click("Start over")
+    return has_stopped
+
+
 def main():
     with playing(PAIR_104) as tab:
         let_go_under_option(tab, "q", "œ")
         let_go_under_option(tab, "s", "ß")
+        cases = [(*LETTERS[i % len(LETTERS)], *MEANWHILE[i % len(MEANWHILE)]) for i in range(16)]
+        stuck = [case for case in cases if not stops(tab, *case)]
+        assert not stuck, stuck
 
 
 if __name__ == "__main__":
