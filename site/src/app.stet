@@ -56,6 +56,8 @@ view Page() {
       back.key_down(event)
     }
     on.keyup={steering.key_up(event)}
+    // The browser's menu takes the keys while it's open.
+    on.contextmenu={steering.let_go_of_keys()}
   >
     <Stage/>
     <aside tabindex="-1">

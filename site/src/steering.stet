@@ -18,8 +18,11 @@ table move_for(key: Str) -> Move? {
 }
 
 pub var hand = Hand()
-var held = Set<Move>()
 var owed = Owed()
+
+// The keys that are down, each by its place on the keyboard.
+var keys = Map<Text, Move>()
+live held = Set.of(@keys.values())
 
 // It starts afresh when the keys or the wheel ask for something new, which may be to go back.
 var feeler: Feeler? = none
@@ -45,26 +48,35 @@ pub fn twist_by(radians: F64) {
   @feeler = none
 }
 
+// A key's name can change while it's down, as with a Mac's Option key, but its place can't. Some
+// keyboards on a screen give no place.
+fn place_of(event: KeyEvent) -> Text {
+  if event.code == "" { event.key.lower_ascii() } else { event.code }
+}
+
 pub fn key_down(event: KeyEvent) {
+  // A Mac doesn't report the keys that are let go while Command is down.
+  if event.key == "Meta" { let_go_of_keys() }
+
   move = move_for(event.key) else return
   if game.phase != :locked or event.ctrl or event.meta or event.alt { return }
   event.prevent_default()
   if not event.repeat { @dropped.swap_remove(move) }
   if not game.can_steer or @dropped.has(move) { return }
   if not @held.has(move) { @owed.tap(move) }
-  @held.add(move)
+  @keys[place_of(event)] = move
 }
 
 pub fn key_up(event: KeyEvent) {
-  if move_for(event.key) is some(move) { @held.swap_remove(move) }
-
-  // A Mac doesn't report the keys that are let go while Command is down.
-  if event.key == "Meta" { @held = Set<Move>() }
+  @keys.swap_remove(place_of(event))
+  if event.key == "Meta" { let_go_of_keys() }
 }
+
+pub fn let_go_of_keys() { @keys = Map() }
 
 pub fn let_go() {
   @hand = Hand()
-  @held = Set<Move>()
+  let_go_of_keys()
   @owed = Owed()
 }
 

@@ -1,5 +1,5 @@
 import test_tabs { css, wait }
-import ./player { drag_by, hold_key, open_box, point_at, pose_of }
+import ./player { drag_by, hold_key, open_box, open_with, point_at, pose_of, season }
 import ./rules/pose { at_rest }
 
 with test_tabs
@@ -101,6 +101,33 @@ test "a key that's down when the player leaves the tab is let go" {
   left_at = pose_of(tab)
   wait(500ms)
   expect left_at.y > 0 and pose_of(tab) == left_at
+}
+
+test "a key stops though a menu or a question has opened since it was pressed" {
+  tab = open_with(season(2))
+  tab.key_down("down")
+  if each(false, true) {
+    tab.fire_event(css(".stage"), "contextmenu")
+  } else {
+    tab.click("New stags")
+    tab.key_up("down")
+  }
+
+  wait(200ms)
+  left_at = pose_of(tab)
+  wait(300ms)
+  expect 0 < left_at.y < 500 and pose_of(tab) == left_at
+}
+
+test "two keys for the same slide go no faster than one, until the last is let go" {
+  tab = open_box()
+  for key in ["s", "down"] { tab.key_down(key) }
+  wait(200ms)
+  tab.key_up("s")
+  wait(200ms)
+  tab.key_up("down")
+  wait(500ms)
+  expect (pose_of(tab).y - 352).abs() < 25
 }
 
 // A trackpad reports a slow scroll a pixel at a time.
