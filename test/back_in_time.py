@@ -19,7 +19,7 @@ SLOWDOWN = float(os.environ.get("SLOWDOWN", 1))
 SECONDS = float(os.environ.get("SECONDS", 10))
 SEED = int(os.environ.get("SEED", 1))
 HERE = pathlib.Path(__file__).parent
-PAIR_106 = json.loads((HERE / "pair_106.json").read_text())
+PAIR_106 = json.loads((HERE / "../site/src/rules/pair_106.json").read_text())
 FULL_GROWN = json.loads((HERE / "../site/src/rules/full_grown.json").read_text())
 
 PLACEMENT = "document.querySelector('.loose.antler').getAttribute('transform')"

@@ -19,7 +19,7 @@ from chromium import fresh_browser
 STEPS = int(os.environ.get("STEPS", 3600))
 
 # It was grown from seed 106, and then from 10601, 10602 and so on.
-DRAFT = json.loads((pathlib.Path(__file__).parent / "pair_106.json").read_text())
+DRAFT = json.loads((pathlib.Path(__file__).parent / "../site/src/rules/pair_106.json").read_text())
 
 PLACEMENT = "document.querySelector('.loose.antler').getAttribute('transform')"
 

@@ -137,6 +137,13 @@ pub fn pair_104_draft() -> Draft {
   json.try_decode<Draft>(pair_104_json.utf8_lossy()) else panic("it was written from a Draft")
 }
 
+const pair_106_json: [u8] = embed "pair_106.json"
+
+// Season 15 from seed 106, which is the oldest pair that the tests have.
+pub fn pair_106_draft() -> Draft {
+  json.try_decode<Draft>(pair_106_json.utf8_lossy()) else panic("it was written from a Draft")
+}
+
 const pair_224_json: [u8] = embed "pair_224.json"
 
 // The first season from seed 224, which has a wedge that's hard to come to rest in.
