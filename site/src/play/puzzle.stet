@@ -217,6 +217,11 @@ pub fn Puzzle.review(self) -> Review {
     any route in @abandoned + [@trail] { route.poses.has(dead_end.furthest) }
   }
 
+  // Where the antlers came free is on the way out, and so is all of the stepping back.
+  claim every dead_end in result.dead_ends {
+    not @trail.poses[@odometer.steps..].has(dead_end.furthest)
+  }
+
   Review.of(@trail, @abandoned)
 }
 

@@ -113,3 +113,18 @@ test "the stepping back is shown from where the antlers came free, and adds no t
   expect [0.0, 0.5, 1.0].map(share => puzzle.parting_pose(share).x) == [0, -650, -1300]
   expect puzzle.travel() == travel
 }
+
+// The bar comes free at the top of its slot, and the sharpest corner leads straight back into that.
+test "whichever way the stag steps back, the dead ends are just the real ones" (x: i8, y: i8) {
+  var puzzle = boxed(), real = List<Pose>()
+  if each(false, true) {
+    real.push(Pose { x: 0, y: 900, turn: 0 })
+    expect puzzle.glide_to(real[0]) and puzzle.glide_to(Pose { x: 0, y: 0, turn: 0 })
+  }
+
+  expect puzzle.glide_to(Pose { x: 0, y: 0, turn: 9000 })
+  expect puzzle.glide_to(Pose { x: 0, y: -1767, turn: 9000 }) and puzzle.is_free()
+  across = Int(x) * if y > 0 { 1 } else { 10 }
+  expect puzzle.glide_to(Pose { x: across, y: -1767 + 10 * Int(y), turn: 9000 })
+  expect puzzle.review().dead_ends.map(dead_end => dead_end.furthest) == real
+}
