@@ -222,7 +222,7 @@ pub fn Puzzle.review(self) -> Review {
     not @trail.poses[@odometer.steps..].has(dead_end.furthest)
   }
 
-  Review.of(@trail, @abandoned)
+  Review.of(@trail, @odometer.steps, @abandoned)
 }
 
 // Where to draw the loose antler. A review of any other tangle is ignored.

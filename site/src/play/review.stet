@@ -25,16 +25,22 @@ pub type Review {
     any route in @tries { route.poses.has(dead_end.furthest) }
   }
 
-pub fn Review.of(trail: Route, abandoned: [Route]) -> Review {
+// The antlers came free at the trail's pose at `freed`, and the rest is the stag's stepping back.
+pub fn Review.of(trail: Route, freed: Size, abandoned: [Route]) -> Review {
+  proved require freed < trail.poses.size
   proved require every route in abandoned { route.sets_out_like(trail) }
   claim result.tries == abandoned + [trail]
   claim result.escape.pair == trail.pair
   claim result.escape.start() == trail.start() and result.escape.end() == trail.end()
+  claim every dead_end in result.dead_ends { not trail.poses[freed..].has(dead_end.furthest) }
 
   direct = without_loops(trail)
   tries = abandoned + [trail]
   visited = tries.map(route => spaced_out(route.poses))
-  dead_ends = visited.flat_map(poses => dead_ends_in(poses, direct.poses))
+
+  // The replay may cut the corner where they came free, but that's no less on the way out.
+  way_out = direct.poses + without_loops(trail.up_to(freed)).poses + trail.poses[freed..]
+  dead_ends = visited.flat_map(poses => dead_ends_in(poses, way_out))
   Review { tries, visited, escape: smoothed(direct), dead_ends: distinct(dead_ends) }
 }
 
@@ -64,7 +70,9 @@ fn spaced_out(poses: List<Pose>) -> List<Pose> {
 }
 
 fn dead_ends_in(poses: [Pose], way_out: [Pose]) -> List<DeadEnd> {
-  claim every dead_end in result { poses.has(dead_end.furthest) }
+  claim every dead_end in result {
+    poses.has(dead_end.furthest) and not way_out.has(dead_end.furthest)
+  }
 
   distances = poses.map(pose => distance_from(way_out, pose))
   var found = List<DeadEnd>(), from = 0
@@ -87,6 +95,9 @@ fn dead_ends_in(poses: [Pose], way_out: [Pose]) -> List<DeadEnd> {
 }
 
 fn distance_from(way: [Pose], pose: Pose) -> F64 {
+  claim if way.has(pose) { result == 0.0 }
+
+  if way.has(pose) { return 0.0 }
   var least = F64.infinity()
   for other in way { least = min(least, other.distance_to(pose)) }
   least

@@ -13,17 +13,22 @@ fn trail_by(stops: [Pose]) -> Route {
   trail
 }
 
+fn review_of(trail: Route, abandoned: [Route]) -> Review {
+  freed = trail.poses.find_where(pose => bar_and_box.is_free(pose)) else panic("it gets out")
+  Review.of(trail, freed, abandoned)
+}
+
 fn dead_ends_of(review: Review) -> List<Pose> {
   review.dead_ends.map(dead_end => dead_end.furthest)
 }
 
 test "going straight out meets no dead ends" {
-  expect Review.of(trail_by([upright, outside]), []).dead_ends.is_empty()
+  expect review_of(trail_by([upright, outside]), []).dead_ends.is_empty()
 }
 
 test "each excursion is a dead end, and the replay leaves them out" {
   review =
-    Review.of(trail_by([on_the_floor, in_the_box, upright, at_the_wall, upright, outside]), [])
+    review_of(trail_by([on_the_floor, in_the_box, upright, at_the_wall, upright, outside]), [])
   expect dead_ends_of(review) == [on_the_floor, at_the_wall]
   expect review.escape.poses.all(pose => pose.x.abs() < 250 and pose.y < 250)
   expect degrees_twisted(review.escape.poses) == 90
@@ -31,11 +36,11 @@ test "each excursion is a dead end, and the replay leaves them out" {
 
 test "a dead end counts once, however often it's visited" {
   trail = trail_by([on_the_floor, in_the_box, on_the_floor, in_the_box, upright, outside])
-  expect dead_ends_of(Review.of(trail, [])) == [on_the_floor]
+  expect dead_ends_of(review_of(trail, [])) == [on_the_floor]
 }
 
 test "a try that was given up is on the map too" {
-  review = Review.of(trail_by([upright, outside]), [trail_by([on_the_floor])])
+  review = review_of(trail_by([upright, outside]), [trail_by([on_the_floor])])
   expect dead_ends_of(review) == [on_the_floor] and review.visited.size == 2
 }
 
@@ -50,5 +55,5 @@ test "the replay doesn't take a short cut through a wall" {
     Pose { ..outside, turn: 0 },
     Pose { x: 0, y: -1100, turn: 0 },
   ]
-  expect degrees_twisted(Review.of(trail_by(stops), []).escape.poses) > 120
+  expect degrees_twisted(review_of(trail_by(stops), []).escape.poses) > 120
 }
