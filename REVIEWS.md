@@ -1,5 +1,8 @@
 # Reviews
 
+Each is of the page as it then was. Their bugs have been fixed, and README.md gives the owner's answer
+to each of their questions.
+
 ## 2027-01-09, of caf708c
 
 I drove the built site in Chromium, with real mouse, touch and key events. I tried most of the Back
