@@ -46,7 +46,6 @@ pub fn Pair.allows(self, from: Pose, to: Pose, gap: Thickness) -> Bool {
   bounds = @fixed.map(Bounds.of)
   var first = 0
   while first < @loose.size {
-    invariant 0 <= first <= @loose.size
     invariant every loose in @loose[..first] {
       every fixed in @fixed { never_closer(fixed, from.place(loose), to.place(loose), gap) }
     }
