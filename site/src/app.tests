@@ -1,6 +1,6 @@
 import test_tabs { BrowserTab, becomes_true, css, open_tab, role, wait }
 import ./player {
-  follow, free_the_bar, hold_key, open_box, open_with, point_at, pose_of, saved_draft,
+  follow_escape, free_the_bar, hold_key, open_box, open_with, point_at, pose_of, saved_draft,
 }
 import ./rules/antler { Tine }
 import ./rules/helpers { box_draft, full_grown_draft, rod }
@@ -33,10 +33,7 @@ test "a real tangle can be solved by hand, and then grows into a harder one" {
   tab = open_tab("/")
   wait(1s)
   first = saved_draft(tab)
-  follow(
-    tab,
-    first.escape + [first.escape[first.escape.size - 1]].map(end => Pose { ..end, x: end.x - 300 }),
-  )
+  follow_escape(tab, first.escape)
   expect tab.texts(role(:status)) == ["Free! Both stags are much obliged."]
 
   tab.click("Grow the next season")

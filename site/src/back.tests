@@ -1,8 +1,8 @@
 // Taking back a move on real antlers, from where they lock in season 1 of pair 104.
 import test_tabs { BrowserTab, css, wait }
 import ./player {
-  NoMoreSeasons, drag_by, follow, numbers_in, open_with, point_at, pose_of, pick_season, reload,
-  save_best, season, stars_of, travel_of,
+  NoMoreSeasons, drag_by, follow_escape, numbers_in, open_with, point_at, pose_of, pick_season,
+  reload, save_best, season, stars_of, travel_of,
 }
 import ./rules/helpers { pair_104_draft }
 import ./rules/pose { Pose, at_rest }
@@ -28,9 +28,7 @@ fn place_of(tab: BrowserTab) -> (Pose, Text) { (pose_of(tab), travel_of(tab)[0])
 
 // Returns the travel.
 fn escape(tab: BrowserTab) -> F64 {
-  way_out = pair_104_draft().escape
-  end = way_out[way_out.size - 1]
-  follow(tab, way_out + [Pose { ..end, x: end.x - 300 }])
+  follow_escape(tab, pair_104_draft().escape)
   numbers_in(travel_of(tab)[1])[0]
 }
 

@@ -6,11 +6,10 @@ import ./play/best { escape_of }
 import ./play/packed { packed_text }
 import ./play/saved { Saved, Tries }
 import ./player {
-  NoMoreSeasons, drag_by, follow, is_playing, open_with, pick_season, reload, save_best, season,
-  stars_of,
+  NoMoreSeasons, drag_by, follow_escape, is_playing, open_with, pick_season, reload, save_best,
+  season, stars_of,
 }
 import ./rules/helpers { box_draft, pair_104_draft, with_spur }
-import ./rules/pose { Pose }
 import ./rules/tangle { Draft }
 import ./searches { Searches }
 
@@ -24,11 +23,6 @@ fn asks_about(tab: BrowserTab, stars: Int) -> Bool {
 fn answer(tab: BrowserTab, button: Str) {
   tab.click(button)
   wait(1s)
-}
-
-fn escape(tab: BrowserTab, draft: Draft) {
-  end = draft.escape[draft.escape.size - 1]
-  follow(tab, draft.escape + [Pose { ..end, x: end.x - 300 }])
 }
 
 fn second_season() -> Draft {
@@ -55,7 +49,7 @@ test "Begin again asks again if another tab has solved the season since" {
   set_time_limit(6m)
   second = second_season()
   (asked, other) = two_tabs_on(second)
-  escape(other, second)
+  follow_escape(other, second.escape)
   answer(asked, "Begin again")
   expect asks_about(asked, 4)
 
@@ -74,7 +68,7 @@ test "Begin again asks again about another tab's better best, but not about its 
     pick_season(other, 1)
     answer(other, "Play again")
     wait(1s)
-    escape(other, pair_104_draft())
+    follow_escape(other, pair_104_draft().escape)
     answer(asked, "Begin again")
     expect asks_about(asked, 3) and stars_of(other) == [3, 0]
   } else {

@@ -1,6 +1,6 @@
 // Reads back what the page draws of real antlers.
 import test_tabs { BrowserTab, css, role, wait }
-import ./player { NoMoreSeasons, follow, numbers_in, open_with, point_at, pose_of }
+import ./player { NoMoreSeasons, follow_escape, numbers_in, open_with, point_at, pose_of }
 import ./rules/helpers { full_grown_draft, measured_room }
 import ./rules/pose { Pose, at_rest }
 import ./rules/tangle { Draft }
@@ -70,7 +70,7 @@ test "the replay is drawn clear of every tine, and then the antlers are shed" {
   whole = full_grown_draft()
   escape = whole.escape[whole.escape.size - 30..]
   tab = open_with(Draft { ..whole, escape })
-  follow(tab, escape + [Pose { ..escape[29], x: escape[29].x - 300 }])
+  follow_escape(tab, escape)
   expect tab.texts(role(:status)) == ["Free! Both stags are much obliged."]
 
   tab.type("Position in the replay", "0")

@@ -1,8 +1,10 @@
 // Plays an earlier season of real antlers, from a save that has no book, with the real search.
 import test_tabs { css, wait }
 import ./growing/seasons { first_season, next_season }
-import ./player { follow, open_with, pick_season, pose_of, reload, stars_of, travel_of, verdict_of }
-import ./rules/pose { Pose, at_rest }
+import ./player {
+  follow_escape, open_with, pick_season, pose_of, reload, stars_of, travel_of, verdict_of,
+}
+import ./rules/pose { at_rest }
 import ./rules/tangle { Draft }
 import ./views/outline { outline }
 
@@ -29,8 +31,7 @@ test "a season with no best has its own tines, par and hints, and its escape is 
 
   tab.click("Start over")
   wait(2s)
-  end = third.escape[third.escape.size - 1]
-  follow(tab, third.escape + [Pose { ..end, x: end.x - 300 }])
+  follow_escape(tab, third.escape)
   expect verdict_of(tab) == "A new best!"
   figures = travel_of(tab)
   reload(tab)

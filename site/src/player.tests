@@ -129,12 +129,15 @@ pub fn is_playing(tab: BrowserTab, season: Int) -> Bool {
     and saved_draft(tab).season == season
 }
 
-// Steers through these poses as a person with a mouse would, by dragging and turning the wheel.
-pub fn follow(tab: BrowserTab, poses: [Pose]) {
+// Steers along an escape as a person with a mouse would, by dragging and turning the wheel. An
+// escape ends where the antlers are only just free, and steering only comes near each pose. So to
+// be sure of freeing it, the antler is then pulled 30 mm further from the other.
+pub fn follow_escape(tab: BrowserTab, escape: [Pose]) {
+  end = escape[escape.size - 1]
   start = pose_of(tab).center()
   point_at(tab, start.x, start.y)
   tab.pointer_down()
-  for pose in poses {
+  for pose in escape + [Pose { ..end, x: end.x - 300 }] {
     if tab.count(css(".knob")) == 0 { break }
     point_at(tab, F64(pose.x), F64(pose.y))
     tab.scroll_by(css(".stage"), 0.0, (pose_of(tab).radians() - pose.radians()) * 2000.0)

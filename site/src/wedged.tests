@@ -1,10 +1,9 @@
 // Holds the antler where it can go no further.
 import test_tabs { BrowserTab, css, wait }
 import ./player {
-  NoMoreSeasons, follow, open_after, open_box, point_at, pose_of, stars_of, travel_of,
+  NoMoreSeasons, follow_escape, open_after, open_box, point_at, pose_of, stars_of, travel_of,
 }
 import ./rules/helpers { full_grown_draft, pair_224_draft }
-import ./rules/pose { Pose }
 import ./searches { Searches }
 
 with test_tabs, Searches = NoMoreSeasons {}
@@ -29,8 +28,7 @@ test "holding old antlers wedged costs no travel, and no star" {
 
   tab.click("Back")
   wait(3s)
-  end = draft.escape[draft.escape.size - 1]
-  follow(tab, draft.escape[27..] + [Pose { ..end, x: end.x - 300 }])
+  follow_escape(tab, draft.escape[27..])
   expect stars_of(tab).last() == 3
 }
 
