@@ -1,13 +1,13 @@
 // What Begin again may erase, when another tab plays on after it has asked.
 import json
-import test_tabs { BrowserTab, css, open_blank_tab, open_tab, wait }
+import test_tabs { BrowserTab, css, open_tab, wait }
 import ./growing/seasons { next_season }
 import ./play/best { escape_of }
 import ./play/packed { packed_text }
 import ./play/saved { Saved, Tries }
 import ./player {
   NoMoreSeasons, drag_by, follow_escape, is_playing, open_with, pick_season, reload, save_best,
-  season, stars_of,
+  season, stars_of, tab_with,
 }
 import ./rules/helpers { box_draft, pair_104_draft, with_spur }
 import ./rules/tangle { Draft }
@@ -33,9 +33,7 @@ fn second_season() -> Draft {
 fn two_tabs_on(second: Draft) -> (BrowserTab, BrowserTab) {
   draft = pair_104_draft()
   hinted = Tries { draft, abandoned: [], trail: draft.escape, is_hinted: true }
-  asked = open_blank_tab()
-  asked.store(:local, "antlers", json.encode(Saved { draft: second }))
-  asked.store(:local, "best/1", packed_text(hinted))
+  asked = tab_with(second, bests: [hinted])
   asked.visit("/")
   other = open_tab("/")
   wait(1s)

@@ -1,7 +1,7 @@
 import test_tabs { css, open_tab, role, wait }
 import ./player {
   BoxSearches, drag_by, free_the_bar, is_playing, open_box, open_with, pose_of,
-  reload_without_tries, saved_draft,
+  reload_without_tries, saved_draft, season,
 }
 import ./rules/helpers { box_draft, season_after }
 import ./rules/tangle { Draft }
@@ -40,7 +40,7 @@ test "a search that fails during play is made again, and nobody is told" {
 test "trying a later season again grows the same antlers, even after a reload" {
   set_time_limit(2m)
   is_reloaded = each(false, true)
-  fifth = Draft { ..box_draft(), season: 5 }
+  fifth = season(5)
   Searches.next_season.answer_next(:unavailable)
   tab = open_with(fifth)
   free_the_bar(tab)
@@ -55,7 +55,7 @@ test "trying a later season again grows the same antlers, even after a reload" {
 }
 
 test "if new stags fail to come, the old ones stay saved, and Try again asks for new ones" {
-  fifth = Draft { ..box_draft(), season: 5 }
+  fifth = season(5)
   if each(false, true) { Searches.next_season.answer_next(:unavailable) }
   tab = open_with(fifth)
   Searches.first_season.answer_next(:unavailable)
@@ -90,7 +90,7 @@ test "a slow season is waited for, without the last try's failure on show" {
 test "a season that's still being searched for never reaches new stags" {
   set_time_limit(2m)
   is_awaited = each(false, true)
-  tab = open_with(Draft { ..box_draft(), season: 5 })
+  tab = open_with(season(5))
   if is_awaited { free_the_bar(tab) }
   Searches.is_slow = true
   reload_without_tries(tab)
@@ -113,30 +113,28 @@ test "each success grows the antlers that were just freed, and a reload doesn't 
   set_time_limit(2m)
   tab = open_box()
   var draft = box_draft()
-  for season in 2..=4 {
+  for number in 2..=4 {
     // The slot narrows in each season, so the bar is lined up with it first.
     drag_by(tab, F64(draft.escape[draft.escape.size - 1].x), 0.0)
     free_the_bar(tab)
     tab.click("Grow the next season")
     wait(1s)
-    if season == 3 {
+    if number == 3 {
       tab.reload()
       wait(1s)
     }
 
     draft = season_after(draft)
-    expect is_playing(tab, season) and saved_draft(tab) == draft
+    expect is_playing(tab, number) and saved_draft(tab) == draft
   }
 }
-
-fn ninth_season() -> Draft { Draft { ..box_draft(), season: 9 } }
 
 test "a success in an old tab doesn't replace a later season" {
   set_time_limit(2m)
   old_tab = open_box()
-  open_with(ninth_season()).close()
+  open_with(season(9)).close()
   free_the_bar(old_tab)
-  expect saved_draft(old_tab) == ninth_season()
+  expect saved_draft(old_tab) == season(9)
   old_tab.click("Grow the next season")
   wait(1s)
   old_tab.reload()
@@ -146,10 +144,10 @@ test "a success in an old tab doesn't replace a later season" {
 
 test "an old tab asks before new stags replace a later season" {
   old_tab = open_box()
-  open_with(ninth_season()).close()
+  open_with(season(9)).close()
   old_tab.click("New stags")
   wait(1s)
-  expect saved_draft(old_tab) == ninth_season()
+  expect saved_draft(old_tab) == season(9)
   expect old_tab.has_text(css("dialog"), "Another tab has reached season 9.")
   old_tab.click("Begin again")
   wait(1s)
@@ -160,19 +158,19 @@ test "Try again in an old tab doesn't replace a later season" {
   Searches.first_season.answer_next(:unavailable)
   old_tab = open_tab("/")
   wait(1s)
-  open_with(ninth_season()).close()
+  open_with(season(9)).close()
   old_tab.click("Try again")
   wait(1s)
-  expect old_tab.count(css(".knob")) == 1 and saved_draft(old_tab) == ninth_season()
+  expect old_tab.count(css(".knob")) == 1 and saved_draft(old_tab) == season(9)
 }
 
 // The button comes up about where Grow the next season was, so a double tap can land on it.
 test "full-grown antlers aren't shed without asking" {
   Searches.next_season.answer_next(:full_grown)
-  tab = open_with(ninth_season(), is_solved: true)
+  tab = open_with(season(9), is_solved: true)
   tab.click("Begin with young stags")
   wait(1s)
-  expect saved_draft(tab) == ninth_season()
+  expect saved_draft(tab) == season(9)
   tab.click("Begin again")
   wait(1s)
   expect is_playing(tab, 1)
@@ -187,7 +185,7 @@ test "at the start of season 1, new stags come without a question" {
 
 test "a search that gives up isn't the end of antlers that can still grow" {
   Searches.next_season.answer_next(:full_grown)
-  tab = open_with(ninth_season(), is_solved: true)
+  tab = open_with(season(9), is_solved: true)
   expect tab.has_text(role(:status), "full growth")
   tab.click("Search again")
   wait(1s)
@@ -197,19 +195,19 @@ test "a search that gives up isn't the end of antlers that can still grow" {
 test "however searches come to nothing, the same antlers can be searched again" {
   set_time_limit(2m)
   Searches.next_season.answer_next(:full_grown)
-  tab = open_with(ninth_season(), is_solved: true)
+  tab = open_with(season(9), is_solved: true)
   var button = "Search again"
   for gives_up in [each(false, true), each(false, true)] {
     Searches.next_season.answer_next(if gives_up { :full_grown } else { :unavailable })
     tab.click(button)
     wait(1s)
-    expect saved_draft(tab) == ninth_season() and tab.count(css(".knob")) == 0
+    expect saved_draft(tab) == season(9) and tab.count(css(".knob")) == 0
     button = if gives_up { "Search again" } else { "Try again" }
   }
 
   tab.click(button)
   wait(1s)
-  expect is_playing(tab, 10) and saved_draft(tab) == season_after(ninth_season())
+  expect is_playing(tab, 10) and saved_draft(tab) == season_after(season(9))
 }
 
 // Without its tries, the antler is drawn where it locks.

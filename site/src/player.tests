@@ -1,6 +1,8 @@
 import json { Json }
 import test_tabs { BrowserTab, css, open_blank_tab, role, wait }
 import ./play/best { escape_of }
+import ./play/hand { knob_place }
+import ./play/packed { packed_text }
 import ./play/saved { Tries }
 import ./rules/helpers { box_draft, season_after }
 import ./rules/pose { Pose }
@@ -30,10 +32,26 @@ pub NoMoreSeasons is Searches {
   fn escape_from(self, _draft: Draft) -> Searches.escape_from { :not_found }
 }
 
-// Opens the page with this tangle saved in it.
-pub fn open_with(draft: Draft, is_solved: Bool = false) -> BrowserTab {
+// A tab that has all this in its storage, and hasn't opened the page yet.
+pub fn tab_with(
+  draft: Draft,
+  is_solved: Bool = false,
+  tries: Tries? = none,
+  bests: [Tries] = [],
+) -> BrowserTab {
   tab = open_blank_tab()
   tab.store(:local, "antlers", json.encode(Saved { draft, is_solved }))
+  if tries is some(saved) { tab.store(:local, "tries", json.encode(saved)) }
+  for best in bests {
+    tab.store(:local, "best/{best.draft.season}", packed_text(best))
+  }
+
+  tab
+}
+
+// Opens the page with this tangle saved in it.
+pub fn open_with(draft: Draft, is_solved: Bool = false) -> BrowserTab {
+  tab = tab_with(draft, is_solved: is_solved)
   tab.visit("/")
   wait(1s)
   tab
@@ -41,9 +59,7 @@ pub fn open_with(draft: Draft, is_solved: Bool = false) -> BrowserTab {
 
 // Opens the page as if the antler had been steered through exactly these poses.
 pub fn open_after(draft: Draft, trail: [Pose]) -> BrowserTab {
-  tab = open_blank_tab()
-  tab.store(:local, "antlers", json.encode(Saved { draft, is_solved: false }))
-  tab.store(:local, "tries", json.encode(Tries { draft, abandoned: [], trail }))
+  tab = tab_with(draft, tries: Tries { draft, abandoned: [], trail })
   tab.visit("/")
   wait(3s)
   tab
@@ -95,6 +111,13 @@ pub fn drag_by(tab: BrowserTab, x: F64, y: F64) {
   tab.pointer_up()
 }
 
+// Takes hold of the knob and pulls it 45 mm to the left, without letting go.
+pub fn pull_knob(tab: BrowserTab) {
+  point_at(tab, knob_place.x, knob_place.y)
+  tab.pointer_down()
+  point_at(tab, knob_place.x - 450.0, knob_place.y)
+}
+
 pub fn hold_key(tab: BrowserTab, key: Str, time: Duration) {
   tab.key_down(key)
   wait(time)
@@ -113,6 +136,7 @@ pub fn free_the_bar(tab: BrowserTab) {
   tab.pointer_up()
 }
 
+// The tests spell out the save for themselves, so that they notice if the page's own changes.
 data Saved { draft: Draft, is_solved: Bool }
 Saved is Json
 
@@ -150,6 +174,24 @@ pub fn follow_escape(tab: BrowserTab, escape: [Pose]) {
 
 // The travel and par that are on show, after the stars if there are any.
 pub fn travel_of(tab: BrowserTab) -> List<Text> { tab.texts(css(".travel dd")) }
+
+pub data ShownMap { travel: List<Text>, figures: List<Text>, drawing: List<Text?> }
+
+// The figures of an escape, and all that its map draws of the tries.
+pub fn map_of(tab: BrowserTab) -> ShownMap {
+  drawn = [(".visited", "points"), (".escape", "points")]
+    + if tab.count(css(".map .marker")) > 0 {
+      [(".dead-end", "points"), (".marker", "transform")]
+    } else {
+      []
+    }
+
+  ShownMap {
+    travel: travel_of(tab),
+    figures: tab.texts(css(".figures dd")),
+    drawing: drawn.map(((part, attribute)) => tab.attribute(css(".map {part}"), attribute)),
+  }
+}
 
 // How many stars the book shows for each season.
 pub fn stars_of(tab: BrowserTab) -> List<Int> {

@@ -2,8 +2,8 @@
 import json
 import test_tabs { BrowserTab, css, role, wait }
 import ./player {
-  BoxSearches, fill_storage, drag_by, free_the_bar, hold_key, is_playing, open_box, open_with,
-  saved_draft, pose_of, reload, screen_without_moves, stars_of,
+  BoxSearches, fill_storage, drag_by, free_the_bar, hold_key, is_playing, map_of, open_box,
+  open_with, saved_draft, pose_of, reload, screen_without_moves, season, stars_of,
 }
 import ./play/saved { Tries }
 import ./rules/helpers { box_draft, season_after, with_idle_tines }
@@ -12,14 +12,6 @@ import ./rules/tangle { Draft }
 import ./searches { Searches }
 
 with test_tabs, Searches = BoxSearches {}
-
-// The figures, and all that the map draws of the tries.
-fn map_of(tab: BrowserTab) -> List<Text> {
-  lines = [".visited", ".dead-end", ".escape"].map(
-    line => tab.attribute(css(".map {line}"), "points") else ""
-  )
-  tab.texts(css(".figures dd")) + lines + [tab.attribute(css(".map .marker"), "transform") else ""]
-}
 
 test "a reload keeps the antler where it came to rest, and the tries for the map" {
   set_time_limit(2m)
@@ -47,7 +39,7 @@ test "a reload after a success shows the same map, and waits for Grow the next s
   drag_by(tab, 0.0, -930.0)
   free_the_bar(tab)
   (map, end) = (map_of(tab), pose_of(tab))
-  expect map[0] == "1"
+  expect map.figures[0] == "1"
   for _ in 0..2 {
     reload(tab)
     expect tab.texts(css(".season")) == ["Season 1 · Brockets"]
@@ -105,8 +97,6 @@ test "whatever has been played, a reload shows just what was there before it" {
     and tab.count(css(".map .visited")) == tries
 }
 
-fn third_season() -> Draft { Draft { ..box_draft(), season: 3 } }
-
 fn saved_tries(tab: BrowserTab) -> Tries {
   json.try_decode<Tries>(tab.stored(:local, "tries") else "") else panic("no tries are saved")
 }
@@ -125,7 +115,7 @@ test "a reload just as the antler stops doesn't lose the move" {
 // The floor is at 1000, so the bar is clear of it at 1200.
 test "a try that jumps a wall, or can't be read, is dropped without the season" {
   set_time_limit(2m)
-  tab = open_with(third_season())
+  tab = open_with(season(3))
   drag_by(tab, 0.0, 500.0)
   wait(1s)
   var tries = saved_tries(tab)
@@ -138,13 +128,13 @@ test "a try that jumps a wall, or can't be read, is dropped without the season" 
 
 test "a save that has no tries opens at the start, or goes on if it was solved" {
   is_solved = each(false, true)
-  tab = open_with(third_season(), is_solved: is_solved)
+  tab = open_with(season(3), is_solved: is_solved)
   expect is_playing(tab, if is_solved { 4 } else { 3 }) and pose_of(tab) == at_rest
 }
 
 test "a success and its best are kept when there's no room for its try as well" {
   set_time_limit(2m)
-  tab = open_with(third_season())
+  tab = open_with(season(3))
   drag_by(tab, 0.0, 100.0)
   wait(1s)
   fill_storage(tab)
@@ -158,13 +148,13 @@ test "a new season is saved though last season's tries have taken the room" {
   set_time_limit(2m)
 
   // This escape waits at the start, which makes it some 2,000 characters longer.
-  fourth = season_after(third_season())
+  fourth = season_after(season(3))
   Searches.next_season.answer_next(:found(Draft {
     ..fourth,
     escape: List.filled(100, at_rest) + fourth.escape,
   }))
 
-  tab = open_with(third_season())
+  tab = open_with(season(3))
   free_the_bar(tab)
   fill_storage(tab)
   tab.click("Grow the next season")
@@ -174,7 +164,7 @@ test "a new season is saved though last season's tries have taken the room" {
 
 test "a season that can't be saved at all says so" {
   set_time_limit(2m)
-  tab = open_with(third_season())
+  tab = open_with(season(3))
   free_the_bar(tab)
   tab.set_storage_full(true)
   tab.click("Grow the next season")

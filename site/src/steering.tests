@@ -1,5 +1,5 @@
 import test_tabs { css, wait }
-import ./player { drag_by, hold_key, open_box, open_with, point_at, pose_of, season }
+import ./player { drag_by, hold_key, open_box, open_with, point_at, pose_of, pull_knob, season }
 import ./rules/pose { at_rest }
 
 with test_tabs
@@ -29,13 +29,10 @@ test "the antler stays put once it's let go" {
   expect pose_of(tab) == resting
 }
 
-// The knob is at (-650, -3550) and the hinge at (0, 2300), so it starts 6.3 degrees left of
-// upright.
+// Seen from the hinge, the knob goes from 6.3 degrees left of upright to 10.6.
 test "dragging the knob twists the antler" {
   tab = open_box()
-  point_at(tab, -650.0, -3550.0)
-  tab.pointer_down()
-  point_at(tab, -1100.0, -3550.0)
+  pull_knob(tab)
   wait(500ms)
   tab.pointer_up()
   expect pose_of(tab).turn is -460..=-400

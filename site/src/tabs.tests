@@ -1,10 +1,10 @@
 // Plays in two tabs, which share one save.
 import json
-import test_tabs { BrowserTab, css, open_blank_tab, open_tab, role, wait }
+import test_tabs { BrowserTab, css, open_tab, role, wait }
 import ./play/saved { Saved }
 import ./player {
   BoxSearches, pick_season, stars_of, drag_by, free_the_bar, is_playing, open_box, open_with,
-  pose_of, reload, saved_draft, season,
+  pose_of, reload, saved_draft, season, tab_with,
 }
 import ./rules/helpers { box_draft, with_spur }
 import ./rules/pose { at_rest }
@@ -111,8 +111,7 @@ test "a tab on its own map can go to the map of a later season" {
 test "going to the save stops a search for this tab's next season" {
   set_time_limit(2m)
   Searches.is_slow = true
-  behind = open_blank_tab()
-  behind.store(:local, "antlers", json.encode(Saved { draft: season(1), is_solved: true }))
+  behind = tab_with(season(1), is_solved: true)
   behind.visit("/")
   wait(100ms)
   behind.store(:local, "antlers", json.encode(Saved { draft: season(9) }))

@@ -3,8 +3,8 @@ import test_tabs { BrowserTab, css, role, wait }
 import ./play/packed { packed_text, read_tries }
 import ./play/saved { Tries }
 import ./player {
-  BoxSearches, reload, drag_by, free_the_bar, is_playing, open_box, open_with, pick_season, pose_of,
-  save_best, saved_draft, screen_without_moves, season, stars_of, travel_of, verdict_of,
+  BoxSearches, reload, drag_by, free_the_bar, is_playing, map_of, open_box, open_with, pick_season,
+  pose_of, save_best, saved_draft, screen_without_moves, season, stars_of, travel_of, verdict_of,
 }
 import ./rules/antler { Tine }
 import ./rules/helpers { box_draft, season_after }
@@ -12,12 +12,6 @@ import ./rules/pose { Pose, at_rest }
 import ./views/outline { outline }
 
 with test_tabs, Searches = BoxSearches {}
-
-// The figures, and the lines of the map.
-fn map_of(tab: BrowserTab) -> List<Text> {
-  lines = [".visited", ".escape"].map(line => tab.attribute(css(".map {line}"), "points") else "")
-  travel_of(tab) + tab.texts(css(".figures dd")) + lines
-}
 
 fn repeat(tab: BrowserTab, detour: F64 = 0.0, is_hinted: Bool = false) {
   tab.click("Play again")
@@ -69,11 +63,12 @@ test "a repeat that's no better leaves the best, and its replay, as they were" {
   pick_season(tab, 1)
   repeat(tab, detour: 850.0)
   best = map_of(tab)
-  expect best[0] == "★★☆" and verdict_of(tab) == "A new best!"
+  expect best.travel[0] == "★★☆" and verdict_of(tab) == "A new best!"
   for is_hinted in [false, true] {
     repeat(tab, detour: if is_hinted { 0.0 } else { 900.0 }, is_hinted: is_hinted)
     expect travel_of(tab)[0] == if is_hinted { "★☆☆" } else { "★★☆" }
-    expect verdict_of(tab) == "Your best is still ★★☆ in {best[1]}." and stars_of(tab) == [2, 0]
+    expect verdict_of(tab) == "Your best is still ★★☆ in {best.travel[1]}."
+      and stars_of(tab) == [2, 0]
   }
 
   pick_season(tab, 1)

@@ -1,7 +1,8 @@
 // Holds the antler where it can go no further.
 import test_tabs { BrowserTab, css, wait }
 import ./player {
-  NoMoreSeasons, follow_escape, open_after, open_box, point_at, pose_of, stars_of, travel_of,
+  NoMoreSeasons, follow_escape, open_after, open_box, point_at, pose_of, pull_knob, stars_of,
+  travel_of,
 }
 import ./rules/helpers { full_grown_draft, pair_224_draft }
 import ./searches { Searches }
@@ -49,11 +50,7 @@ fn take_hold(tab: BrowserTab, hold: Hold) {
       tab.pointer_down()
       point_at(tab, 100.0, 1500.0)
     }
-    :knob => {
-      point_at(tab, -650.0, -3550.0)
-      tab.pointer_down()
-      point_at(tab, -1100.0, -3550.0)
-    }
+    :knob => pull_knob(tab)
     :fingers => {
       for i, x in [-1000.0, 1000.0] { tab.finger_down(css(".stage"), x, 0.0, finger: i + 1) }
       tab.finger_move(css(".stage"), 1000.0, 300.0, finger: 2)

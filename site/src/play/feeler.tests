@@ -1,5 +1,6 @@
 // Holds each control still on real antlers, beside a plain antler that takes every step.
 import random
+import ./hand { knob_place }
 import ./owed { Move, Owed }
 import ../rules/helpers { full_grown_draft, pair_104_draft, pair_224_draft }
 import ../rules/pair { skin }
@@ -14,7 +15,7 @@ fn drawn_hold(control: Control, seed: Int) -> (Route, Hand, Set<Move>) {
   pose = draft.escape[rng.below(draft.escape.size * 3 / 4)]
   pull = Vector.toward(rng.float() * 6.3) * rng.float() * 2000.0
   is_on_knob = control is :knob | :knob_and_keys
-  place = pose.locate(if is_on_knob { Vector { x: -650.0, y: -3550.0 } } else { Vector {} })
+  place = pose.locate(if is_on_knob { knob_place } else { Vector {} })
   if control != :keys { hand.press(1, place, pose, is_on_knob) }
   hand.move(1, place + pull)
   if control is :fingers | :fingers_and_keys {

@@ -1,6 +1,6 @@
 // Plays on real antlers, whose tips are thin enough for one careless step to jump them.
 import random
-import ./hand { Hand }
+import ./hand { Hand, knob_place }
 import ./puzzle { Puzzle, push_once }
 import ./push { Push, contacts }
 import ./saved { Tries }
@@ -23,7 +23,7 @@ fn follow(edit puzzle: Puzzle, poses: [Pose]) {
 // Takes hold, by the knob or not, and throws the pointer to somewhere far off in a single move.
 fn flick(edit puzzle: Puzzle, edit rng: random.Rng) {
   var hand = Hand()
-  hand.press(1, Vector { x: -650.0, y: -3550.0 }, puzzle.trail.end(), rng.chance(0.5))
+  hand.press(1, knob_place, puzzle.trail.end(), rng.chance(0.5))
   hand.move(1, Vector.toward(rng.float() * 6.3) * 50_000.0)
   for _ in 0..12 {
     if puzzle.is_free() or not push_once(edit puzzle, hand.push(puzzle.trail.end())) { return }

@@ -1,5 +1,8 @@
 import ../rules/pose { at_rest }
 
+// Where the tests expect the knob to be, while the antlers are as they lock.
+pub const knob_place = Vector { x: -650.0, y: -3550.0 }
+
 fn place(x: F64, y: F64) -> Vector { Vector { x, y } }
 
 test "one finger asks for a slide, from wherever it took hold" {

@@ -1,11 +1,9 @@
-import json
 import random
-import test_tabs { BrowserTab, css, open_blank_tab, wait }
+import test_tabs { BrowserTab, css, wait }
 import ../growing/sprouts { hinge }
 import ../play/push { Push }
 import ../play/puzzle { Puzzle, push_once }
-import ../play/saved { Saved }
-import ../player { NoMoreSeasons, numbers_in, pose_of }
+import ../player { NoMoreSeasons, numbers_in, pose_of, tab_with }
 import ../rules/helpers { full_grown_draft }
 import ../searches { Searches }
 
@@ -36,11 +34,9 @@ fn solved_after_straying(tries: Int) -> Puzzle {
 }
 
 fn open_map(puzzle: Puzzle, width: Int) -> BrowserTab {
-  tab = open_blank_tab()
+  tab = tab_with(puzzle.tangle.draft, is_solved: true, tries: puzzle.tries())
   tab.resize(width, 800)
   tab.set_reduced_motion(true)
-  tab.store(:local, "antlers", json.encode(Saved { draft: puzzle.tangle.draft, is_solved: true }))
-  tab.store(:local, "tries", json.encode(puzzle.tries()))
   tab.visit("/")
   wait(1s)
   tab
