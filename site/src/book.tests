@@ -1,13 +1,13 @@
 // What the book keeps, and what it shows of that.
 import json
-import test_tabs { BrowserTab, css, open_tab, wait }
+import test_tabs { css, open_tab, wait }
 import ./play/best { escape_of }
 import ./play/packed { Packed }
 import ./player {
   BoxSearches, save_best, season, free_the_bar, is_playing, open_box, open_with, reload, stars_of,
   verdict_of,
 }
-import ./rules/helpers { box_draft, with_spur }
+import ./rules/helpers { with_spur }
 import ./rules/pose { Pose }
 import ./searches { Searches }
 
@@ -81,13 +81,6 @@ test "New stags names the stars that would be lost, and empties the book only if
   expect stars_of(tab) == [0]
   reload(tab)
   expect stars_of(tab) == [0] and tab.stored(:local, "best/1") is none
-}
-
-test "a tab that's behind names the stars of the saved book" {
-  behind = open_box()
-  save_best(open_with(season(5)), 4, 300)
-  behind.click("New stags")
-  expect behind.has_text(css("dialog"), "you'll lose 6 stars.")
 }
 
 test "if new stags fail to come, the book stays" {

@@ -129,41 +129,6 @@ test "each success grows the antlers that were just freed, and a reload doesn't 
   }
 }
 
-test "a success in an old tab doesn't replace a later season" {
-  set_time_limit(2m)
-  old_tab = open_box()
-  open_with(season(9)).close()
-  free_the_bar(old_tab)
-  expect saved_draft(old_tab) == season(9)
-  old_tab.click("Grow the next season")
-  wait(1s)
-  old_tab.reload()
-  wait(1s)
-  expect is_playing(old_tab, 9)
-}
-
-test "an old tab asks before new stags replace a later season" {
-  old_tab = open_box()
-  open_with(season(9)).close()
-  old_tab.click("New stags")
-  wait(1s)
-  expect saved_draft(old_tab) == season(9)
-  expect old_tab.has_text(css("dialog"), "Another tab has reached season 9.")
-  old_tab.click("Begin again")
-  wait(1s)
-  expect is_playing(old_tab, 1)
-}
-
-test "Try again in an old tab doesn't replace a later season" {
-  Searches.first_season.answer_next(:unavailable)
-  old_tab = open_tab("/")
-  wait(1s)
-  open_with(season(9)).close()
-  old_tab.click("Try again")
-  wait(1s)
-  expect old_tab.count(css(".knob")) == 1 and saved_draft(old_tab) == season(9)
-}
-
 // The button comes up about where Grow the next season was, so a double tap can land on it.
 test "full-grown antlers aren't shed without asking" {
   Searches.next_season.answer_next(:full_grown)

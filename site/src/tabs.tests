@@ -1,12 +1,13 @@
-// Plays in two tabs, which share one save.
+// Plays in two tabs, which share one save. What Begin again may erase of another tab's play, once
+// it has asked, is in begin_again.tests.
 import json
 import test_tabs { BrowserTab, css, open_tab, role, wait }
 import ./play/saved { Saved }
 import ./player {
   BoxSearches, pick_season, stars_of, drag_by, free_the_bar, is_playing, open_box, open_with,
-  pose_of, reload, saved_draft, season, tab_with,
+  pose_of, reload, save_best, saved_draft, season, tab_with,
 }
-import ./rules/helpers { box_draft, with_spur }
+import ./rules/helpers { with_spur }
 import ./rules/pose { at_rest }
 import ./rules/tangle { Draft }
 import ./searches { Searches }
@@ -141,6 +142,48 @@ test "a success on other antlers takes the place of an unsolved season, but neve
   free_the_bar(tab)
   expect saved_draft(tab) == if is_solved { draft } else { season(3) }
   expect is_warned(tab, draft.season) == is_solved
+}
+
+test "a success in an old tab doesn't replace a later season" {
+  set_time_limit(2m)
+  old_tab = open_box()
+  open_with(season(9)).close()
+  free_the_bar(old_tab)
+  expect saved_draft(old_tab) == season(9)
+  old_tab.click("Grow the next season")
+  wait(1s)
+  old_tab.reload()
+  wait(1s)
+  expect is_playing(old_tab, 9)
+}
+
+test "an old tab asks before new stags replace a later season" {
+  old_tab = open_box()
+  open_with(season(9)).close()
+  old_tab.click("New stags")
+  wait(1s)
+  expect saved_draft(old_tab) == season(9)
+  expect old_tab.has_text(css("dialog"), "Another tab has reached season 9.")
+  old_tab.click("Begin again")
+  wait(1s)
+  expect is_playing(old_tab, 1)
+}
+
+test "Try again in an old tab doesn't replace a later season" {
+  Searches.first_season.answer_next(:unavailable)
+  old_tab = open_tab("/")
+  wait(1s)
+  open_with(season(9)).close()
+  old_tab.click("Try again")
+  wait(1s)
+  expect old_tab.count(css(".knob")) == 1 and saved_draft(old_tab) == season(9)
+}
+
+test "a tab that's behind names the stars of the saved book" {
+  behind = open_box()
+  save_best(open_with(season(5)), 4, 300)
+  behind.click("New stags")
+  expect behind.has_text(css("dialog"), "you'll lose 6 stars.")
 }
 
 fn start_repeat(tab: BrowserTab, number: Int) {
