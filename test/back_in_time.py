@@ -4,25 +4,20 @@
 With SLOWDOWN=4, Chromium's processor is slowed that many times, and the times are only printed.
 SECONDS is how long the antler is thrown about, and SEED picks how.
 """
-import json
 import math
 import os
-import pathlib
 import random
 import sys
 import time
 
 sys.dont_write_bytecode = True
-from chromium import playing
+from chromium import PLACEMENT, playing, saved_pair
 
 SLOWDOWN = float(os.environ.get("SLOWDOWN", 1))
 SECONDS = float(os.environ.get("SECONDS", 10))
 SEED = int(os.environ.get("SEED", 1))
-HERE = pathlib.Path(__file__).parent
-PAIR_106 = json.loads((HERE / "../site/src/rules/pair_106.json").read_text())
-FULL_GROWN = json.loads((HERE / "../site/src/rules/full_grown.json").read_text())
-
-PLACEMENT = "document.querySelector('.loose.antler').getAttribute('transform')"
+PAIR_106 = saved_pair("pair_106")
+FULL_GROWN = saved_pair("full_grown")
 
 # Notes when Z is pressed, and each frame after that in which the antler is somewhere new.
 WATCH = f"""
@@ -38,16 +33,6 @@ addEventListener('keydown', event => {{
   }};
   requestAnimationFrame(look);
 }}, true)"""
-
-
-def key(tab, kind, letter):
-    tab.call("Input.dispatchKeyEvent", type=kind, key=letter, code=f"Key{letter.upper()}")
-
-
-def hold(tab, letter, seconds):
-    key(tab, "keyDown", letter)
-    time.sleep(seconds)
-    key(tab, "keyUp", letter)
 
 
 def follow(tab, poses):
@@ -70,7 +55,7 @@ def follow(tab, poses):
 
 def swung_out(tab, draft):
     follow(tab, draft["escape"][:125])
-    hold(tab, "q", 6)
+    tab.hold_key("q", "KeyQ", 6)
 
 
 def nearly_out(tab, draft):
@@ -93,16 +78,16 @@ MOVES = [(PAIR_106, swung_out), (FULL_GROWN, nearly_out), (PAIR_106, thrown_abou
 def time_back(tab, draft, move):
     tab.evaluate(WATCH)
     time.sleep(2)
-    locked = tab.evaluate(PLACEMENT)
+    locked = tab.pose()
     move(tab, draft)
     time.sleep(2)
-    moved_to = tab.evaluate(PLACEMENT)
+    moved_to = tab.pose()
     assert "Start over" in tab.screen(), "the move freed the antlers"
 
     tab.call("Emulation.setCPUThrottlingRate", rate=SLOWDOWN)
-    hold(tab, "z", 0)
+    tab.hold_key("z", "KeyZ", 0)
     deadline = time.monotonic() + 30
-    while tab.evaluate(PLACEMENT) != locked:
+    while tab.pose() != locked:
         assert time.monotonic() < deadline, "it never got back"
         time.sleep(0.5)
     time.sleep(0.5)

@@ -1,9 +1,11 @@
-"""Drives Chromium, for the scripts beside this."""
+"""Serves the built site and drives Chromium, for the scripts beside this and in slow/."""
 import contextlib
 import functools
 import http.server
 import json
 import os
+import pathlib
+import re
 import shutil
 import subprocess
 import tempfile
@@ -11,6 +13,17 @@ import threading
 import time
 
 PATIENCE_SECONDS = 90
+
+# JavaScript for where the pale antler is drawn.
+PLACEMENT = "document.querySelector('.loose.antler').getAttribute('transform')"
+
+# The flags for the keys that are held during an event.
+ALT, CTRL, META, SHIFT = 1, 2, 4, 8
+
+
+def saved_pair(name):
+    """One of the real tangles that the page tests play on too."""
+    return json.loads((pathlib.Path(__file__).parent / f"../site/src/rules/{name}.json").read_text())
 
 
 class Tab:
@@ -56,6 +69,33 @@ class Tab:
         buttons = "[...document.querySelectorAll('button')]"
         self.evaluate(f"{buttons}.find(it => it.innerText.trim() == {label!r}).click()")
 
+    def visit(self, address):
+        self.call("Page.navigate", url=address)
+
+    def resize(self, width):
+        self.call("Emulation.setDeviceMetricsOverride", width=width, height=800, deviceScaleFactor=1, mobile=False)
+
+    def store(self, address, saves):
+        """Leaves just these saves in the site's storage. It goes to the icon, so that the page doesn't run."""
+        self.visit(address + "icon.svg")
+        self.evaluate("localStorage.clear()")
+        for key, value in saves.items():
+            text = json.dumps(value, separators=(",", ":"))
+            self.evaluate(f"localStorage.setItem({key!r}, {json.dumps(text)})")
+
+    def pose(self):
+        """The pale antler's x, y and degrees, as it's drawn."""
+        return [float(number) for number in re.findall(r"[-\d.]+", self.evaluate(PLACEMENT))]
+
+    def send_key(self, kind, key, code, modifiers=0):
+        """`key` is what it types, and `code` is its place on the keyboard."""
+        self.call("Input.dispatchKeyEvent", type=kind, key=key, code=code, modifiers=modifiers)
+
+    def hold_key(self, key, code, seconds):
+        self.send_key("keyDown", key, code)
+        time.sleep(seconds)
+        self.send_key("keyUp", key, code)
+
 
 @contextlib.contextmanager
 def fresh_browser():
@@ -81,18 +121,23 @@ class Site(http.server.SimpleHTTPRequestHandler):
 
 
 @contextlib.contextmanager
-def playing(draft):
-    """Opens the built site in a fresh browser, with this tangle saved in it."""
-    handler = functools.partial(Site, directory=os.environ["SITE"])
-    with http.server.ThreadingHTTPServer(("127.0.0.1", 0), handler) as server, fresh_browser() as tab:
+def serving(site=Site):
+    """Serves the built site, and gives its address."""
+    handler = functools.partial(site, directory=os.environ["SITE"])
+    with http.server.ThreadingHTTPServer(("127.0.0.1", 0), handler) as server:
         threading.Thread(target=server.serve_forever, daemon=True).start()
-        address = f"http://127.0.0.1:{server.server_port}/"
-        tab.call("Emulation.setDeviceMetricsOverride", width=1280, height=800, deviceScaleFactor=1, mobile=False)
-        tab.call("Page.navigate", url=address + "icon.svg")
-        tab.evaluate(f"localStorage.setItem('antlers', {json.dumps(json.dumps({'draft': draft}))})")
-        tab.call("Page.navigate", url=address)
-        tab.wait_for("Start over")
         try:
-            yield tab
+            yield f"http://127.0.0.1:{server.server_port}/"
         finally:
             server.shutdown()
+
+
+@contextlib.contextmanager
+def playing(draft):
+    """Opens the built site in a fresh browser, with this tangle saved in it."""
+    with serving() as address, fresh_browser() as tab:
+        tab.resize(1280)
+        tab.store(address, {"antlers": {"draft": draft}})
+        tab.visit(address)
+        tab.wait_for("Start over")
+        yield tab

@@ -3,25 +3,18 @@
 
 Only a real clock and real workers show that checking the book doesn't hold up play.
 """
-import functools
-import http.server
-import json
 import os
-import pathlib
 import sys
-import threading
 import time
 
 sys.dont_write_bytecode = True
-from chromium import fresh_browser
+from chromium import fresh_browser, saved_pair, serving
 
 # A step in each frame, for a minute.
 STEPS = int(os.environ.get("STEPS", 3600))
 
 # It was grown from seed 106, and then from 10601, 10602 and so on.
-DRAFT = json.loads((pathlib.Path(__file__).parent / "../site/src/rules/pair_106.json").read_text())
-
-PLACEMENT = "document.querySelector('.loose.antler').getAttribute('transform')"
+DRAFT = saved_pair("pair_106")
 
 # Whether a button's middle can be clicked, and its number and stars fit it at a readable size.
 IS_USABLE = """(button => {
@@ -34,11 +27,6 @@ IS_USABLE = """(button => {
     && stars.getBoundingClientRect().right <= box.right && box.right <= innerWidth
     && parseFloat(getComputedStyle(stars).fontSize) >= 12;
 })"""
-
-
-class Site(http.server.SimpleHTTPRequestHandler):
-    def log_message(self, *_):
-        pass
 
 
 def fingerprint(season):
@@ -67,31 +55,22 @@ def best(season):
 
 
 def seconds_until_it_moves(tab, address, saves):
-    tab.call("Page.navigate", url=address + "icon.svg")
-    tab.evaluate("localStorage.clear()")
-    for key, value in saves.items():
-        text = json.dumps(value, separators=(",", ":"))
-        tab.evaluate(f"localStorage.setItem({key!r}, {json.dumps(text)})")
-
+    tab.store(address, saves)
     began = time.monotonic()
-    tab.call("Page.navigate", url=address)
+    tab.visit(address)
     tab.wait_for("Start over")
-    locked = tab.evaluate(PLACEMENT)
+    locked = tab.pose()
     tab.click("Twist left")
-    while tab.evaluate(PLACEMENT) == locked:
+    while tab.pose() == locked:
         assert time.monotonic() < began + 60, "the antler never moved"
     return time.monotonic() - began
 
 
 def main():
-    handler = functools.partial(Site, directory=os.environ["SITE"])
-    server = http.server.ThreadingHTTPServer(("127.0.0.1", 0), handler)
-    threading.Thread(target=server.serve_forever, daemon=True).start()
-    address = f"http://127.0.0.1:{server.server_port}/"
     newest = {"antlers": {"draft": DRAFT}}
     bests = {f"best/{season}": best(season) for season in range(1, 15)}
 
-    with fresh_browser() as tab:
+    with serving() as address, fresh_browser() as tab:
         # The first load also fills the browser's caches.
         without = [seconds_until_it_moves(tab, address, newest) for _ in range(2)][-1]
         full = seconds_until_it_moves(tab, address, newest | bests)
@@ -102,8 +81,7 @@ def main():
         print(f"The stars were all counted {time.monotonic() - began:.1f} s later")
 
         for width in [1280, 390]:
-            size = {"width": width, "height": 800, "deviceScaleFactor": 1, "mobile": False}
-            tab.call("Emulation.setDeviceMetricsOverride", **size)
+            tab.resize(width)
             for season in range(1, 16):
                 button = f"document.querySelector('[aria-label=\"Season {season}\"]')"
                 assert tab.evaluate(f"{IS_USABLE}({button})"), (width, season)
