@@ -96,6 +96,12 @@ class Tab:
         time.sleep(seconds)
         self.send_key("keyUp", key, code)
 
+    def drag_down(self, millimeters, button="left"):
+        scale = self.evaluate("document.querySelector('.stage').getScreenCTM().a")
+        for kind, down in [("mousePressed", 0), ("mouseMoved", millimeters), ("mouseReleased", millimeters)]:
+            self.call("Input.dispatchMouseEvent", type=kind, x=400, y=500 + down * 10 * scale, button=button)
+            time.sleep(0.3)
+
 
 @contextlib.contextmanager
 def fresh_browser():

@@ -26,13 +26,6 @@ MEANWHILE = [
 BACK_IS_DISABLED = "[...document.querySelectorAll('button')].find(it => it.innerText.trim() == 'Back').disabled"
 
 
-def drag_down(tab, millimeters):
-    scale = tab.evaluate("document.querySelector('.stage').getScreenCTM().a")
-    for kind, down in [("mousePressed", 0), ("mouseMoved", millimeters), ("mouseReleased", millimeters)]:
-        tab.call("Input.dispatchMouseEvent", type=kind, x=400, y=500 + down * 10 * scale, button="left")
-        time.sleep(0.3)
-
-
 def let_go_under_option(tab, letter, reported):
     code = f"Key{letter.upper()}"
     tab.send_key("keyDown", letter, code)
@@ -44,7 +37,7 @@ def let_go_under_option(tab, letter, reported):
     resting = tab.pose()
     assert resting != [0, 0, 0] and abs(resting[2]) < 10, resting
 
-    drag_down(tab, -4 if letter == "s" else 4)
+    tab.drag_down(-4 if letter == "s" else 4)
     time.sleep(1)
     assert tab.pose() != resting
     tab.click("Back")
