@@ -1,13 +1,12 @@
 // What Begin again may erase, when another tab plays on after it has asked.
 import json
 import test_tabs { BrowserTab, css, open_tab, wait }
-import ./growing/seasons { next_season }
 import ./play/best { escape_of }
 import ./play/packed { packed_text }
 import ./play/saved { Saved, Tries }
 import ./player {
-  NoMoreSeasons, drag_by, follow_escape, is_playing, open_with, pick_season, reload, save_best,
-  season, stars_of, tab_with,
+  NoMoreSeasons, drag_by, follow_escape, grow, is_playing, open_with, pair_104_after, pick_season,
+  reload, save_best, saved_draft, season, solve_pair_104, stars_of, tab_with,
 }
 import ./rules/helpers { box_draft, pair_104_draft, with_spur }
 import ./rules/tangle { Draft }
@@ -23,10 +22,6 @@ fn asks_about(tab: BrowserTab, stars: Int) -> Bool {
 fn answer(tab: BrowserTab, button: Str) {
   tab.click(button)
   wait(1s)
-}
-
-fn second_season() -> Draft {
-  next_season(pair_104_draft(), 10_401) else panic("pair 104 grows")
 }
 
 // Season 1 of pair 104 was solved with a hint, and the first of two tabs has been asked.
@@ -45,7 +40,7 @@ fn two_tabs_on(second: Draft) -> (BrowserTab, BrowserTab) {
 
 test "Begin again asks again if another tab has solved the season since" {
   set_time_limit(6m)
-  second = second_season()
+  second = pair_104_after(pair_104_draft())
   (asked, other) = two_tabs_on(second)
   follow_escape(other, second.escape)
   answer(asked, "Begin again")
@@ -61,7 +56,7 @@ test "Begin again asks again if another tab has solved the season since" {
 
 test "Begin again asks again about another tab's better best, but not about its moves" {
   set_time_limit(6m)
-  (asked, other) = two_tabs_on(second_season())
+  (asked, other) = two_tabs_on(pair_104_after(pair_104_draft()))
   if each(false, true) {
     pick_season(other, 1)
     answer(other, "Play again")
@@ -76,6 +71,27 @@ test "Begin again asks again about another tab's better best, but not about its 
 
   answer(asked, "Begin again")
   expect is_playing(asked, 1) and stars_of(asked) == [0]
+}
+
+test "a no to a second question, once young stags have been found, goes on with what's saved" {
+  set_time_limit(6m)
+  second = pair_104_after(pair_104_draft())
+  third = pair_104_after(second)
+  tab = solve_pair_104(second, is_hinted: true)
+  grow(tab)
+  tab.click("New stags")
+  expect asks_about(tab, 1)
+  Searches.first_season.answer_next(:unavailable)
+  answer(tab, "Begin again")
+
+  tab.store(:local, "antlers", json.encode(Saved { draft: second, is_solved: true }))
+  tab.store(:local, "tries", none)
+  Searches.first_season.answer_next(:found(pair_104_draft()))
+  answer(tab, "Try again")
+  expect asks_about(tab, 2)
+  Searches.next_season.answer_next(:found(third))
+  answer(tab, "Cancel")
+  expect is_playing(tab, 3) and saved_draft(tab) == third and stars_of(tab) == [1, 1, 0]
 }
 
 // What another tab may save of the bar in its box, whose three seasons have 2, 1 and 0 stars.

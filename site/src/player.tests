@@ -1,10 +1,11 @@
 import json { Json }
 import test_tabs { BrowserTab, css, open_blank_tab, role, wait }
+import ./growing/seasons { next_season }
 import ./play/best { escape_of }
 import ./play/hand { knob_place }
 import ./play/packed { packed_text }
 import ./play/saved { Tries }
-import ./rules/helpers { box_draft, season_after }
+import ./rules/helpers { box_draft, pair_104_draft, season_after }
 import ./rules/pose { Pose }
 import ./rules/tangle { Draft }
 import ./searches { Searches }
@@ -172,6 +173,21 @@ pub fn follow_escape(tab: BrowserTab, escape: [Pose]) {
   wait(1s)
 }
 
+// Solves season 1 of pair 104, once `second` has been found to follow it.
+pub fn solve_pair_104(second: Draft, is_hinted: Bool = false) -> BrowserTab {
+  Searches.next_season.answer_next(:found(second))
+  tab = open_with(pair_104_draft())
+  if is_hinted { tab.click("Hint") }
+  follow_escape(tab, pair_104_draft().escape)
+  expect stars_of(tab) == [if is_hinted { 1 } else { 3 }]
+  tab
+}
+
+pub fn grow(tab: BrowserTab) {
+  tab.click("Grow the next season")
+  wait(2s)
+}
+
 // The travel and par that are on show, after the stars if there are any.
 pub fn travel_of(tab: BrowserTab) -> List<Text> { tab.texts(css(".travel dd")) }
 
@@ -204,6 +220,11 @@ pub fn verdict_of(tab: BrowserTab) -> Text { tab.texts(css(".verdict > :first-ch
 
 // The bar in its box, which is the same in each season up to this one.
 pub fn season(number: Int) -> Draft { Draft { ..box_draft(), season: number } }
+
+// Grows pair 104 by a season, with the real search.
+pub fn pair_104_after(last: Draft) -> Draft {
+  next_season(last, 10_400 + last.season) else panic("pair 104 grows")
+}
 
 // It's heard as another tab's.
 pub fn save_best(tab: BrowserTab, number: Int, travel: Int) {

@@ -2,11 +2,12 @@
 import json
 import test_tabs { BrowserTab, css, role, wait }
 import ./player {
-  BoxSearches, fill_storage, drag_by, free_the_bar, hold_key, is_playing, map_of, open_box,
-  open_with, saved_draft, pose_of, reload, screen_without_moves, season, stars_of,
+  BoxSearches, NoMoreSeasons, drag_by, fill_storage, free_the_bar, grow, hold_key, is_playing,
+  map_of, open_box, open_with, pair_104_after, pose_of, reload, saved_draft, screen_without_moves,
+  season, solve_pair_104, stars_of,
 }
 import ./play/saved { Tries }
-import ./rules/helpers { box_draft, season_after, with_idle_tines }
+import ./rules/helpers { box_draft, pair_104_draft, season_after, with_idle_tines }
 import ./rules/pose { Pose, at_rest }
 import ./rules/tangle { Draft }
 import ./searches { Searches }
@@ -124,6 +125,20 @@ test "a try that jumps a wall, or can't be read, is dropped without the season" 
   tab.store(:local, "tries", each(text, text.replace("1200", "1e99"), text[..text.size - 9], "[]"))
   reload(tab)
   expect is_playing(tab, 3) and pose_of(tab) == at_rest and tab.is_disabled("Start over")
+}
+
+test "a season that can't be read is replaced without a question, and its book is emptied"
+    with Searches = NoMoreSeasons {} {
+  set_time_limit(6m)
+  tab = solve_pair_104(pair_104_after(pair_104_draft()))
+  grow(tab)
+  expect is_playing(tab, 2) and tab.stored(:local, "best/1") is not none
+  text = tab.stored(:local, "antlers") else ""
+  tab.store(:local, "antlers", text[..text.size - 20])
+  Searches.first_season.answer_next(:found(pair_104_draft()))
+  reload(tab)
+  expect tab.count(css("dialog")) == 0 and is_playing(tab, 1) and stars_of(tab) == [0]
+  expect not tab.stored_keys(:local).any(key => key.starts_with("best/"))
 }
 
 test "a save that has no tries opens at the start, or goes on if it was solved" {

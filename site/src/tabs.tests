@@ -4,10 +4,11 @@ import json
 import test_tabs { BrowserTab, css, open_tab, role, wait }
 import ./play/saved { Saved }
 import ./player {
-  BoxSearches, pick_season, stars_of, drag_by, free_the_bar, is_playing, open_box, open_with,
-  pose_of, reload, save_best, saved_draft, season, tab_with,
+  BoxSearches, NoMoreSeasons, drag_by, free_the_bar, grow, is_playing, open_box, open_with,
+  pair_104_after, pick_season, pose_of, reload, save_best, saved_draft, season, solve_pair_104,
+  stars_of, tab_with, travel_of,
 }
-import ./rules/helpers { with_spur }
+import ./rules/helpers { pair_104_draft, with_spur }
 import ./rules/pose { at_rest }
 import ./rules/tangle { Draft }
 import ./searches { Searches }
@@ -60,6 +61,46 @@ test "between tabs on the same unsolved tangle, the last to move is saved" {
     expect pose_of(visitor) == pose_of(mover) and pose_of(mover) != at_rest
     visitor.close()
   }
+}
+
+test "a move in one tab and a reload of the other clear a hint" with Searches = NoMoreSeasons {} {
+  set_time_limit(3m)
+  first = open_with(pair_104_draft())
+  move(first, 100.0)
+  second = open_tab("/")
+  wait(1s)
+  first.click("Hint")
+  expect first.texts(css(".offer")) == ["This try will earn one star, since you've had a hint"]
+
+  second.press("w")
+  wait(1s)
+  expect pose_of(second) != pose_of(first)
+  reload(first)
+  expect pose_of(first) == pose_of(second)
+  expect first.texts(css(".offer"))
+    == ["Three for no hint, and 801 mm or less of travel by the ringed tip"]
+}
+
+test "growing a season replaces an unsolved one that another tab grew from the same success"
+    with Searches = NoMoreSeasons {} {
+  set_time_limit(6m)
+  own = pair_104_after(pair_104_draft())
+  first = solve_pair_104(own)
+  Searches.next_season.answer_next(:found(Draft { ..own, easing: own.easing + 1 }))
+  second = open_tab("/")
+  wait(1s)
+  grow(second)
+
+  // A tine stops this drag short.
+  move(second, 100.0)
+  expect travel_of(second)[0] == "6 mm" and second.count(css(".contact")) > 0
+  second.close()
+  expect is_warned(first, 2) and saved_draft(first) != own
+
+  grow(first)
+  expect first.count(css("dialog")) == 0 and is_playing(first, 2) and saved_draft(first) == own
+  reload(first)
+  expect travel_of(first)[0] == "0 mm" and stars_of(first) == [3, 0]
 }
 
 // Which antlers are on show, and whether they've been freed.

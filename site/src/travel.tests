@@ -3,7 +3,7 @@ import ./growing/seasons { first_season, next_season }
 import ./player {
   NoMoreSeasons, drag_by, free_the_bar, numbers_in, open_box, open_with, reload, travel_of,
 }
-import ./rules/helpers { pair_104_draft }
+import ./rules/helpers { pair_104_draft, pair_106_draft }
 import ./rules/tangle { Tangle }
 import ./searches { Searches }
 
@@ -25,6 +25,14 @@ test "pair 104 has its pars, and its travel outlasts a reload but not Start over
   expect travel_of(tab) == ["20 mm", "534 mm"]
   tab.click("Start over")
   expect travel_of(tab) == ["0 mm", "534 mm"]
+}
+
+test "the limit for three stars is rounded down when par is odd" {
+  set_time_limit(2m)
+  tab = open_with(pair_106_draft())
+  expect travel_of(tab) == ["0 mm", "595 mm"]
+  expect tab.texts(css(".offer"))
+    == ["Three for no hint, and 892 mm or less of travel by the ringed tip"]
 }
 
 test "the tip is marked during play" {
