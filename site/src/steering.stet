@@ -3,11 +3,11 @@ import ./animation { next_frame }
 import ./game
 import ./play/feeler { Feeler }
 import ./play/hand { Hand }
-import ./play/owed { Move, Owed }
+import ./play/owed { Direction, Owed }
 import ./play/push { Push }
 import ./rules/vector { Vector }
 
-table move_for(key: Str) -> Move? {
+table direction_for(key: Str) -> Direction? {
   "ArrowLeft" or "a" or "A"  => :left
   "ArrowRight" or "d" or "D" => :right
   "ArrowUp" or "w" or "W"    => :up
@@ -21,14 +21,14 @@ pub var hand = Hand()
 var owed = Owed()
 
 // The keys that are down, each by its place on the keyboard.
-var keys = Map<Text, Move>()
+var keys = Map<Text, Direction>()
 live held = Set.of(@keys.values())
 
 // It starts afresh when the keys or the wheel ask for something new, which may be to go back.
 var feeler: Feeler? = none
 
 // The keys that haven't been pressed since Back was, and so are ignored if they repeat.
-var dropped = Set<Move>()
+var dropped = Set<Direction>()
 
 live is_driving = @hand.is_holding() or @held.size > 0 or @owed.is_due()
 
@@ -58,13 +58,13 @@ pub fn key_down(event: KeyEvent) {
   // A Mac doesn't report the keys that are let go while Command is down.
   if event.key == "Meta" { let_go_of_keys() }
 
-  move = move_for(event.key) else return
+  direction = direction_for(event.key) else return
   if game.phase != :locked or event.ctrl or event.meta or event.alt { return }
   event.prevent_default()
-  if not event.repeat { @dropped.swap_remove(move) }
-  if not game.can_steer or @dropped.has(move) { return }
-  if not @held.has(move) { @owed.tap(move) }
-  @keys[place_of(event)] = move
+  if not event.repeat { @dropped.swap_remove(direction) }
+  if not game.can_steer or @dropped.has(direction) { return }
+  if not @held.has(direction) { @owed.tap(direction) }
+  @keys[place_of(event)] = direction
 }
 
 pub fn key_up(event: KeyEvent) {
@@ -81,7 +81,7 @@ pub fn let_go() {
 }
 
 pub fn let_go_until_pressed_again() {
-  @dropped = Set.of(Move.all)
+  @dropped = Set.of(Direction.all)
   let_go()
 }
 
@@ -117,7 +117,7 @@ task drive {
   var last_frame: F64? = none
   loop {
     seconds = await next_frame(edit last_frame)
-    for move in @held { @owed.hold(move, seconds) }
+    for direction in @held { @owed.hold(direction, seconds) }
     advance(@owed.take_frame(seconds))
   }
 }

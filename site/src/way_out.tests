@@ -13,7 +13,7 @@ test "the place where the antlers came free isn't a dead end" {
   set_time_limit(4m)
   draft = pair_106_draft()
   var trail = Route.through(draft.pair(), draft.escape[..125], skin) else panic("it's the escape")
-  expect trail.glide_to(Pose { x: -1502, y: 2918, turn: -12_161 })
+  expect trail.go_straight_to(Pose { x: -1502, y: 2918, turn: -12_161 })
   tab = open_after(draft, trail.poses)
   (x, y) = each((1500.0, 1500.0), (2000.0, 1200.0))
   drag_by(tab, x, y)

@@ -4,7 +4,7 @@ import math { tau }
 import random
 import ./sprouts { hinge }
 import ../play/hand { Hand }
-import ../play/owed { Move, Owed, steps_per_frame }
+import ../play/owed { Direction, Owed, steps_per_frame }
 import ../play/push { Push }
 import ../rules/route { Route }
 import ../rules/pair { Pair, skin }
@@ -79,19 +79,21 @@ const frame_timings: List<List<F64>> = [
 
 // Whether it gets free if any one slide or twist key is held from the start.
 pub fn can_one_key_free(pair: Pair, start: Pose) -> Bool {
-  Move.all.any(move => frame_timings.any(frames => can_hold_free(pair, start, move, frames)))
+  Direction.all.any(
+    direction => frame_timings.any(frames => can_hold_free(pair, start, direction, frames))
+  )
 }
 
-fn can_hold_free(pair: Pair, start: Pose, move: Move, frames: [F64]) -> Bool {
+fn can_hold_free(pair: Pair, start: Pose, direction: Direction, frames: [F64]) -> Bool {
   var trail = Route.starting_at(pair, start, skin) else return false
   var owed = Owed(), elapsed = 0.0
-  owed.tap(move)
+  owed.tap(direction)
   while elapsed < held_seconds {
     before = trail.poses.size
     for milliseconds in frames {
       seconds = milliseconds / 1000.0
       elapsed += seconds
-      owed.hold(move, seconds)
+      owed.hold(direction, seconds)
       var left = owed.take_frame(seconds)
       for _ in 0..steps_per_frame {
         if not push.step(edit trail, Hand().push(trail.end()).with_step_of(edit left)) { break }

@@ -9,12 +9,13 @@ pub fn escape_of(travel: Int, draft: Draft = box_draft(), is_hinted: Bool = fals
   if is_hinted { _ = puzzle.take_hint() }
   var depth = (travel - 287) * 5
   while depth > 0 {
-    expect puzzle.glide_to(Pose { ..at_rest, y: min(depth, 900) }) and puzzle.glide_to(at_rest)
+    expect puzzle.go_straight_to(Pose { ..at_rest, y: min(depth, 900) })
+      and puzzle.go_straight_to(at_rest)
     depth -= 900
   }
 
-  expect puzzle.glide_to(Pose { x: 0, y: 0, turn: 9000 })
-  expect puzzle.glide_to(Pose { x: 0, y: -1767, turn: 9000 })
+  expect puzzle.go_straight_to(Pose { x: 0, y: 0, turn: 9000 })
+  expect puzzle.go_straight_to(Pose { x: 0, y: -1767, turn: 9000 })
   Best.of(puzzle) else panic("the bar is out of the box")
 }
 

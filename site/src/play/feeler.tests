@@ -1,7 +1,7 @@
 // Holds each control still on real antlers, beside a plain antler that takes every step.
 import random
 import ./hand { knob_place }
-import ./owed { Move, Owed }
+import ./owed { Direction, Owed }
 import ../rules/helpers { full_grown_draft, pair_104_draft, pair_224_draft }
 import ../rules/pair { skin }
 import ../rules/vector { Vector }
@@ -9,8 +9,8 @@ import ../rules/vector { Vector }
 type Control = mouse | knob | fingers | keys | mouse_and_keys | knob_and_keys | fingers_and_keys
 
 // Somewhere along an escape, with the hand or the keys pulling somewhere else.
-fn drawn_hold(control: Control, seed: Int) -> (Route, Hand, Set<Move>) {
-  var rng = random.new(seed), hand = Hand(), keys = Set<Move>()
+fn drawn_hold(control: Control, seed: Int) -> (Route, Hand, Set<Direction>) {
+  var rng = random.new(seed), hand = Hand(), keys = Set<Direction>()
   draft = [pair_104_draft(), pair_224_draft(), full_grown_draft()][rng.below(3)]
   pose = draft.escape[rng.below(draft.escape.size * 3 / 4)]
   pull = Vector.toward(rng.float() * 6.3) * rng.float() * 2000.0
@@ -25,7 +25,7 @@ fn drawn_hold(control: Control, seed: Int) -> (Route, Hand, Set<Move>) {
   }
 
   if control is not :mouse | :knob | :fingers {
-    for _ in 0..2 { keys.add(Move.all[rng.below(Move.all.size)]) }
+    for _ in 0..2 { keys.add(Direction.all[rng.below(Direction.all.size)]) }
   }
 
   (Route.starting_at(draft.pair(), pose, skin) else panic("the escape is clear"), hand, keys)

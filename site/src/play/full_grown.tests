@@ -17,7 +17,7 @@ fn full_grown() -> Puzzle {
 }
 
 fn follow(edit puzzle: Puzzle, poses: [Pose]) {
-  for pose in poses { expect puzzle.glide_to(pose) }
+  for pose in poses { expect puzzle.go_straight_to(pose) }
 }
 
 // Takes hold, by the knob or not, and throws the pointer to somewhere far off in a single move.

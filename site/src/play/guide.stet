@@ -27,7 +27,7 @@ fn join(edit guide: Route, escape: [Pose]) -> Bool {
   claim guide.continues(old guide)
 
   nearest = nearest_to(guide.end(), escape)
-  if not guide.glide_to(escape[nearest]) { return false }
+  if not guide.go_straight_to(escape[nearest]) { return false }
 
   var shown = 0.0
   for pose in escape[nearest + 1..] {

@@ -4,7 +4,7 @@ import ../rules/pair { Pair, skin }
 fn hint_after(stops: [Pose]) -> Route {
   escape = Route.through(bar_and_box, way_out_of_the_box(), 40) else panic("the way out is clear")
   var trail = Route.starting_at(bar_and_box, in_the_box, skin) else panic("the bar fits in the box")
-  for stop in stops { expect trail.glide_to(stop) }
+  for stop in stops { expect trail.go_straight_to(stop) }
   hint = next_moves(trail, escape) else panic("there's always a hint")
   expect hint.start() == trail.end()
   hint
@@ -32,7 +32,7 @@ fn route_round_the_wall(stops: [(Int, Int)]) -> Route {
   peg_and_wall = Pair { fixed: [rod((0, -2000), (0, 2000))], loose: [rod((0, 0), (0, 10))] }
   var route = Route.starting_at(peg_and_wall, Pose { x: 200, y: 2200, turn: 0 }, skin)
     else panic("the peg starts past the wall's end")
-  for (x, y) in stops { expect route.glide_to(Pose { x, y, turn: 0 }) }
+  for (x, y) in stops { expect route.go_straight_to(Pose { x, y, turn: 0 }) }
   route
 }
 
@@ -48,7 +48,8 @@ test "however long a player has been lost, hints are short and lead out without 
   way_back_and_out = trail.length() + escape.length()
   for _ in 0..laps % 32 {
     far_end = trail.end()
-    expect trail.glide_to(Pose { ..far_end, x: far_end.x - 400 }) and trail.glide_to(far_end)
+    expect trail.go_straight_to(Pose { ..far_end, x: far_end.x - 400 })
+      and trail.go_straight_to(far_end)
   }
 
   var shown = 0.0

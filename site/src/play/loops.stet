@@ -36,7 +36,7 @@ pub fn skip_ahead(edit route: Route, poses: [Pose], at: Int, stays_locked: Bool 
     // A pose that's right beside one that was out of reach isn't worth trying, unless it's nearer
     // still to here. That limits the tries, however many poses there are.
     if blocked.any(other => other.distance_to(poses[later]) < min(beside, distance)) { continue }
-    if route.glide_to(poses[later], stays_locked: stays_locked) { return later }
+    if route.go_straight_to(poses[later], stays_locked: stays_locked) { return later }
     blocked.push(poses[later])
   }
 

@@ -15,24 +15,25 @@ const least_twist = 0.0015
 // The antler follows a fast pointer by up to this many steps in a frame, and catches up later.
 pub const steps_per_frame = 6
 
-pub table Move | x: F64 | y: F64 | twist: F64 {
-  twist_left   | 0.0    | 0.0    | -1.0
-  twist_right  | 0.0    | 0.0    | 1.0
-  left         | -1.0   | 0.0    | 0.0
-  right        | 1.0    | 0.0    | 0.0
-  up           | 0.0    | -1.0   | 0.0
-  down         | 0.0    | 1.0    | 0.0
+// The ways in which a key can slide or twist the antler.
+pub table Direction | x: F64 | y: F64 | twist: F64 {
+  twist_left        | 0.0    | 0.0    | -1.0
+  twist_right       | 0.0    | 0.0    | 1.0
+  left              | -1.0   | 0.0    | 0.0
+  right             | 1.0    | 0.0    | 0.0
+  up                | 0.0    | -1.0   | 0.0
+  down              | 0.0    | 1.0    | 0.0
 }
 
 pub type Owed { slide: Vector = Vector {}, twist: F64 = 0.0 }
 
 pub fn Owed.new() -> Owed { Owed {} }
 
-pub fn Owed.tap(edit self, move: Move) { @hold(move, tap_seconds) }
+pub fn Owed.tap(edit self, direction: Direction) { @hold(direction, tap_seconds) }
 
-pub fn Owed.hold(edit self, move: Move, seconds: F64) {
-  @slide += Vector { x: move.x, y: move.y } * slide_speed * seconds
-  @twist += move.twist * twist_speed * seconds
+pub fn Owed.hold(edit self, direction: Direction, seconds: F64) {
+  @slide += Vector { x: direction.x, y: direction.y } * slide_speed * seconds
+  @twist += direction.twist * twist_speed * seconds
 }
 
 pub fn Owed.twist_by(edit self, radians: F64) { @twist = (@twist + radians).clamp(-0.3, 0.3) }

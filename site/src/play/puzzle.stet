@@ -136,8 +136,8 @@ pub fn Puzzle.score(self) -> Score? {
 }
 
 // Returns false, and stays where it is, if the way isn't clear.
-pub fn Puzzle.glide_to(edit self, pose: Pose) -> Bool {
-  has_moved = @trail.glide_to(pose)
+pub fn Puzzle.go_straight_to(edit self, pose: Pose) -> Bool {
+  has_moved = @trail.go_straight_to(pose)
   @odometer.catch_up(@trail)
   has_moved
 }
@@ -156,7 +156,7 @@ pub fn Puzzle.step_back(edit self) {
   from = @trail.end()
   way_apart = @trail.pair.widest_parting(from)
   direction = if way_apart.x < 0.0 { Vector { x: -1.0 } } else { way_apart }
-  _ = @glide_to(Pose.at(from.center() + direction * parting_distance, from.radians()))
+  _ = @go_straight_to(Pose.at(from.center() + direction * parting_distance, from.radians()))
 }
 
 // Where to draw the loose antler when this share of the stepping back has been shown.

@@ -44,8 +44,8 @@ test "starting over keeps the try, and the season that's been found" {
 test "last season's replay and hint aren't shown on this season's antlers" {
   var puzzle = boxed()
   hint = puzzle.take_hint()
-  expect puzzle.glide_to(upright) and not puzzle.is_free()
-  expect puzzle.glide_to(outside) and puzzle.is_free()
+  expect puzzle.go_straight_to(upright) and not puzzle.is_free()
+  expect puzzle.go_straight_to(outside) and puzzle.is_free()
   review = puzzle.review()
   expect puzzle.shown_pose(review, 0.0, none) == in_the_box
   expect puzzle.ghost_pose(hint, 1.0) == hint.end()
@@ -60,9 +60,9 @@ const on_the_floor = Pose { x: 0, y: 900, turn: 0 }
 // One try has been given up on the floor, and the bar is now upright.
 fn halfway() -> Puzzle {
   var puzzle = boxed()
-  expect puzzle.glide_to(on_the_floor)
+  expect puzzle.go_straight_to(on_the_floor)
   puzzle.start_over()
-  expect puzzle.glide_to(upright)
+  expect puzzle.go_straight_to(upright)
   puzzle
 }
 
@@ -100,14 +100,14 @@ test "tries at another season are dropped, though they'd be clear in this one" {
 test "tries are dropped unless they end free just when a success was saved" {
   (is_free, is_solved) = (each(false, true), each(false, true))
   var puzzle = halfway()
-  if is_free { expect puzzle.glide_to(outside) }
+  if is_free { expect puzzle.go_straight_to(outside) }
   expect Puzzle.resumed(box_draft(), is_solved: is_solved, tries: puzzle.tries())
     == if is_free == is_solved { puzzle } else { boxed() }
 }
 
 test "the stepping back is shown from where the antlers came free, and adds no travel" {
   var puzzle = halfway()
-  expect puzzle.glide_to(Pose { ..upright, y: -1770 })
+  expect puzzle.go_straight_to(Pose { ..upright, y: -1770 })
   travel = puzzle.travel()
   puzzle.step_back()
   expect [0.0, 0.5, 1.0].map(share => puzzle.parting_pose(share).x) == [0, -650, -1300]
@@ -119,12 +119,12 @@ test "whichever way the stag steps back, the dead ends are just the real ones" (
   var puzzle = boxed(), real = List<Pose>()
   if each(false, true) {
     real.push(Pose { x: 0, y: 900, turn: 0 })
-    expect puzzle.glide_to(real[0]) and puzzle.glide_to(Pose { x: 0, y: 0, turn: 0 })
+    expect puzzle.go_straight_to(real[0]) and puzzle.go_straight_to(Pose { x: 0, y: 0, turn: 0 })
   }
 
-  expect puzzle.glide_to(Pose { x: 0, y: 0, turn: 9000 })
-  expect puzzle.glide_to(Pose { x: 0, y: -1767, turn: 9000 }) and puzzle.is_free()
+  expect puzzle.go_straight_to(Pose { x: 0, y: 0, turn: 9000 })
+  expect puzzle.go_straight_to(Pose { x: 0, y: -1767, turn: 9000 }) and puzzle.is_free()
   across = Int(x) * if y > 0 { 1 } else { 10 }
-  expect puzzle.glide_to(Pose { x: across, y: -1767 + 10 * Int(y), turn: 9000 })
+  expect puzzle.go_straight_to(Pose { x: across, y: -1767 + 10 * Int(y), turn: 9000 })
   expect puzzle.review().dead_ends.map(dead_end => dead_end.furthest) == real
 }

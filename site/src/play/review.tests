@@ -9,7 +9,7 @@ const at_the_wall = Pose { x: 900, y: 0, turn: 9000 }
 
 fn trail_by(stops: [Pose]) -> Route {
   var trail = Route.starting_at(bar_and_box, in_the_box, skin) else panic("the bar fits in the box")
-  for stop in stops { expect trail.glide_to(stop, stride: 30.0) }
+  for stop in stops { expect trail.go_straight_to(stop, stride: 30.0) }
   trail
 }
 

@@ -22,7 +22,9 @@ pub fn way_back(trail: Route, began: Size) -> Route {
 
   var straight = trail.at_end()
   stride = stride_for(trail.end().distance_to(trail.poses[began]))
-  if straight.glide_to(trail.poses[began], stride: stride, stays_locked: true) { return straight }
+  if straight.go_straight_to(trail.poses[began], stride: stride, stays_locked: true) {
+    return straight
+  }
 
   retraced = trail.back_to(began)
   unlooped = without_loops(retraced, stays_locked: true)
@@ -46,7 +48,9 @@ fn pulled_tight(route: Route) -> Route {
   while at < route.poses.size - 1 {
     at += reach_along(route.poses[at + 1..], tight)
     pose = route.poses[at]
-    if not tight.glide_to(pose, stays_locked: true) and not tight.step_to(pose) { return route }
+    if not tight.go_straight_to(pose, stays_locked: true) and not tight.step_to(pose) {
+      return route
+    }
   }
 
   tight
@@ -60,7 +64,7 @@ fn reach_along(poses: [Pose], from: Route) -> Int {
   var reached = 1, missed = poses.size + 1, wanted = poses.size
   while wanted > reached {
     var trial = from.at_end()
-    if trial.glide_to(poses[wanted - 1], stays_locked: true) {
+    if trial.go_straight_to(poses[wanted - 1], stays_locked: true) {
       reached = wanted
     } else {
       missed = wanted
@@ -86,7 +90,7 @@ fn in_short_steps(route: Route) -> Route? {
   var fine = try Route.starting_at(route.pair, route.start(), route.gap)
   stride = stride_for(route.length())
   for pose in route.poses[1..] {
-    if fine.glide_to(pose, stride: stride, stays_locked: true) { continue }
+    if fine.go_straight_to(pose, stride: stride, stays_locked: true) { continue }
     if route.pair.is_free(pose) or not fine.step_to(pose) { return none }
   }
 

@@ -11,7 +11,7 @@ const yard = Pair {
 
 fn trail_through(pair: Pair, stops: [Pose]) -> Route {
   var trail = Route.starting_at(pair, stops[0], skin) else panic("it starts in the clear")
-  for stop in stops[1..] { expect trail.glide_to(stop) }
+  for stop in stops[1..] { expect trail.go_straight_to(stop) }
   trail
 }
 

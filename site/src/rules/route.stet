@@ -92,7 +92,7 @@ pub fn Route.step_to(edit self, pose: Pose) -> Bool {
 
 // Goes straight to a pose, in steps of about this length. If any is blocked, it takes none of them.
 // With `stays_locked`, a step that would free the antlers counts as blocked.
-pub fn Route.glide_to(
+pub fn Route.go_straight_to(
   edit self,
   pose: Pose,
   stride: F64 = 80.0,

@@ -15,19 +15,23 @@ fn worst_jerk(poses: [Pose]) -> F64 {
   worst
 }
 
-test "a glide arrives exactly, or doesn't move at all" {
+test "going straight arrives exactly, or doesn't move at all" {
   var route = boxed_in()
-  expect not route.glide_to(Pose { x: 0, y: -3000, turn: 0 })
+  expect not route.go_straight_to(Pose { x: 0, y: -3000, turn: 0 })
   expect route.poses == [in_the_box]
-  expect route.glide_to(Pose { x: 13, y: -7, turn: 9001 })
+  expect route.go_straight_to(Pose { x: 13, y: -7, turn: 9001 })
   expect route.end() == Pose { x: 13, y: -7, turn: 9001 }
 }
 
 test "smoothing takes the corners off a zigzag" {
   var route = boxed_in()
-  expect route.glide_to(Pose { x: 0, y: 0, turn: 9000 })
+  expect route.go_straight_to(Pose { x: 0, y: 0, turn: 9000 })
   for i in 1..=12 {
-    expect route.glide_to(Pose { x: if i % 2 == 0 { 100 } else { -100 }, y: i * -150, turn: 9000 })
+    expect route.go_straight_to(Pose {
+      x: if i % 2 == 0 { 100 } else { -100 },
+      y: i * -150,
+      turn: 9000,
+    })
   }
 
   expect worst_jerk(route.poses) > 40.0

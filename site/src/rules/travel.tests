@@ -4,7 +4,7 @@ import ./tangle { Tangle }
 
 fn travel_through(poses: [Pose]) -> Int {
   var route = Route.starting_at(bar_and_box, in_the_box, skin) else panic("the bar fits")
-  for pose in poses { expect route.glide_to(pose, stride: 11.0) }
+  for pose in poses { expect route.go_straight_to(pose, stride: 11.0) }
   Odometer.along(route, bar_and_box.loose[0].tip).millimeters()
 }
 

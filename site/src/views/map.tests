@@ -16,7 +16,7 @@ fn solved_after_straying(tries: Int) -> Puzzle {
   var rng = random.new(1)
   for i in 0..tries {
     for pose in draft.escape[1..if i % 3 == 0 { 1 } else { 1 + rng.below(60) }] {
-      expect puzzle.glide_to(pose)
+      expect puzzle.go_straight_to(pose)
     }
 
     for _ in 0..3 {
@@ -29,7 +29,7 @@ fn solved_after_straying(tries: Int) -> Puzzle {
     puzzle.start_over()
   }
 
-  for pose in draft.escape[1..] { expect puzzle.glide_to(pose) }
+  for pose in draft.escape[1..] { expect puzzle.go_straight_to(pose) }
   puzzle
 }
 
