@@ -3,7 +3,7 @@ import ./player {
   follow_escape, free_the_bar, hold_key, open_box, open_with, point_at, pose_of, saved_draft,
 }
 import ./rules/antler { Tine }
-import ./rules/helpers { box_draft, full_grown_draft, rod }
+import ./rules/helpers { box_draft, full_grown_draft, rod, with_tine }
 import ./rules/pose { Pose, at_rest }
 import ./rules/tangle { Draft }
 import ./views/outline { outline }
@@ -105,7 +105,7 @@ test "a saved tangle isn't offered unless its escape holds up" {
 test "the footer counts the tines of both antlers, but not their beams" {
   draft = box_draft()
   spur = Tine { season: 1, limbs: [rod((1000, 0), (1400, 0))] }
-  tab = open_with(Draft { ..draft, fixed: draft.fixed.with_tine(spur).with_tine(spur) })
+  tab = open_with(Draft { ..draft, fixed: with_tine(with_tine(draft.fixed, spur), spur) })
   expect tab.texts(css("footer > p"))
     == ["2 tines, and about 10 mm of easing to get them past each other"]
 }

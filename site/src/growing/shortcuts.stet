@@ -2,13 +2,12 @@
 // over.
 import math { tau }
 import random
-import ./sprouts { hinge }
 import ../play/hand { Hand }
 import ../play/owed { Direction, Owed, steps_per_frame }
 import ../play/push { Push }
 import ../rules/route { Route }
 import ../rules/pair { Pair, skin }
-import ../rules/pose { Pose, degree }
+import ../rules/pose { Pose, degree, hinge }
 import ../rules/vector { Vector }
 
 const stride = 100

@@ -8,10 +8,8 @@ import random { Rng }
 import ./shoot { Shoot }
 import ../rules/antler { Antler, Tine }
 import ../rules/limb { Disc, Limb }
-import ../rules/pose { Pose }
+import ../rules/pose { Pose, hinge }
 import ../rules/vector { Vector }
-
-pub const hinge = Vector { x: 0.0, y: 2300.0 }
 
 // Where the left antler joins its stag's head.
 pub const burr = Vector { x: -1150.0, y: 2350.0 }

@@ -1,4 +1,4 @@
-import ../rules/helpers { measured_gap }
+import ../rules/helpers { measured_gap, with_tine }
 
 fn expect_well_formed(antler: Antler, tine: Tine) {
   root = Limb { base: tine.root(), tip: tine.root() }
@@ -13,8 +13,8 @@ test "a new tine is rooted in its antler, and its point stands clear of it" (see
   var loose = beam(edit rng, :left), fixed = beam(edit rng, :right)
   long_tine = prong(edit rng, loose, :left, 1, 1)
   expect_well_formed(loose, long_tine)
-  loose = loose.with_tine(long_tine)
-  fixed = fixed.with_tine(prong(edit rng, fixed, :right, 2, 1))
+  loose = with_tine(loose, long_tine)
+  fixed = with_tine(fixed, prong(edit rng, fixed, :right, 2, 1))
 
   var grown = 0
   for _ in 0..40 {

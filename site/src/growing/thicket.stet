@@ -1,11 +1,11 @@
 // A pair of antlers that's being grown, with the charts that say how it could be undone.
 import ./chart { Chart }
 import ./search { Search }
-import ./sprouts { Side, hinge }
+import ./sprouts { Side }
 import ../rules/antler { Antler, Tine }
 import ../rules/limb { millimeter }
 import ../rules/pair { Pair }
-import ../rules/pose { Pose, at_rest }
+import ../rules/pose { Pose, at_rest, hinge }
 import ../rules/route { Route }
 import ../rules/smoothing { smoothed }
 import ../rules/tangle { Draft, comfortable_gap }

@@ -5,10 +5,9 @@ import ./puzzle { Puzzle, push_once }
 import ./push { Push, contacts }
 import ./saved { Tries }
 import ./way_back { way_back }
-import ../growing/sprouts { hinge }
 import ../rules/helpers { full_grown_draft, measured_room, measured_room_between }
 import ../rules/pair { skin }
-import ../rules/pose { Pose }
+import ../rules/pose { Pose, hinge }
 import ../rules/route { Route }
 import ../rules/vector { Vector }
 

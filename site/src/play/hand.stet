@@ -1,7 +1,6 @@
 // What the fingers that are down, or the mouse, are asking the loose antler to do.
 import ./push { Push }
-import ../growing/sprouts { hinge }
-import ../rules/pose { Pose }
+import ../rules/pose { Pose, hinge }
 import ../rules/vector { Vector }
 
 // `place` is where it is on the field, and `point` is the point of the antler that it's holding.

@@ -44,8 +44,6 @@ pub fn Antler.tines_by(self, season: Int) -> List<Tine> {
   @tines.filter(tine => tine.season <= season)
 }
 
-pub fn Antler.with_tine(take self, tine: Tine) -> Antler { Antler { tines: @tines + [tine] } }
-
 // Whether it has every tine of an earlier antler, unchanged, and at least one more.
 pub fn Antler.has_grown_from(self, earlier: Antler) -> Bool {
   @tines.size > earlier.tines.size and @tines[..earlier.tines.size] == earlier.tines

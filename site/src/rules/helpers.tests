@@ -10,6 +10,8 @@ pub fn rod(from: (Length, Length), to: (Length, Length), radius: Thickness = 30)
   Limb { base: Disc { x: from.0, y: from.1, radius }, tip: Disc { x: to.0, y: to.1, radius } }
 }
 
+pub fn with_tine(antler: Antler, tine: Tine) -> Antler { Antler { tines: antler.tines + [tine] } }
+
 // A limb that's made from generated numbers, near enough to others to meet them.
 pub data SmallLimb { base: (i8, i8), tip: (i8, i8), radii: (u8, u8) }
 
@@ -98,8 +100,8 @@ pub fn season_after(draft: Draft) -> Draft {
   Draft {
     season,
     easing: draft.easing + 1,
-    loose: draft.loose.with_tine(Tine { season, limbs: [rod((0, 0), (100, 0))] }),
-    fixed: draft.fixed.with_tine(Tine { season, limbs: [rod((300, -1000), (x + 105, -1000))] }),
+    loose: with_tine(draft.loose, Tine { season, limbs: [rod((0, 0), (100, 0))] }),
+    fixed: with_tine(draft.fixed, Tine { season, limbs: [rod((300, -1000), (x + 105, -1000))] }),
     escape: way_out_of_the_box()
       .map(pose => if pose.turn == 9000 { Pose { ..pose, x } } else { pose }),
   }
@@ -112,15 +114,15 @@ pub fn with_idle_tines(draft: Draft, stub: Length = 100) -> Draft {
     ..draft,
     season,
     easing: draft.easing + 1,
-    loose: draft.loose.with_tine(Tine { season, limbs: [rod((0, 0), (0, stub))] }),
-    fixed: draft.fixed.with_tine(Tine { season, limbs: [rod((1000, 0), (1400, 0))] }),
+    loose: with_tine(draft.loose, Tine { season, limbs: [rod((0, 0), (0, stub))] }),
+    fixed: with_tine(draft.fixed, Tine { season, limbs: [rod((1000, 0), (1400, 0))] }),
   }
 }
 
 // The same draft, but of other stags, whose box has had a spur since this season.
 pub fn with_spur(draft: Draft, season: Int) -> Draft {
   spur = Tine { season, limbs: [rod((-1000, 0), (-1400, 0))] }
-  Draft { ..draft, fixed: draft.fixed.with_tine(spur) }
+  Draft { ..draft, fixed: with_tine(draft.fixed, spur) }
 }
 
 const full_grown_json: [u8] = embed "full_grown.json"

@@ -17,6 +17,9 @@ pub Pose is Json
 // Antlers are grown as they are when locked, so that this is where a tangle starts.
 pub const at_rest = Pose { x: 0, y: 0, turn: 0 }
 
+// A point between the stags' heads. Long tines curve round it, and so twists turn about it.
+pub const hinge = Vector { x: 0.0, y: 2300.0 }
+
 pub fn Pose.at(center: Vector, radians: F64) -> Pose {
   turn = (radians.to_degrees() * F64(degree)).round().to_int_clamped(-most_turn, most_turn)
   Pose { x: nearest_length(center.x), y: nearest_length(center.y), turn }

@@ -1,5 +1,5 @@
 import ./antler { Tine }
-import ./helpers { box_draft, rod, season_after, with_idle_tines }
+import ./helpers { box_draft, rod, season_after, with_idle_tines, with_tine }
 
 fn first() -> Tangle {
   Tangle.of(box_draft()) else panic("the bar can leave the box")
@@ -65,7 +65,7 @@ test "a tine that's met only once the antlers are free doesn't block an escape" 
   idle = with_idle_tines(draft)
   next = Draft {
     ..idle,
-    fixed: idle.fixed.with_tine(Tine { season: 2, limbs: [rod((1400, 0), (2000, 0))] }),
+    fixed: with_tine(idle.fixed, Tine { season: 2, limbs: [rod((1400, 0), (2000, 0))] }),
   }
 
   expect Tangle.of(next) is not none and last.followed_by(next) is none

@@ -1,10 +1,10 @@
 import random
 import test_tabs { BrowserTab, css, wait }
-import ../growing/sprouts { hinge }
 import ../play/push { Push }
 import ../play/puzzle { Puzzle, push_once }
 import ../player { NoMoreSeasons, numbers_in, pose_of, tab_with }
 import ../rules/helpers { full_grown_draft }
+import ../rules/pose { hinge }
 import ../searches { Searches }
 
 with test_tabs, Searches = NoMoreSeasons {}

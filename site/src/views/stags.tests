@@ -1,7 +1,7 @@
 import test_tabs { BrowserTab, css }
-import ../growing/sprouts { hinge }
 import ../player { NoMoreSeasons, numbers_in, open_with }
 import ../rules/helpers { full_grown_draft, measured_gap }
+import ../rules/pose { hinge }
 import ../rules/tangle { Draft }
 import ../searches { Searches }
 
