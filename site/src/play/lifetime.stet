@@ -21,31 +21,37 @@ pub type Lifetime {
   // A visit has its season's tines, and none of the later ones.
   claim if @visit is some(visit) { visit.puzzle.tangle.draft.is_season_of(@newest.tangle.draft) }
   // Nothing that's done on a visit touches the newest season.
-  claim every method except [prepare, grow] { old @visit is none or @newest == old @newest }
+  claim every method except [in_play, prepare, grow] {
+    old @visit is none or @newest == old @newest
+  }
   // The newest antlers only ever change by growing a season.
-  claim every method {
+  claim every method except [in_play] {
     @newest.tangle == old @newest.tangle or @newest.tangle.follows(old @newest.tangle)
   }
   claim @moves.are_on(@shown().trail)
   claim if @glide is some(way) { @shown().trail.leads_into(way) }
   // Nothing turns a glide aside or cuts it short, but another Back, starting over or leaving.
-  claim every method except [go_back, start_over, go_to, grow] {
+  claim every method except [in_play, go_back, start_over, go_to, grow] {
     old @glide is none or @destination() == old @destination()
   }
   // The moves only change as they're made, taken back or forgotten.
-  claim every method except [steer, end_move, go_back, start_over, go_to, grow] {
+  claim every method except [in_play, steer, end_move, go_back, start_over, go_to, grow] {
     @moves == old @moves
   }
   // Only a new try has less travel, or is without the hint.
-  claim every method except [start_over, go_to, grow] {
+  claim every method except [in_play, start_over, go_to, grow] {
     @shown().travel() >= old @shown().travel()
       and (@shown().is_hinted or not old @shown().is_hinted)
   }
 
 pub fn Lifetime.new(newest: Puzzle) -> Lifetime { Lifetime { newest } }
 
-pub fn Lifetime.shown(self) -> read Puzzle {
-  if @visit is some(visit) { visit.puzzle } else { @newest }
+pub fn Lifetime.shown(self) -> read Puzzle { @in_play() }
+
+// All play acts on this puzzle. The claims above have to leave out a method that lends a place, but
+// they cover the methods that write to it, and only those here can.
+fn Lifetime.in_play(self) -> edit Puzzle {
+  if edit @visit is some(visit) { visit.puzzle } else { @newest }
 }
 
 // Where the antler is, or will be once it has finished gliding.
@@ -71,7 +77,7 @@ pub fn Lifetime.note_new_best(edit self) {
   if edit @visit is some(visit) { visit.purpose = :new_best }
 }
 
-// These act on the season that's shown. Returns false if the antler didn't take the way.
+// Returns false if the antler didn't take the way.
 pub fn Lifetime.steer(edit self, take way: Route) -> Bool {
   claim if old @glide is not none { not result and self == old self }
 
@@ -88,7 +94,7 @@ pub fn Lifetime.steer(edit self, take way: Route) -> Bool {
   claim if not result or old @moves.under_way is not none { @moves == old @moves }
 
   if @glide is not none { return false }
-  edit puzzle = if edit @visit is some(visit) { visit.puzzle } else { @newest }
+  edit puzzle = @in_play()
   if not puzzle.trail.leads_into(way) or way.end() == way.start() { return false }
   @moves.begin(puzzle.trail)
   puzzle.follow(edit way, way.poses.size - 1)
@@ -118,7 +124,7 @@ pub fn Lifetime.go_back(edit self) {
   @glide = way_back(@shown().trail, began)
 }
 
-// Goes on with the glide, until about this much of it is left.
+// Goes on with Back's glide, until about this much of it is left.
 pub fn Lifetime.glide_on(edit self, left: F64) {
   claim if left <= 0.0 { @glide is none }
 
@@ -126,26 +132,22 @@ pub fn Lifetime.glide_on(edit self, left: F64) {
   claim @shown().is_hinted == old @shown().is_hinted
 
   var way = @glide.take() else return
-  edit puzzle = if edit @visit is some(visit) { visit.puzzle } else { @newest }
-  puzzle.follow(edit way, way.steps_until(left))
+  @in_play().follow(edit way, way.steps_until(left))
   if way.poses.size > 1 { @glide = way }
 }
 
 pub fn Lifetime.step_back(edit self) {
-  if @glide is not none { return }
-  if edit @visit is some(visit) { visit.puzzle.step_back() } else { @newest.step_back() }
+  if @glide is none { @in_play().step_back() }
 }
 
 pub fn Lifetime.start_over(edit self) {
   claim @has_forgotten_moves()
 
-  if edit @visit is some(visit) { visit.puzzle.start_over() } else { @newest.start_over() }
+  @in_play().start_over()
   (@moves, @glide) = (Moves(), none)
 }
 
-pub fn Lifetime.take_hint(edit self) -> Route {
-  if edit @visit is some(visit) { visit.puzzle.take_hint() } else { @newest.take_hint() }
-}
+pub fn Lifetime.take_hint(edit self) -> Route { @in_play().take_hint() }
 
 // These two act on the newest, since a search may end during a visit.
 pub fn Lifetime.prepare(edit self, draft: Draft) -> Bool {
