@@ -6,7 +6,7 @@ import ./game
 import ./play/best { Best }
 import ./play/packed { Packed, packed_text }
 import ./play/saved { Tries }
-import ./play/score { Score }
+import ./play/score { Score, stars_for_solved }
 import ./play/stake { Stake }
 import ./rules/tangle { Draft }
 import ./store { Cut }
@@ -43,7 +43,8 @@ pub fn best_in(season: Int) -> Best? {
 
 fn stars_in(season: Int) -> Int? {
   if not is_checked(season) { return none }
-  best_in(season)?.score.stars else if season <= game.own.last_solved() { 1 } else { 0 }
+  score = best_in(season)?.score
+  if score is none and season > game.own.last_solved() { 0 } else { stars_for_solved(score) }
 }
 
 // The saved stags and their book at this very moment, with any best of theirs that didn't fit.

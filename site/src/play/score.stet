@@ -10,9 +10,19 @@ pub fn Score.of(travel: Int, par: Int, is_hinted: Bool) -> Score {
 
   Score {
     travel,
-    stars: if is_hinted { 1 } else if travel <= par + par.floor_div(2) { 3 } else { 2 },
+    stars: if is_hinted { 1 } else if travel <= three_star_limit(par) { 3 } else { 2 },
   }
 }
+
+// The most travel that earns three stars, which is one and a half times par.
+pub fn three_star_limit(par: Int) -> Int {
+  claim 2 * result <= 3 * par < 2 * (result + 1)
+
+  par + par.floor_div(2)
+}
+
+// A solved season has its best's stars, or one if it has no best.
+pub fn stars_for_solved(best: Score?) -> Int { best?.stars else 1 }
 
 // A tie doesn't count, so the earlier escape stays the best.
 pub fn Score.beats(self, other: Score) -> Bool {

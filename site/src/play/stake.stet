@@ -1,13 +1,11 @@
 // What beginning again would erase.
 import ./saved { Saved }
-import ./score { Score }
+import ./score { Score, stars_for_solved }
 
 // `bests` has a score for each solved season, which is none if that has no best.
 pub data Stake { saved: Saved, bests: List<Score?> }
 
-pub fn Stake.stars(self) -> Int { @bests.sum(stars_for) }
-
-fn stars_for(best: Score?) -> Int { best?.stars else 1 }
+pub fn Stake.stars(self) -> Int { @bests.sum(stars_for_solved) }
 
 // Whether agreeing to lose this is agreeing to lose all that there is now.
 pub fn Stake.covers(self, now: Stake) -> Bool {
@@ -16,7 +14,7 @@ pub fn Stake.covers(self, now: Stake) -> Bool {
   // There's no season, success or star that wasn't counted.
   claim if result { now.saved == @saved and now.bests.size == @bests.size }
   claim if result {
-    every i, best in now.bests { stars_for(best) <= stars_for(@bests[i]) }
+    every i, best in now.bests { stars_for_solved(best) <= stars_for_solved(@bests[i]) }
   }
 
   if now.saved != @saved or now.bests.size != @bests.size { return false }

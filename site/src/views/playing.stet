@@ -6,6 +6,7 @@ import ../back
 import ../book
 import ../game
 import ../hint
+import ../play/score { three_star_limit }
 import ../steering
 
 const button_twist = F64(4).to_radians()
@@ -48,7 +49,7 @@ pub view Playing() {
       if game.is_hinted {
         "This try will earn one star, since you've had a hint"
       } else {
-        "Three for no hint, and {game.par * 3 / 2} mm or less of travel by the ringed tip"
+        "Three for no hint, and {three_star_limit(game.par)} mm or less of travel by the ringed tip"
       }
     </dd>
     <dt>"Stuck?"</dt>
