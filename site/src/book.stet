@@ -3,7 +3,7 @@ import json
 import storage
 import worker
 import ./game
-import ./play/best { Best }
+import ./play/best { Best, better_of }
 import ./play/packed { Packed, packed_text }
 import ./play/saved { Tries }
 import ./play/score { Score, stars_for_solved }
@@ -11,8 +11,13 @@ import ./play/stake { Stake }
 import ./rules/tangle { Draft }
 import ./store { Cut }
 
-// What was saved for a season, and the best that it turned out to be for the saved antlers.
-data Entry { text: Text, newest: Draft, best: Best? }
+// The text that's saved for a season, with the saved antlers that it's to be checked against.
+data SavedText { season: Int, text: Text, newest: Draft }
+
+fn SavedText.best(self) -> Best? { Best.read(@text, @newest, @season) }
+
+// A text that has been checked, and the best that it turned out to be.
+data Entry { saved: SavedText, best: Best? }
 
 var entries = Map<Int, Entry>()
 
@@ -26,8 +31,9 @@ pub live stars = List.filled_by(max(game.newest_season, 0), i => stars_in(i + 1)
 pub live total = if @stars.has(none) { none } else { some(@stars.sum(count => count else 0)) }
 
 // The seasons whose bests belong in the saved book, but didn't fit.
-pub live left_out =
-  @unsaved.keys().filter(season => @unsaved.get(season) is some(best) and belongs(best)).sorted()
+pub live left_out = @unsaved.keys().filter(season => is_left_out(season)).sorted()
+
+fn is_left_out(season: Int) -> Bool { @unsaved.get(season) is some(best) and belongs(best) }
 
 fn belongs(best: Best) -> Bool { game.last_saved.has_solved(best.puzzle.tangle.draft) }
 
@@ -38,7 +44,7 @@ pub fn is_checked(season: Int) -> Bool {
 pub fn best_in(season: Int) -> Best? {
   newest = try game.newest_draft
   saved = if @entries.get(season)?.best is some(best) and best.is_for(newest) { best } else { none }
-  if @unsaved.get(season) is some(best) and best.improves_on(saved) { best } else { saved }
+  better_of(saved, @unsaved.get(season))
 }
 
 fn stars_in(season: Int) -> Int? {
@@ -52,9 +58,9 @@ pub fn stake() -> Stake {
   game.read_save_again()
   var bests = List<Score?>()
   for season in 1..=game.last_saved.last_solved() {
-    saved = saved_best(season)
-    is_left_out = @unsaved.get(season) is some(best) and belongs(best) and best.improves_on(saved)
-    bests.push(if is_left_out { @unsaved.get(season)?.score } else { saved?.score })
+    saved = read_best(season)
+    own = if is_left_out(season) { @unsaved.get(season) } else { none }
+    bests.push(better_of(saved, own)?.score)
   }
 
   Stake { saved: game.last_saved, bests }
@@ -84,43 +90,51 @@ action check_all() {
   for season in reverse 1..=last_solved { await check(season) }
 }
 
-// Reads a season's saved best again, if that or the antlers have changed.
+// Checks a season's saved best in a worker, if that or the antlers have changed.
 pub fn check(season: Int) {
-  while unread(season) is some((text, newest)) {
-    best = if text == "" {
+  while unchecked(season) is some(saved) {
+    best = if saved.text == "" {
       none
     } else {
-      await worker.run(() => Best.read(text, newest, season)) else Best.read(text, newest, season)
+      await worker.run(() => saved.best()) else saved.best()
     }
 
-    // Something else may have been saved meanwhile.
-    if unread(season) == (text, newest) { @entries[season] = Entry { text, newest, best } }
+    note_checked(saved, best)
   }
 }
 
-fn unread(season: Int) -> (Text, Draft)? {
+// The same at once, which holds up the page. There's nearly always nothing left to check.
+fn check_now(season: Int) {
+  if unchecked(season) is some(saved) { note_checked(saved, saved.best()) }
+}
+
+fn unchecked(season: Int) -> SavedText? {
   if season > game.last_saved.last_solved() { return none }
   (text, newest) = (store.get(:best(season)), try game.last_saved.draft)
-  is_read = @entries.get(season) is some(entry)
-    and entry.text == text
-    and entry.newest.shares_tines(newest, season)
-  if is_read { none } else { (text, newest) }
+  has_entry = @entries.get(season)?.saved is some(checked)
+    and checked.text == text
+    and checked.newest.shares_tines(newest, season)
+  if has_entry { none } else { SavedText { season, text, newest } }
 }
 
-// The best that's saved at this very moment. It has nearly always been checked already.
-fn saved_best(season: Int) -> Best? {
-  if unread(season) is some((text, newest)) {
-    @entries[season] = Entry { best: Best.read(text, newest, season), text, newest }
-  }
+// Every entry is made here. There's none if something else was saved during the check.
+fn note_checked(take saved: SavedText, take best: Best?) {
+  if unchecked(saved.season) == saved { @entries[saved.season] = Entry { saved, best } }
+}
 
+// Checks the best that's saved at this very moment, and returns it.
+fn read_best(season: Int) -> Best? {
+  check_now(season)
   @entries.get(season)?.best
 }
 
 // Returns true if the escape is a new best.
 pub fn enter(escape: Best) -> Bool {
   season = escape.season()
+
+  // Another tab may have saved a better one that this tab hasn't heard of.
   game.read_save_again()
-  _ = saved_best(season)
+  check_now(season)
   if not escape.improves_on(best_in(season)) { return false }
   @unsaved[season] = escape
   save_unsaved()
@@ -138,7 +152,7 @@ pub action enter_once_checked(escape: Best) {
 fn save(best: Best) {
   // It's only written over a worse one, and only in the book of the saved stags.
   claim before write(_, _) {
-    last saved_best returned earlier and best.improves_on(earlier)
+    last read_best returned earlier and best.improves_on(earlier)
   }
 
   claim before write(_, _) { last belongs(best) returned true }
@@ -146,9 +160,9 @@ fn save(best: Best) {
   season = best.season()
   newest = game.last_saved.draft else return
   if not belongs(best) { return }
-  if best.improves_on(saved_best(season)) {
+  if best.improves_on(read_best(season)) {
     text = write(season, best.text()) else write(season, trimmed(best.text())) else return
-    @entries[season] = Entry { text, newest, best }
+    note_checked(SavedText { season, text, newest }, best)
   }
 
   @unsaved.swap_remove(season)
@@ -177,9 +191,8 @@ fn trimmed(text: Str) -> Text {
 pub fn offer_room() -> List<Cut> {
   seasons = store.seasons_with_bests().sorted_by(season => -trimmed(store.get(:best(season))).size)
   for season in seasons {
-    if saved_best(season) is some(best) and best.improves_on(@unsaved.get(season)) {
-      @unsaved[season] = best
-    }
+    saved = read_best(season)
+    @unsaved[season] = copy (better_of(@unsaved.get(season), saved) else continue)
   }
 
   seasons.map(season => Cut { key: :best(season), rest: trimmed(store.get(:best(season))) })

@@ -42,3 +42,12 @@ pub fn Best.improves_on(self, earlier: read Best?) -> Bool {
 
   if earlier is some(best) { @score.beats(best.score) } else { true }
 }
+
+// On a tie it's the first.
+pub fn better_of(first: read Best?, second: read Best?) -> read Best? {
+  claim result == first or result == second
+  claim if first is some(best) { not best.improves_on(result) }
+  claim if second is some(best) { not best.improves_on(result) }
+
+  if second is some(best) and best.improves_on(first) { second } else { first }
+}

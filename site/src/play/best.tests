@@ -45,6 +45,14 @@ test "the best has the most stars, then the least travel, and on a tie is the ea
   expect best?.score.travel == 861
 }
 
+test "the better of two bests is the first on a tie, and either is better than none" {
+  (short, long) = (escape_of(300), escape_of(400))
+  expect better_of(short, long) == short and better_of(long, short) == short
+  expect better_of(none, long) == long and better_of(long, none) == long
+  tied = escape_of(300, draft: with_spur(box_draft(), 1))
+  expect tied.score == short.score and better_of(tied, short) == tied and tied != short
+}
+
 test "a best is read back whole, but only for its own season of its own stags" {
   best = escape_of(400, is_hinted: each(false, true))
   later = season_after(box_draft())
