@@ -7,6 +7,7 @@ import ./game
 import ./play/best { Best }
 import ./play/lifetime { Lifetime, Purpose }
 import ./play/puzzle { Puzzle }
+import ./room
 import ./searches { InAWorker, Searches }
 import ./steering
 import ./store
@@ -35,6 +36,9 @@ claim never uses Puzzle.young except [game.start_new_pair]
 
 // There's one way to save a season, and it goes by the rules of Saved.update.
 claim never uses Storage.set except [game.save_season, store.set]
+
+// Nor is a best written without first being weighed against the saved one.
+claim never uses room.write_best except [book.save]
 
 table status(phase: game.Phase, purpose: Purpose?, season: Int) -> Str {
   :resuming         | _           | _ => "Finding your place…"

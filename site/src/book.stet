@@ -1,15 +1,13 @@
 // The best escape from each season. Every tab adds to the same saved book.
-import json
 import storage
 import worker
 import ./game
 import ./play/best { Best, better_of }
-import ./play/packed { Packed, packed_text }
-import ./play/saved { Tries }
 import ./play/score { Score, stars_for_solved }
 import ./play/stake { Stake }
+import ./room
 import ./rules/tangle { Draft }
-import ./store { Cut }
+import ./store
 
 // The text that's saved for a season, with the saved antlers that it's to be checked against.
 data SavedText { season: Int, text: Text, newest: Draft }
@@ -151,52 +149,29 @@ pub action enter_once_checked(escape: Best) {
 
 fn save(best: Best) {
   // It's only written over a worse one, and only in the book of the saved stags.
-  claim before write(_, _) {
+  claim before room.write_best(_, _) {
     last read_best returned earlier and best.improves_on(earlier)
   }
 
-  claim before write(_, _) { last belongs(best) returned true }
+  claim before room.write_best(_, _) { last belongs(best) returned true }
 
   season = best.season()
   newest = game.last_saved.draft else return
   if not belongs(best) { return }
   if best.improves_on(read_best(season)) {
-    text = write(season, best.text()) else write(season, trimmed(best.text())) else return
+    text = room.write_best(best, is_newest: season == newest.season) else return
     note_checked(SavedText { season, text, newest }, best)
   }
 
   @unsaved.swap_remove(season)
 }
 
-// Returns the text if it fitted. The newest season's tries are packed to make room, and give up
-// their place only to a best from that same season.
-fn write(season: Int, text: Str) -> Text? {
-  if store.set(:best(season), text) { return text }
-  var cuts = List<Cut>()
-  if json.try_decode<Tries>(store.get(:tries)) is some(tries) {
-    cuts.push(Cut { key: :tries, rest: packed_text(tries) })
-  }
-
-  if season == game.last_saved.season() { cuts.push(Cut { key: :tries }) }
-  if store.make_room(cuts, () => store.set(:best(season), text)) { text } else { none }
-}
-
-// The same best, without the tries that were given up before it.
-fn trimmed(text: Str) -> Text {
-  json.try_decode<Packed>(text).map(packed => json.encode(packed.without_abandoned())) else text
-}
-
-// What the book can give up for a season that won't fit: the tries on its maps, and then whole
-// bests, the longest first. This tab holds on to them, and saves them again if it can.
-pub fn offer_room() -> List<Cut> {
-  seasons = store.seasons_with_bests().sorted_by(season => -trimmed(store.get(:best(season))).size)
+// These seasons' saved bests may be about to give way. This tab saves them again if it can.
+pub fn hold_on_to(seasons: [Int]) {
   for season in seasons {
     saved = read_best(season)
     @unsaved[season] = copy (better_of(@unsaved.get(season), saved) else continue)
   }
-
-  seasons.map(season => Cut { key: :best(season), rest: trimmed(store.get(:best(season))) })
-    + seasons.map(season => Cut { key: :best(season) })
 }
 
 pub fn save_unsaved() {

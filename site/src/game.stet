@@ -1,5 +1,4 @@
 // Which tangle is being played, and how far the player has got with it.
-import json
 import storage
 import worker
 import widgets/dialog
@@ -7,14 +6,15 @@ import ./animation { ease, next_frame }
 import ./book
 import ./play/best { Best }
 import ./play/lifetime { Lifetime, Visit }
-import ./play/packed { packed_text, read_tries }
+import ./play/packed { read_tries }
 import ./play/puzzle { Puzzle }
-import ./play/saved { Saved, Tries }
+import ./play/saved { Saved }
 import ./play/stake { Stake }
+import ./room
 import ./rules/pose { Pose, at_rest }
 import ./rules/route { Route }
 import ./searches { Searches }
-import ./store { Cut }
+import ./store
 import ./visits
 
 const parting_seconds = 0.7
@@ -112,11 +112,7 @@ fn save(is_solved: Bool) {
   // Young stags have taken the place of whichever were saved.
   if @saved.value == @own and @own.last_solved() == 0 { book.erase() }
 
-  // The season comes first, then bests, and then tries.
-  if not has_room and not store.make_room([Cut { key: :tries }], () => save_season()) {
-    _ = store.make_room([Cut { key: :tries }] + book.offer_room(), () => save_season())
-  }
-
+  if not has_room { room.make_for_season(() => save_season()) }
   if @saved.value == @own and not @saved.has_failed { forget_giving_up() }
   save_tries()
   book.save_unsaved()
@@ -131,20 +127,11 @@ fn save_season() -> Bool {
   not @saved.has_failed or @saved.value != newer
 }
 
-// A tab only saves tries at the season that's saved. If there's no room, the earlier ones stay.
+// A tab only saves tries at the season that's saved.
 fn save_tries() {
   @saved.read_again()
   if @saved.value != @own { return }
-  tries = @stags?.newest.tries() else return
-  if store.set(:tries, json.encode(tries)) or store.set(:tries, packed_text(tries)) { return }
-
-  // They mustn't come back without the hint. Saying so takes no more room.
-  if tries.is_hinted and read_tries(store.get(:tries), tries.draft) is some(earlier) {
-    if not earlier.is_hinted
-        and not store.set(:tries, packed_text(Tries { ..earlier, is_hinted: true })) {
-      _ = store.set(:tries, none)
-    }
-  }
+  room.write_tries(@stags?.newest.tries() else return)
 }
 
 // A visit leaves the newest season's tries alone, since another tab may be adding to them.

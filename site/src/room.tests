@@ -1,8 +1,6 @@
 // What's kept when the browser is short of room.
 import test_tabs { BrowserTab, css, role, wait }
-import ./play/best { Best, escape_of }
-import ./play/packed { packed_text }
-import ./play/saved { Tries }
+import ./play/best { escape_of }
 import ./player {
   BoxSearches, drag_by, fill_storage, free_the_bar, hold_key, is_playing, open_with, pick_season,
   pose_of, reload, save_best, saved_draft, season, stars_of, travel_of,

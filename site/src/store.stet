@@ -33,21 +33,3 @@ pub fn set(key: Key, text: Str?) -> Bool {
 pub fn seasons_with_bests() -> List<Int> {
   Storage.keys(:local).filter_map(name => name.strip_prefix(best_prefix)?.to_int())
 }
-
-// Something that can make way, and what would be left of it. That's written over it, even if it's
-// empty, so that a browser that refuses every write loses nothing.
-pub data Cut { key: Key, rest: Text = "" }
-
-// Makes the cuts one at a time until `save` works. If it never does, they're all put back.
-pub fn make_room(cuts: [Cut], save: fn() -> Bool) -> Bool {
-  var made = List<(Key, Text)>()
-  for cut in cuts {
-    before = get(cut.key)
-    if cut.rest.size >= before.size or not set(cut.key, cut.rest) { continue }
-    if save() { return true }
-    made.push((cut.key, before))
-  }
-
-  for (key, before) in reverse made { _ = set(key, before) }
-  false
-}
