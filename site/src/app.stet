@@ -8,6 +8,7 @@ import ./play/best { Best }
 import ./play/lifetime { Lifetime, Purpose }
 import ./play/puzzle { Puzzle }
 import ./room
+import ./saving
 import ./searches { InAWorker, Searches }
 import ./steering
 import ./store
@@ -35,10 +36,13 @@ claim never uses Puzzle.resumed except [
 claim never uses Puzzle.young except [game.start_new_pair]
 
 // There's one way to save a season, and it goes by the rules of Saved.update.
-claim never uses Storage.set except [game.save_season, store.set]
+claim never uses Storage.set except [saving.write_season, store.set]
 
 // Nor is a best written without first being weighed against the saved one.
 claim never uses room.write_best except [book.save]
+
+// Only young stags empty the book.
+claim never uses book.erase except [game.start_new_pair]
 
 table status(phase: game.Phase, purpose: Purpose?, season: Int) -> Str {
   :resuming         | _           | _ => "Finding your place…"
@@ -69,7 +73,7 @@ view Page() {
         <h1>"Locked Antlers"</h1>
         <p class="season">{title(game.season)}</p>
       </header>
-      if game.is_unsaved { <Unsaved/> }
+      if saving.is_unsaved { <Unsaved/> }
       if not book.left_out.is_empty() { <BestsLeftOut/> }
       <p role="status">{status(game.phase, game.purpose, game.season)}</p>
       match game.phase {

@@ -7,6 +7,7 @@ import ./play/score { Score, stars_for_solved }
 import ./play/stake { Stake }
 import ./room
 import ./rules/tangle { Draft }
+import ./saving
 import ./store
 
 // The text that's saved for a season, with the saved antlers that it's to be checked against.
@@ -33,10 +34,10 @@ pub live left_out = @unsaved.keys().filter(season => is_left_out(season)).sorted
 
 fn is_left_out(season: Int) -> Bool { @unsaved.get(season) is some(best) and belongs(best) }
 
-fn belongs(best: Best) -> Bool { game.last_saved.has_solved(best.puzzle.tangle.draft) }
+fn belongs(best: Best) -> Bool { saving.last_saved.has_solved(best.puzzle.tangle.draft) }
 
 pub fn is_checked(season: Int) -> Bool {
-  @entries.has(season) or season > game.last_saved.last_solved()
+  @entries.has(season) or season > saving.last_saved.last_solved()
 }
 
 pub fn best_in(season: Int) -> Best? {
@@ -48,25 +49,25 @@ pub fn best_in(season: Int) -> Best? {
 fn stars_in(season: Int) -> Int? {
   if not is_checked(season) { return none }
   score = best_in(season)?.score
-  if score is none and season > game.own.last_solved() { 0 } else { stars_for_solved(score) }
+  if score is none and season > saving.own.last_solved() { 0 } else { stars_for_solved(score) }
 }
 
 // The saved stags and their book at this very moment, with any best of theirs that didn't fit.
 pub fn stake() -> Stake {
-  game.read_save_again()
+  saving.read_again()
   var bests = List<Score?>()
-  for season in 1..=game.last_saved.last_solved() {
+  for season in 1..=saving.last_saved.last_solved() {
     saved = read_best(season)
     own = if is_left_out(season) { @unsaved.get(season) } else { none }
     bests.push(better_of(saved, own)?.score)
   }
 
-  Stake { saved: game.last_saved, bests }
+  Stake { saved: saving.last_saved, bests }
 }
 
 // The same, without holding up the page for the bests that haven't been checked yet.
 pub fn checked_stake() -> Stake {
-  game.read_save_again()
+  saving.read_again()
   check_all()
   await until not check_all.running
   stake()
@@ -75,7 +76,7 @@ pub fn checked_stake() -> Stake {
 // The book waits its turn, since checking every step of a full one takes seconds.
 task check_once_playing {
   run while game.newest_draft is not none
-  restart on game.last_saved
+  restart on saving.last_saved
 
   check_all()
 }
@@ -83,7 +84,7 @@ task check_once_playing {
 action check_all() {
   restart if running
 
-  last_solved = game.last_saved.last_solved()
+  last_solved = saving.last_saved.last_solved()
   @entries.retain((season, _) => season <= last_solved)
   for season in reverse 1..=last_solved { await check(season) }
 }
@@ -107,8 +108,8 @@ fn check_now(season: Int) {
 }
 
 fn unchecked(season: Int) -> SavedText? {
-  if season > game.last_saved.last_solved() { return none }
-  (text, newest) = (store.get(:best(season)), try game.last_saved.draft)
+  if season > saving.last_saved.last_solved() { return none }
+  (text, newest) = (store.get(:best(season)), try saving.last_saved.draft)
   has_entry = @entries.get(season)?.saved is some(checked)
     and checked.text == text
     and checked.newest.shares_tines(newest, season)
@@ -131,7 +132,7 @@ pub fn enter(escape: Best) -> Bool {
   season = escape.season()
 
   // Another tab may have saved a better one that this tab hasn't heard of.
-  game.read_save_again()
+  saving.read_again()
   check_now(season)
   if not escape.improves_on(best_in(season)) { return false }
   @unsaved[season] = escape
@@ -156,7 +157,7 @@ fn save(best: Best) {
   claim before room.write_best(_, _) { last belongs(best) returned true }
 
   season = best.season()
-  newest = game.last_saved.draft else return
+  newest = saving.last_saved.draft else return
   if not belongs(best) { return }
   if best.improves_on(read_best(season)) {
     text = room.write_best(best, is_newest: season == newest.season) else return

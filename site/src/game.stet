@@ -1,5 +1,4 @@
 // Which tangle is being played, and how far the player has got with it.
-import storage
 import worker
 import widgets/dialog
 import ./animation { ease, next_frame }
@@ -9,10 +8,9 @@ import ./play/lifetime { Lifetime, Visit }
 import ./play/packed { read_tries }
 import ./play/puzzle { Puzzle }
 import ./play/saved { Saved }
-import ./play/stake { Stake }
-import ./room
 import ./rules/pose { Pose, at_rest }
 import ./rules/route { Route }
+import ./saving
 import ./searches { Searches }
 import ./store
 import ./visits
@@ -80,93 +78,6 @@ pub live can_steer = @phase == :locked and @glide_goal is none
 tested claim if @phase == :locked { @puzzle?.is_free() == false }
 tested claim if @phase is :parting | :free { @puzzle?.is_free() == true }
 
-live saved = storage.slot("antlers", Saved {})
-pub live last_saved = @saved.value
-
-// A tab that was frozen hasn't heard what the others have saved.
-pub fn read_save_again() { @saved.read_again() }
-
-// The one save that younger antlers may replace.
-var given_up = Saved {}
-
-// What the question counted, if the player was asked before that save was given up.
-var counted: Stake? = none
-
-// What this tab last loaded or tried to save.
-pub var own = Saved {}
-
-// True if another tab's game is saved in place of this one's, so that a reload would go to that. A
-// visit to a season that the saved stags share isn't behind.
-pub live is_unsaved = @own.draft is not none
-  and @saved.value != @own
-  and not (@purpose is not none
-    and @tangle is some(tangle)
-    and @saved.value.has_solved(tangle.draft))
-
-pub live season_in_save = @saved.value.draft?.season
-
-fn save(is_solved: Bool) {
-  @own = Saved { draft: @newest_draft, is_solved }
-  has_room = save_season()
-
-  // Young stags have taken the place of whichever were saved.
-  if @saved.value == @own and @own.last_solved() == 0 { book.erase() }
-
-  if not has_room { room.make_for_season(() => save_season()) }
-  if @saved.value == @own and not @saved.has_failed { forget_giving_up() }
-  save_tries()
-  book.save_unsaved()
-}
-
-fn forget_giving_up() { (@given_up, @counted) = (Saved {}, none) }
-
-// Returns false if the browser has no room.
-fn save_season() -> Bool {
-  (newer, replaceable) = (@own, @given_up)
-  @saved.change(it => it.update(newer, replaceable))
-  not @saved.has_failed or @saved.value != newer
-}
-
-// A tab only saves tries at the season that's saved.
-fn save_tries() {
-  @saved.read_again()
-  if @saved.value != @own { return }
-  room.write_tries(@stags?.newest.tries() else return)
-}
-
-// A visit leaves the newest season's tries alone, since another tab may be adding to them.
-fn save_place() {
-  if @purpose is none { save_tries() } else { visits.save() }
-}
-
-fn note_move() {
-  if not save_at_rest.running { read_save_again() }
-  save_at_rest()
-}
-
-// All of the tries are written each time, which is too slow to do at every step.
-action save_at_rest() {
-  restart if running
-
-  await sleep(rest_time)
-  save_place()
-}
-
-fn save_without_waiting() {
-  if save_at_rest.running {
-    save_at_rest.stop()
-    save_place()
-  }
-}
-
-// A tab that's left may be closed, or have its timers put off until after another tab has moved.
-task save_on_leaving {
-  loop {
-    await Window.wait_for(["blur", "pagehide"])
-    save_without_waiting()
-  }
-}
-
 task resume_on_loading { resume() }
 
 // Goes to what's saved.
@@ -174,23 +85,24 @@ pub action resume() {
   restart if running
 
   start_new_pair.stop()
-  save_at_rest.stop()
-  forget_giving_up()
+  saving.save_at_rest.stop()
+  saving.give_up(:nothing)
   leave_puzzle()
   (@newest_phase, @has_failed) = (:resuming, false)
-  @saved.read_again()
-  (last_visit, tries) = (@saved.value, store.get(:tries))
+  saving.read_again()
+  (saved, tries) = (saving.last_saved, store.get(:tries))
 
   // After long play, checking every step of the tries takes seconds.
-  found = if last_visit.draft is none {
+  found = if saved.draft is none {
     none
   } else {
-    await worker.run(() => reopened(last_visit, tries)) else reopened(last_visit, tries)
+    await worker.run(() => reopened(saved, tries)) else reopened(saved, tries)
   }
 
   if found is some(puzzle) {
     escape = Best.of(puzzle)
-    (@stags, @own) = (Lifetime(puzzle), last_visit)
+    @stags = Lifetime(puzzle)
+    saving.note_loaded(saved)
     book.close()
     offer()
 
@@ -199,26 +111,26 @@ pub action resume() {
     if escape is some(best) {
       @newest_phase = :free
       book.enter_once_checked(best)
-    } else if last_visit.is_solved {
+    } else if saved.is_solved {
       if is_visiting { @newest_phase = :solved } else { grow() }
     }
   } else {
     // A save that can't be played mustn't keep new stags from being saved.
-    @given_up = last_visit
+    saving.give_up(:unplayable(saved))
     start_new_pair()
   }
 }
 
-fn reopened(last_visit: Saved, tries: Str) -> Puzzle? {
-  draft = try last_visit.draft
-  Puzzle.resumed(draft, is_solved: last_visit.is_solved, tries: read_tries(tries, draft))
+fn reopened(saved: Saved, tries: Str) -> Puzzle? {
+  draft = try saved.draft
+  Puzzle.resumed(draft, is_solved: saved.is_solved, tries: read_tries(tries, draft))
 }
 
 // Shows a visit in place of whatever is on show, or else the newest season as it was left.
 pub fn go_to(visit: Visit?) {
   if @stags is none { return }
   if visit is not none or @purpose is not none {
-    save_without_waiting()
+    saving.save_without_waiting()
     celebrate.stop()
     if edit @stags is some(stags) and stags.go_to(visit) { @offers += 1 }
   }
@@ -241,8 +153,9 @@ fn leave_puzzle() {
 
 // It asks first if there's progress to lose, whether that was made in this tab or in another.
 pub fn ask_for_new_pair() {
-  read_save_again()
-  has_progress = @newest_season > 1 or @newest_phase != :locked or @saved.value.last_solved() > 0
+  saving.read_again()
+  has_progress =
+    @newest_season > 1 or @newest_phase != :locked or saving.last_saved.last_solved() > 0
   if has_progress and not await ask_to_give_up_save() { return }
   start_new_pair()
 }
@@ -269,7 +182,7 @@ fn ask_to_give_up_save() -> Bool {
     )
     if not is_sure { return false }
     if stake.covers(await book.checked_stake()) {
-      (@given_up, @counted) = (stake.saved, stake)
+      saving.give_up(:agreed(stake))
       return true
     }
   }
@@ -287,8 +200,8 @@ action start_new_pair() {
   }
 
   // Nothing has been erased yet, and more may have been saved during the search.
-  is_counted = @counted?.covers(book.stake()) else true
-  if not is_counted and not await ask_to_give_up_save() {
+  has_more_to_lose = saving.given_up is :agreed(counted) and not counted.covers(book.stake())
+  if has_more_to_lose and not await ask_to_give_up_save() {
     resume()
     return
   }
@@ -297,7 +210,8 @@ action start_new_pair() {
   @stags = Lifetime(young)
   end_visit()
   book.close()
-  begin()
+  saving.replace_stags_and_book()
+  offer()
 }
 
 action search_ahead() {
@@ -326,7 +240,10 @@ pub action grow() {
   (@newest_phase, @has_failed) = (:growing, false)
   await until @upcoming is not :searching
   match @upcoming {
-    :ready => if edit @stags is some(stags) and stags.grow() { begin() }
+    :ready => if edit @stags is some(stags) and stags.grow() {
+      saving.save_season(is_solved: false)
+      offer()
+    }
     :full_grown => @newest_phase = :full_grown
     else => @has_failed = true
   }
@@ -334,11 +251,6 @@ pub action grow() {
 
 pub fn try_again() {
   if @upcoming is :unavailable { grow() } else { start_new_pair() }
-}
-
-fn begin() {
-  save(is_solved: false)
-  offer()
 }
 
 fn offer() {
@@ -350,14 +262,14 @@ fn offer() {
 pub fn start_over() {
   if @phase == :locked and @has_begun and edit @stags is some(stags) {
     stags.start_over()
-    note_move()
+    saving.note_move()
   }
 }
 
 pub fn take_hint() -> Route? {
   if @phase == :locked and edit @stags is some(stags) {
     hint = stags.take_hint()
-    note_move()
+    saving.note_move()
     return hint
   }
 
@@ -369,7 +281,7 @@ pub fn steer(way: Route) -> Bool {
   if @phase != :locked { return false }
   if edit @stags is some(stags) {
     if not stags.steer(way) { return false }
-    if stags.shown().is_free() { celebrate() } else { note_move() }
+    if stags.shown().is_free() { celebrate() } else { saving.note_move() }
   }
 
   true
@@ -386,7 +298,7 @@ pub fn go_back() {
 pub fn glide_on(left: F64) {
   if @phase == :locked and edit @stags is some(stags) {
     stags.glide_on(left)
-    note_move()
+    saving.note_move()
   }
 }
 
@@ -404,11 +316,11 @@ action celebrate() {
 }
 
 fn keep_success() {
-  save_at_rest.stop()
+  saving.save_at_rest.stop()
   if edit @stags is some(stags) { stags.step_back() }
   if @purpose is none {
     @newest_phase = :free
-    save(is_solved: true)
+    saving.save_season(is_solved: true)
   }
 
   escape = Best.of(@puzzle else return) else panic("stepping back keeps the antlers free")

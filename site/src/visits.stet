@@ -8,6 +8,7 @@ import ./play/packed { Packed }
 import ./play/puzzle { Puzzle }
 import ./play/score { Score }
 import ./rules/tangle { Draft }
+import ./saving
 import ./searches { Searches }
 import ./store
 
@@ -112,7 +113,7 @@ pub fn resume() -> Bool {
   if json.try_decode<SavedVisit>(store.get(:visit)) is some(saved)
       and game.newest_draft is some(newest)
       and saved.tries.tries(newest) is some(tries)
-      and game.own.has_solved(tries.draft) {
+      and saving.own.has_solved(tries.draft) {
     open(if saved.is_repeat { :repeat(saved) } else { :best(tries.draft.season) })
     return true
   }

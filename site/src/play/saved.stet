@@ -1,4 +1,4 @@
-// What the browser keeps between visits. Every tab shares it, and any of them may be out of date.
+// What the browser keeps for a reload. Every tab shares it, and any of them may be out of date.
 import json { Json }
 import ../rules/pose { Pose }
 import ../rules/tangle { Draft }

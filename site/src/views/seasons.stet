@@ -4,6 +4,7 @@ import ./record { GrowthRecord }
 import ../book
 import ../game
 import ../rules/tangle { Draft }
+import ../saving
 import ../visits
 
 // These are the old hunters' names for a red deer as he gets older.
@@ -67,9 +68,9 @@ pub view Unsaved() {
   <div class="alert warning unsaved" role="alert">
     <p>
       "Your play in this tab isn't being saved."
-      if game.season_in_save is some(season) { " Another tab has saved season {season}." }
+      if saving.season_in_save is some(season) { " Another tab has saved season {season}." }
     </p>
-    if game.season_in_save is some(season) {
+    if saving.season_in_save is some(season) {
       <button on.click={game.resume()}>"Go to season {season}"</button>
     }
   </div>
