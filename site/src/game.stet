@@ -3,6 +3,7 @@ import worker
 import widgets/dialog
 import ./animation { ease, next_frame }
 import ./book
+import ./growth
 import ./play/best { Best }
 import ./play/lifetime { Lifetime, Visit }
 import ./play/packed { read_tries }
@@ -10,8 +11,8 @@ import ./play/puzzle { Puzzle }
 import ./play/saved { Saved }
 import ./rules/pose { Pose, at_rest }
 import ./rules/route { Route }
+import ./rules/tangle { Draft }
 import ./saving
-import ./searches { Searches }
 import ./store
 import ./visits
 
@@ -23,21 +24,14 @@ pub const rest_time = 300ms
 // A season is `solved`, and not `free`, if there's no escape to show for it.
 pub type Phase = resuming | growing | locked | parting | free | solved | full_grown
 
-// The next season is searched for while this one is being played.
-type Upcoming = searching | ready | full_grown | unavailable
-
 pub var stags: Lifetime? = none
 pub var newest_phase = Phase.growing
-var upcoming = Upcoming.searching
 
 // How many puzzles have been put on show since the page loaded.
 pub var offers = 0
 
 // How much of the pale stag's stepping back has been shown, from 0 to 1.
 pub var parting = 0.0
-
-// True if the search couldn't be started, as when its script didn't load.
-pub var has_failed = false
 
 pub live newest_draft = @stags?.newest.tangle.draft
 pub live newest_season = @newest_draft?.season else 1
@@ -88,7 +82,7 @@ pub action resume() {
   saving.save_at_rest.stop()
   saving.give_up(:nothing)
   leave_puzzle()
-  (@newest_phase, @has_failed) = (:resuming, false)
+  @newest_phase = :resuming
   saving.read_again()
   (saved, tries) = (saving.last_saved, store.get(:tries))
 
@@ -105,6 +99,7 @@ pub action resume() {
     saving.note_loaded(saved)
     book.close()
     offer()
+    growth.search_ahead()
 
     // Without its tries, a success has no map to show, and goes on unless a visit is under way.
     is_visiting = visits.resume()
@@ -112,7 +107,7 @@ pub action resume() {
       @newest_phase = :free
       book.enter_once_checked(best)
     } else if saved.is_solved {
-      if is_visiting { @newest_phase = :solved } else { grow() }
+      if is_visiting { @newest_phase = :solved } else { growth.grow() }
     }
   } else {
     // A save that can't be played mustn't keep new stags from being saved.
@@ -138,7 +133,7 @@ pub fn go_to(visit: Visit?) {
   visits.save()
 }
 
-fn end_visit() {
+pub fn end_visit() {
   visits.stop_opening()
   go_to(none)
 }
@@ -146,9 +141,7 @@ fn end_visit() {
 fn leave_puzzle() {
   end_visit()
   celebrate.stop()
-  grow.stop()
-  search_ahead.stop()
-  @upcoming = :searching
+  growth.stop()
 }
 
 // It asks first if there's progress to lose, whether that was made in this tab or in another.
@@ -188,16 +181,13 @@ fn ask_to_give_up_save() -> Bool {
   }
 }
 
-action start_new_pair() {
+pub action start_new_pair() {
   restart if running
 
   resume.stop()
   leave_puzzle()
-  (@newest_phase, @has_failed) = (:growing, false)
-  :found(draft) = await Searches.first_season() else {
-    @has_failed = true
-    return
-  }
+  @newest_phase = :growing
+  draft = await growth.find_first_season() else return
 
   // Nothing has been erased yet, and more may have been saved during the search.
   has_more_to_lose = saving.given_up is :agreed(counted) and not counted.covers(book.stake())
@@ -212,50 +202,20 @@ action start_new_pair() {
   book.close()
   saving.replace_stags_and_book()
   offer()
+  growth.search_ahead()
 }
 
-action search_ahead() {
-  restart if running
+pub fn set_newest_phase(phase: Phase) { @newest_phase = phase }
 
-  last = @newest_draft else return
-  @upcoming = :searching
-  match await Searches.next_season(last) {
-    :found(draft) => {
-      is_accepted = edit @stags is some(stags) and stags.prepare(draft)
-      if not is_accepted { panic("the search keeps the rules of growth") }
-      @upcoming = :ready
-    }
-    :full_grown => @upcoming = :full_grown
-    else => @upcoming = :unavailable
-  }
-}
+// Keeps a draft for the next season. Returns false if it doesn't follow from the newest.
+pub fn prepare(draft: Draft) -> Bool { edit @stags is some(stags) and stags.prepare(draft) }
 
-// Goes on to the next season, once it has been found. The search is random, so one that gave up is
-// worth making again.
-pub action grow() {
-  skip if running
+// Makes that the newest season. Returns false if there's none.
+pub fn take_up_prepared() -> Bool { edit @stags is some(stags) and stags.grow() }
 
-  end_visit()
-  if @upcoming is :unavailable or @newest_phase == :full_grown { search_ahead() }
-  (@newest_phase, @has_failed) = (:growing, false)
-  await until @upcoming is not :searching
-  match @upcoming {
-    :ready => if edit @stags is some(stags) and stags.grow() {
-      saving.save_season(is_solved: false)
-      offer()
-    }
-    :full_grown => @newest_phase = :full_grown
-    else => @has_failed = true
-  }
-}
-
-pub fn try_again() {
-  if @upcoming is :unavailable { grow() } else { start_new_pair() }
-}
-
-fn offer() {
+// Opens the newest season for play. A visit stays on show.
+pub fn offer() {
   if @purpose is none { @offers += 1 }
-  search_ahead()
   @newest_phase = :locked
 }
 

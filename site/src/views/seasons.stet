@@ -3,6 +3,7 @@ import icons { Icon }
 import ./record { GrowthRecord }
 import ../book
 import ../game
+import ../growth
 import ../rules/tangle { Draft }
 import ../saving
 import ../visits
@@ -27,7 +28,7 @@ pub view NextSeason() {
 
   if game.newest_phase is not :free | :solved { return }
 
-  <button class="next" class.primary={@is_the_way_on} on.click={game.grow()}>
+  <button class="next" class.primary={@is_the_way_on} on.click={growth.grow()}>
     <Icon name={icons.sprout}/>"Grow the next season"
   </button>
 }
@@ -49,19 +50,24 @@ pub view FullGrown() {
       <button class="next" on.click={visits.show_best()}>"See your best"</button>
     }
   </div>
-  <button class="next" on.click={game.grow()}><Icon name={icons.sprout}/>"Search again"</button>
+  <button class="next" on.click={growth.grow()}><Icon name={icons.sprout}/>"Search again"</button>
   <button class="primary next" on.click={await game.ask_for_new_pair()}>
     <Icon name={icons.leaf}/>"Begin with young stags"
   </button>
 }
 
 pub view Growing() {
-  if game.has_failed {
+  if growth.has_failed {
     <p role="alert">"The search for a tangle couldn't be loaded. Check your connection."</p>
-    <button class="next" on.click={game.try_again()}>"Try again"</button>
+    <button class="next" on.click={try_again()}>"Try again"</button>
   } else {
     <p class="faint searching"><span class="spinner"></span>"Making sure that there's a way out"</p>
   }
+}
+
+// If the next season's search isn't the one that failed, it was the one for young stags.
+fn try_again() {
+  if growth.upcoming is :unavailable { growth.grow() } else { game.start_new_pair() }
 }
 
 pub view Unsaved() {

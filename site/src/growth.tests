@@ -1,10 +1,11 @@
+// What the page does when a search fails, gives up or is slow.
 import test_tabs { css, open_tab, role, wait }
 import ./player {
   BoxSearches, drag_by, free_the_bar, is_playing, open_box, open_with, pose_of,
   reload_without_tries, saved_draft, season,
 }
 import ./rules/helpers { box_draft, season_after }
-import ./rules/tangle { Draft }
+import ./rules/pose { at_rest }
 
 with test_tabs, Searches = BoxSearches {}
 
