@@ -2,11 +2,13 @@
 import site
 import widgets/dialog
 import ./back
+import ./begin_again
 import ./book
 import ./game
 import ./play/best { Best }
 import ./play/lifetime { Lifetime, Purpose }
 import ./play/puzzle { Puzzle }
+import ./resuming
 import ./room
 import ./saving
 import ./searches { InAWorker, Searches }
@@ -24,16 +26,16 @@ with Searches = InAWorker {}
 
 // The newest antlers only change by growing, so these are the only other ways to get new ones. The
 // page may begin at a later season only with what was saved.
-claim never uses Lifetime.new except [game.resume, game.start_new_pair]
+claim never uses Lifetime.new except [resuming.resume, begin_again.start_new_pair]
 
 claim never uses Puzzle.resumed except [
-  game.resume,
+  resuming.resume,
   Best.read,
   visits.without_best,
   visits.reopened,
 ]
 
-claim never uses Puzzle.young except [game.start_new_pair]
+claim never uses Puzzle.young except [begin_again.start_new_pair]
 
 // There's one way to save a season, and it goes by the rules of Saved.update.
 claim never uses Storage.set except [saving.write_season, store.set]
@@ -42,7 +44,7 @@ claim never uses Storage.set except [saving.write_season, store.set]
 claim never uses room.write_best except [book.save]
 
 // Only young stags empty the book.
-claim never uses book.erase except [game.start_new_pair]
+claim never uses book.erase except [begin_again.start_new_pair]
 
 table status(phase: game.Phase, purpose: Purpose?, season: Int) -> Str {
   :resuming         | _           | _ => "Finding your place…"

@@ -1,19 +1,13 @@
-// Which tangle is being played, and how far the player has got with it.
-import worker
-import widgets/dialog
+// Which tangle is on show, and how the player's moves change it, up to a success.
 import ./animation { ease, next_frame }
 import ./book
-import ./growth
 import ./play/best { Best }
 import ./play/lifetime { Lifetime, Visit }
-import ./play/packed { read_tries }
 import ./play/puzzle { Puzzle }
-import ./play/saved { Saved }
-import ./rules/pose { Pose, at_rest }
+import ./rules/pose { at_rest }
 import ./rules/route { Route }
 import ./rules/tangle { Draft }
 import ./saving
-import ./store
 import ./visits
 
 const parting_seconds = 0.7
@@ -72,55 +66,6 @@ pub live can_steer = @phase == :locked and @glide_goal is none
 tested claim if @phase == :locked { @puzzle?.is_free() == false }
 tested claim if @phase is :parting | :free { @puzzle?.is_free() == true }
 
-task resume_on_loading { resume() }
-
-// Goes to what's saved.
-pub action resume() {
-  restart if running
-
-  start_new_pair.stop()
-  saving.save_at_rest.stop()
-  saving.give_up(:nothing)
-  leave_puzzle()
-  @newest_phase = :resuming
-  saving.read_again()
-  (saved, tries) = (saving.last_saved, store.get(:tries))
-
-  // After long play, checking every step of the tries takes seconds.
-  found = if saved.draft is none {
-    none
-  } else {
-    await worker.run(() => reopened(saved, tries)) else reopened(saved, tries)
-  }
-
-  if found is some(puzzle) {
-    escape = Best.of(puzzle)
-    @stags = Lifetime(puzzle)
-    saving.note_loaded(saved)
-    book.close()
-    offer()
-    growth.search_ahead()
-
-    // Without its tries, a success has no map to show, and goes on unless a visit is under way.
-    is_visiting = visits.resume()
-    if escape is some(best) {
-      @newest_phase = :free
-      book.enter_once_checked(best)
-    } else if saved.is_solved {
-      if is_visiting { @newest_phase = :solved } else { growth.grow() }
-    }
-  } else {
-    // A save that can't be played mustn't keep new stags from being saved.
-    saving.give_up(:unplayable(saved))
-    start_new_pair()
-  }
-}
-
-fn reopened(saved: Saved, tries: Str) -> Puzzle? {
-  draft = try saved.draft
-  Puzzle.resumed(draft, is_solved: saved.is_solved, tries: read_tries(tries, draft))
-}
-
 // Shows a visit in place of whatever is on show, or else the newest season as it was left.
 pub fn go_to(visit: Visit?) {
   if @stags is none { return }
@@ -138,72 +83,15 @@ pub fn end_visit() {
   go_to(none)
 }
 
-fn leave_puzzle() {
+// Stops play, while the page is finding other stags.
+pub fn leave(next: Phase) {
   end_visit()
   celebrate.stop()
-  growth.stop()
+  @newest_phase = next
 }
 
-// It asks first if there's progress to lose, whether that was made in this tab or in another.
-pub fn ask_for_new_pair() {
-  saving.read_again()
-  has_progress =
-    @newest_season > 1 or @newest_phase != :locked or saving.last_saved.last_solved() > 0
-  if has_progress and not await ask_to_give_up_save() { return }
-  start_new_pair()
-}
-
-// Returns false if the player declines. It asks again if more has been saved by the time of a yes.
-fn ask_to_give_up_save() -> Bool {
-  loop {
-    stake = await book.checked_stake()
-    loss = if stake.saved.season() > @newest_season {
-      "Another tab has reached season {stake.saved.season()}. Those antlers will be shed too."
-    } else {
-      "These antlers will be shed, and you'll go back to season 1."
-    }
-
-    // The saved stags may be another tab's, and this tab's are shed as well.
-    stars = max(stake.stars(), book.total else 0)
-    detail = "{loss} The book will be emptied, and you'll lose {stars.with_noun("star", "stars")}."
-
-    is_sure = await dialog.confirm(
-      "Begin again with young stags?",
-      detail: detail,
-      accept: "Begin again",
-      is_destructive: true,
-    )
-    if not is_sure { return false }
-    if stake.covers(await book.checked_stake()) {
-      saving.give_up(:agreed(stake))
-      return true
-    }
-  }
-}
-
-pub action start_new_pair() {
-  restart if running
-
-  resume.stop()
-  leave_puzzle()
-  @newest_phase = :growing
-  draft = await growth.find_first_season() else return
-
-  // Nothing has been erased yet, and more may have been saved during the search.
-  has_more_to_lose = saving.given_up is :agreed(counted) and not counted.covers(book.stake())
-  if has_more_to_lose and not await ask_to_give_up_save() {
-    resume()
-    return
-  }
-
-  young = Puzzle.young(draft) else panic("the search only proposes escapes that it has checked")
-  @stags = Lifetime(young)
-  end_visit()
-  book.close()
-  saving.replace_stags_and_book()
-  offer()
-  growth.search_ahead()
-}
+// Puts other stags in place of these, with this as their newest season.
+pub fn take_up(take newest: Puzzle) { @stags = Lifetime(newest) }
 
 pub fn set_newest_phase(phase: Phase) { @newest_phase = phase }
 

@@ -1,9 +1,11 @@
 // The parts of the panel that are about growing: which season it is, and going on to the next.
 import icons { Icon }
 import ./record { GrowthRecord }
+import ../begin_again
 import ../book
 import ../game
 import ../growth
+import ../resuming
 import ../rules/tangle { Draft }
 import ../saving
 import ../visits
@@ -51,7 +53,7 @@ pub view FullGrown() {
     }
   </div>
   <button class="next" on.click={growth.grow()}><Icon name={icons.sprout}/>"Search again"</button>
-  <button class="primary next" on.click={await game.ask_for_new_pair()}>
+  <button class="primary next" on.click={await begin_again.ask_for_new_pair()}>
     <Icon name={icons.leaf}/>"Begin with young stags"
   </button>
 }
@@ -67,7 +69,7 @@ pub view Growing() {
 
 // If the next season's search isn't the one that failed, it was the one for young stags.
 fn try_again() {
-  if growth.upcoming is :unavailable { growth.grow() } else { game.start_new_pair() }
+  if growth.upcoming is :unavailable { growth.grow() } else { begin_again.start_new_pair() }
 }
 
 pub view Unsaved() {
@@ -77,7 +79,7 @@ pub view Unsaved() {
       if saving.season_in_save is some(season) { " Another tab has saved season {season}." }
     </p>
     if saving.season_in_save is some(season) {
-      <button on.click={game.resume()}>"Go to season {season}"</button>
+      <button on.click={resuming.resume()}>"Go to season {season}"</button>
     }
   </div>
 }
@@ -99,6 +101,6 @@ pub view Footer(draft: Draft) {
         ", and about {draft.easing} mm of easing to get them past each other"
       }
     </p>
-    <button class="small" on.click={await game.ask_for_new_pair()}>"New stags"</button>
+    <button class="small" on.click={await begin_again.ask_for_new_pair()}>"New stags"</button>
   </footer>
 }
